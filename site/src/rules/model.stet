@@ -1,0 +1,73 @@
+// An architect's model, as a section through the player's lane.
+import math { tau }
+
+import ./ramp { Ramp }
+import ./strip { Plank, bend }
+import ./ticks { seconds_in }
+import ./vector { Vector }
+
+// Every model is this many meters from the edge of the roof to the finish.
+pub const span = 100.0
+
+pub type Material = card | cork
+pub data Block { left: F64, right: F64, bottom: F64 = 0.0, top: F64, material: Material = :card }
+
+// The player's strip is sawn through over a gap, so the sledge has to jump it.
+pub data Gap { left: F64, right: F64 }
+
+// A door starts to turn when the friend pushes off. Its angles are in degrees, counterclockwise.
+pub data Door { hub: Vector, radius: F64, leaves: Size, first_angle: F64, degrees_a_second: F64 }
+
+pub data Model {
+  key id: Text,
+  title: Text,
+  brief: Text,
+  roof: F64,
+  terrace: F64,
+  blocks: List<Block> = [],
+  gaps: List<Gap> = [],
+  doors: List<Door> = [],
+  // The architect's own ramp, which shows that a meeting can be made, and sets the mark to aim for.
+  answer: Ramp = Ramp.straight(),
+}
+
+pub fn Model.start(self) -> Vector { Vector(0.0, @roof) }
+pub fn Model.finish(self) -> Vector { Vector(span, @terrace) }
+
+pub fn Model.is_open_slope(self) -> Bool {
+  @blocks.is_empty() and @gaps.is_empty() and @doors.is_empty()
+}
+
+// The wood that's left of a ramp once the gaps have been sawn out.
+pub fn Model.planks(self, ramp: Ramp) -> List<Plank> {
+  var planks = bend(@start(), ramp, @finish())
+  for gap in @gaps { planks = planks.filter_map(plank => gap.saw(plank)) }
+  planks
+}
+
+// A gap is much wider than a plank, so no plank is left in two pieces.
+fn Gap.saw(self, plank: Plank) -> Plank? {
+  if plank.to.x <= @left or plank.from.x >= @right { return plank }
+  if plank.from.x < @left { return Plank { ..plank, to: plank.point_at(@left) } }
+  if plank.to.x > @right { return Plank { ..plank, from: plank.point_at(@right) } }
+  none
+}
+
+pub fn Block.distance_to(self, point: Vector) -> F64 {
+  point.distance_to(Vector(point.x.clamp(@left, @right), point.y.clamp(@bottom, @top)))
+}
+
+// Where the outer edge of a leaf is, this many ticks after the friend pushed off.
+pub fn Door.tip(self, leaf: Int, clock: Int) -> Vector {
+  turned = (@first_angle + @degrees_a_second * seconds_in(clock)).to_radians()
+  @hub + Vector.at_angle(turned + tau * F64(leaf) / F64(@leaves)) * @radius
+}
+
+pub fn Door.is_within(self, reach: F64, point: Vector, clock: Int) -> Bool {
+  if point.distance_to(@hub) >= @radius + reach { return false }
+  for leaf in 0..@leaves {
+    if point.distance_to_segment(@hub, @tip(leaf, clock)) < reach { return true }
+  }
+
+  false
+}

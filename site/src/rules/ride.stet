@@ -1,0 +1,89 @@
+// A ride is a sledge's way down through a model, tick by tick from the moment that it's let go. It
+// leaves out the doors, which are all that depends on when that moment is.
+import ./gravity { Descent, Leg, descend }
+import ./model { Model }
+import ./ramp { Ramp }
+import ./strip { Plank }
+import ./ticks { Ticks, longest, seconds_in, ticks_in }
+import ./vector { Vector }
+
+// For bumping into things, the sledge and its rider are a ball that rests on the runners.
+pub const rider_radius = 1.6
+
+// A sledge that's in the air still finishes if it's no higher than this above the terrace.
+const finish_headroom = 2.0
+
+pub type Mishap = stalled | grounded | hit_wall | fell_short | overshot | hit_door
+
+pub data Pose { at: Vector, heading: Vector, speed: F64 = 0.0, is_airborne: Bool = false }
+
+pub fn Pose.center(self) -> Vector { @at + @heading.turned_left() * rider_radius }
+
+// With no mishap, the last pose is at the finish.
+pub type Ride { pub readonly poses: List<Pose>, pub readonly mishap: Mishap? }
+  claim 1 <= @poses.size <= longest + 1
+
+pub fn Ride.down(model: Model, ramp: Ramp) -> Ride {
+  descent = descend(model.planks(ramp))
+  poses = poses_along(descent)
+  for tick, pose in poses {
+    mishap = collision(model, pose.center()) else continue
+    return Ride { poses: poses[..tick + 1], mishap }
+  }
+
+  Ride { poses, mishap: mishap_at_end(model, descent) }
+}
+
+// The friend has a lane of her own behind the buildings, and her ramp is never cut.
+pub fn Ride.of_friend(model: Model) -> Ride {
+  straight = Plank { from: model.start(), to: model.finish() }
+  Ride { poses: poses_along(descend([straight])), mishap: none }
+}
+
+pub fn Ride.ticks(self) -> Ticks { @poses.size - 1 }
+
+fn poses_along(descent: Descent) -> List<Pose> {
+  claim 1 <= result.size <= longest + 1
+
+  var poses = List<Pose>(), index = 0, leg_start = 0.0
+  for tick in 0..ticks_in(descent.seconds()) {
+    while seconds_in(tick) > leg_start + descent.legs[index].seconds {
+      leg_start += descent.legs[index].seconds
+      index += 1
+    }
+
+    poses.push(pose_on(descent.legs[index], seconds_in(tick) - leg_start))
+  }
+
+  poses.push(if is_too_slow(descent) { poses[poses.size - 1] } else { last_pose(descent) })
+  poses
+}
+
+fn pose_on(leg: Leg, seconds: F64) -> Pose {
+  velocity = leg.velocity_after(seconds)
+  Pose {
+    at: leg.position_after(seconds),
+    heading: leg.slope else velocity.unit(),
+    speed: velocity.length(),
+    is_airborne: leg.slope is none,
+  }
+}
+
+fn last_pose(descent: Descent) -> Pose {
+  leg = descent.legs[descent.legs.size - 1]
+  pose_on(leg, leg.seconds)
+}
+
+fn is_too_slow(descent: Descent) -> Bool { descent.seconds() > seconds_in(longest) }
+
+fn collision(model: Model, center: Vector) -> Mishap? {
+  if model.blocks.any(block => block.distance_to(center) < rider_radius) { return :hit_wall }
+  if center.y >= rider_radius { return none }
+  if model.gaps.any(gap => gap.left < center.x < gap.right) { :fell_short } else { :grounded }
+}
+
+fn mishap_at_end(model: Model, descent: Descent) -> Mishap? {
+  if descent.ending == :stalled or is_too_slow(descent) { return :stalled }
+  if descent.ending == :fell_short { return :fell_short }
+  if last_pose(descent).at.y > model.terrace + finish_headroom { :overshot } else { none }
+}

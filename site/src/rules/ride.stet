@@ -23,7 +23,7 @@ pub fn Pose.center(self) -> Vector { @at + @heading.turned_left() * rider_radius
 pub type Ride { pub readonly poses: List<Pose>, pub readonly mishap: Mishap? }
   claim 1 <= @poses.size <= longest + 1
 
-pub fn Ride.down(model: Model, ramp: Ramp) -> Ride {
+pub fn Ride.down(model: Model, ramp: Ramp) -> Ride uses nothing {
   descent = descend(model.planks(ramp))
   poses = poses_along(descent)
   for tick, pose in poses {

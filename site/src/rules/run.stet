@@ -1,0 +1,62 @@
+// A run is a ride and a moment of release, and all that follows from them.
+import ./model { Model }
+import ./ride { Mishap, Ride, rider_radius }
+import ./ticks { Ticks }
+
+// Two sledges are level if they finish within a fifth of a second, which is about a sledge's
+// length.
+pub const leeway = 20
+
+pub type Verdict = together | early(by: Int) | late(by: Int) | stopped(Mishap)
+
+// The release counts from the friend's push, and the ticks from the release to the end of the ride.
+pub data Run { release: Ticks, ticks: Ticks, verdict: Verdict }
+
+// Since this uses nothing, the compiler keeps it from reading a clock or a random number.
+pub fn Run.of(model: Model, ride: Ride, release: Ticks) -> Run uses nothing {
+  claim result.release == release and result.ticks <= ride.ticks()
+
+  // A meeting is made just when the sledge finishes, misses every door, and is level with hers.
+  spec is_level = (release + ride.ticks() - Ride.of_friend(model).ticks()).abs() <= 20
+  spec is_clear = every tick in 0..ride.poses.size { not hits_door(model, ride, release, tick) }
+  claim (result.verdict == :together) == (ride.mishap is none and is_clear and is_level)
+
+  for tick in 0..ride.poses.size {
+    if hits_door(model, ride, release, tick) {
+      return Run { release, ticks: tick, verdict: :stopped(:hit_door) }
+    }
+  }
+
+  verdict: Verdict = match ride.mishap {
+    some(mishap) => :stopped(mishap)
+    none => judge(release + ride.ticks() - Ride.of_friend(model).ticks())
+  }
+
+  Run { release, ticks: ride.ticks(), verdict }
+}
+
+fn hits_door(model: Model, ride: Ride, release: Ticks, tick: Ticks) -> Bool {
+  require tick < ride.poses.size
+
+  model.doors.any(door => door.is_within(rider_radius, ride.poses[tick].center(), release + tick))
+}
+
+fn judge(lateness: Int) -> Verdict {
+  if lateness > leeway { return :late(lateness) }
+  if lateness < -leeway { :early(-lateness) } else { :together }
+}
+
+// The score: all the time that was spent lingering, but only if it ended in a meeting.
+pub fn Run.tea(self) -> Ticks? {
+  claim (result is none) == (@verdict != :together)
+  claim if result is some(tea) { tea == @release }
+
+  if @verdict == :together { @release } else { none }
+}
+
+// The release that brings the sledges in exactly level. There's none for a ride that doesn't
+// finish, or that's slower than hers.
+pub fn level_release(model: Model, ride: Ride) -> Ticks? {
+  if ride.mishap is not none { return none }
+  Ticks.of(Ride.of_friend(model).ticks() - ride.ticks())
+}

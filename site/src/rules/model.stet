@@ -1,6 +1,4 @@
 // An architect's model, as a section through the player's lane.
-import math { tau }
-
 import ./ramp { Ramp }
 import ./strip { Plank, bend }
 import ./ticks { seconds_in }
@@ -15,8 +13,9 @@ pub data Block { left: F64, right: F64, bottom: F64 = 0.0, top: F64, material: M
 // The player's strip is sawn through over a gap, so the sledge has to jump it.
 pub data Gap { left: F64, right: F64 }
 
-// A door starts to turn when the friend pushes off. Its angles are in degrees, counterclockwise.
-pub data Door { hub: Vector, radius: F64, leaves: Size, first_angle: F64, degrees_a_second: F64 }
+// A revolving door has two leaves, in a line through its hub. It stands shut until the friend
+// pushes off, and then turns counterclockwise, or clockwise if its rate is negative.
+pub data Door { hub: Vector, radius: F64, degrees_a_second: F64 }
 
 pub data Model {
   key id: Text,
@@ -57,17 +56,12 @@ pub fn Block.distance_to(self, point: Vector) -> F64 {
   point.distance_to(Vector(point.x.clamp(@left, @right), point.y.clamp(@bottom, @top)))
 }
 
-// Where the outer edge of a leaf is, this many ticks after the friend pushed off.
-pub fn Door.tip(self, leaf: Int, clock: Int) -> Vector {
-  turned = (@first_angle + @degrees_a_second * seconds_in(clock)).to_radians()
-  @hub + Vector.at_angle(turned + tau * F64(leaf) / F64(@leaves)) * @radius
+// The way from the hub to the tip of a leaf, this many ticks after the friend pushed off.
+pub fn Door.leaf(self, clock: Int) -> Vector {
+  Vector.at_angle((90.0 + @degrees_a_second * seconds_in(clock)).to_radians()) * @radius
 }
 
-pub fn Door.is_within(self, reach: F64, point: Vector, clock: Int) -> Bool {
-  if point.distance_to(@hub) >= @radius + reach { return false }
-  for leaf in 0..@leaves {
-    if point.distance_to_segment(@hub, @tip(leaf, clock)) < reach { return true }
-  }
-
-  false
+pub fn Door.distance_to(self, point: Vector, clock: Int) -> F64 {
+  leaf = @leaf(clock)
+  point.distance_to_segment(@hub - leaf, @hub + leaf)
 }

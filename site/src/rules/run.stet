@@ -38,7 +38,8 @@ pub fn Run.of(model: Model, ride: Ride, release: Ticks) -> Run uses nothing {
 fn hits_door(model: Model, ride: Ride, release: Ticks, tick: Ticks) -> Bool {
   require tick < ride.poses.size
 
-  model.doors.any(door => door.is_within(rider_radius, ride.poses[tick].center(), release + tick))
+  center = ride.poses[tick].center()
+  model.doors.any(door => door.distance_to(center, release + tick) < rider_radius)
 }
 
 fn judge(lateness: Int) -> Verdict {

@@ -21,21 +21,14 @@ test "a sledge that doesn't finish earns no tea, whenever it leaves" (release: T
   expect level_release(slope, ride) is none
 }
 
-// The straight strip passes under this hub 5.8 s after the release. The one leaf points straight up
-// when the clock says 6 s, and hangs across the strip when it says 9 s.
+// The straight strip passes under this hub 5.8 s after the release. The door lies level when the
+// clock says 6 s, and hangs across the strip when it says 8 s.
 test "a door keeps turning while the tea is sipped" {
-  door = Door {
-    hub: Vector(50.0, 38.0),
-    radius: 8.0,
-    leaves: 1,
-    first_angle: 90.0,
-    degrees_a_second: 60.0,
-  }
-
+  door = Door { hub: Vector(50.0, 39.0), radius: 8.0, degrees_a_second: 45.0 }
   lobby = Model { ..slope, doors: [door] }
   ride = Ride.down(lobby, Ramp.straight())
   expect Run.of(lobby, ride, 20).verdict == :together
-  blocked = Run.of(lobby, ride, 320)
+  blocked = Run.of(lobby, ride, 220)
   expect blocked.verdict == :stopped(:hit_door) and 540 < blocked.ticks < 580
 }
 

@@ -50,8 +50,9 @@ test "a gap swallows a swoop, but a hump carries the sledge over it" {
 }
 
 test "any ride that finishes has stayed clear of the walls and the ground" (bending: Bending) {
-  blocks = [Block { left: 30.0, right: 40.0, bottom: 25.0, top: 50.0 }]
-  town = Model { ..slope, blocks, gaps: [Gap { left: 60.0, right: 68.0 }] }
+  blocks = [Block { left: 30.0, right: 40.0, bottom: 22.0, top: 28.0 }]
+  var town = Model { ..slope, blocks }
+  if each(false, true) { town.gaps.push(Gap { left: 60.0, right: 68.0 }) }
   ride = Ride.down(town, bending.ramp())
   expect ride.poses.all(pose => pose.center().x.is_finite() and pose.center().y.is_finite())
   if ride.mishap is not none { return }

@@ -1,0 +1,60 @@
+// One try, from the friend's push to the verdict. The run is settled at the moment of letting go,
+// and the clock only decides how much of it has been shown.
+import ./model { Model }
+import ./ride { Ride }
+import ./run { Run }
+import ./ticks { Ticks, longest }
+
+// The friend waits at the finish for this many ticks before the try is called off.
+const patience = 100
+
+pub type Stage = bending | sipping | riding(Run) | finished(Run) | never_left
+
+// The milliseconds count from the friend's push.
+pub type Round { pub readonly stage: Stage = :bending, pub readonly milliseconds: Size = 0 }
+
+pub fn Round.new() -> Round { Round {} }
+pub fn Round.pushed_off() -> Round { Round { stage: :sipping } }
+
+pub fn Round.clock(self) -> Size { @milliseconds / 10 }
+pub fn Round.is_under_way(self) -> Bool { @stage is :sipping | :riding(_) }
+
+pub fn Round.run(self) -> Run? {
+  match @stage {
+    :riding(settled) | :finished(settled) => settled
+    else => none
+  }
+}
+
+// How long the player has lingered so far.
+pub fn Round.lingered(self) -> Ticks { @run()?.release else min(@clock(), longest) }
+
+pub fn Round.let_go(edit self, model: Model, ride: Ride) {
+  // Letting go twice, or before she has left, does nothing.
+  claim if old @stage != :sipping { identical(self, old self) }
+  claim if old @stage == :sipping { @run() == Run.of(model, ride, old @lingered()) }
+
+  if @stage == :sipping { @stage = :riding(Run.of(model, ride, @lingered())) }
+}
+
+// Returns the run on the one call in which it ends.
+pub fn Round.advance(edit self, milliseconds: u16, friend_ticks: Ticks) -> Run? {
+  // However the frames fall, they can't change the run.
+  claim @run() == old @run()
+  claim (result is not none) == (old @stage is :riding(_) and @stage is :finished(_))
+  claim result is none or result == @run()
+  claim if old @stage is :finished(_) { @stage == old @stage }
+
+  if @stage == :bending { return none }
+  @milliseconds += milliseconds
+  match @stage {
+    :sipping if @clock() > friend_ticks + patience => @stage = :never_left
+    :riding(settled) if @clock() >= settled.release + settled.ticks => {
+      @stage = :finished(settled)
+      return settled
+    }
+    else => {}
+  }
+
+  none
+}

@@ -34,3 +34,6 @@ h1 em { color: var(--friend); }
 
 .stage { position: relative; }
 .stage canvas { position: absolute; inset: 0; width: 100%; height: 100%; }
+#scene { touch-action: none; outline-offset: -2px; user-select: none; }
+#scene.can-grab { cursor: grab; }
+#scene.grabbing { cursor: grabbing; }

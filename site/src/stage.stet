@@ -1,17 +1,78 @@
-// The two canvases that show the model.
+// The two canvases that show the model, and the pointer that works on it.
 import browser
 
 import ./drawing/backdrop
 import ./drawing/brush { Brush, camera_of }
-import ./rules/models
+import ./drawing/camera { Camera }
+import ./game
+import ./rules/ramp { max_pins }
+import ./rules/vector { Vector }
+import ./scene
+
+const mouse_reach_pixels = 18.0
+const finger_reach_pixels = 24.0
+
+// Where a pointer is in the model, and how far from there it can grab, both in meters.
+data Hand { at: Vector, reach: F64 }
+
+var hovering: Hand? = none
+
+// Only the pointer that began a drag can move it or end it.
+var dragging_id = 0
+
+live is_over_handle =
+  @hovering is some(hand) and game.bench.handle_near(hand.at, hand.reach) is not none
+
+live new_pin = spot_for_new_pin()
+
+fn spot_for_new_pin() -> Vector? {
+  hand = try @hovering
+  if @is_over_handle or game.bench.ramp.pins.size == max_pins { return none }
+  game.bench.strip_near(hand.at, hand.reach)
+}
+
+fn hand_of(event: PointerEvent) -> Hand {
+  view = Camera { width: event.width, height: event.height }
+  pixels = if event.touch { finger_reach_pixels } else { mouse_reach_pixels }
+  Hand { at: view.to_meters(Vector(event.x, event.y)), reach: pixels / view.pixels_a_meter() }
+}
+
+fn is_dragged_by(event: PointerEvent) -> Bool {
+  game.bench.is_dragging() and event.id == @dragging_id
+}
+
+fn press(event: PointerEvent) {
+  if event.button != 0 or (game.bench.is_dragging() and event.id != @dragging_id) { return }
+  hand = hand_of(event)
+  @hovering = none
+  @dragging_id = event.id
+  game.grab(hand.at, hand.reach)
+}
+
+fn move(event: PointerEvent) {
+  if is_dragged_by(event) {
+    game.drag(hand_of(event).at)
+  } else if not event.touch {
+    @hovering = hand_of(event)
+  }
+}
 
 fn keep_backdrop_painted(canvas: HTMLCanvasElement) {
   loop {
-    painted = (camera_of(canvas), window.device_pixel_ratio)
-    if Brush.on_blank(canvas) is some(brush) { backdrop.draw(brush, models.all[0]) }
-    while painted == (camera_of(canvas), window.device_pixel_ratio) {
-      _ = await Window.next_frame()
-    }
+    painted = backdrop_inputs(canvas)
+    if Brush.on_blank(canvas) is some(brush) { backdrop.draw(brush, game.model) }
+    while painted == backdrop_inputs(canvas) { _ = await Window.next_frame() }
+  }
+}
+
+fn backdrop_inputs(canvas: HTMLCanvasElement) -> (Text, Camera, F64) {
+  (game.model.id, camera_of(canvas), window.device_pixel_ratio)
+}
+
+fn keep_scene_painted(canvas: HTMLCanvasElement) {
+  loop {
+    _ = await Window.next_frame()
+    if Brush.on_blank(canvas) is some(brush) { scene.draw(brush, @new_pin) }
   }
 }
 
@@ -21,6 +82,21 @@ pub view Stage() {
       id="backdrop"
       aria-hidden="true"
       on.mount={await keep_backdrop_painted(element)}
+    ></canvas>
+    <canvas
+      id="scene"
+      role="application"
+      tabindex="0"
+      aria-label="Your strip, aimed {game.bench.degrees()}° down, with {game.bench.ramp.pins.size.with_noun("pin", "pins")}"
+      class.can-grab={@is_over_handle or @new_pin is not none}
+      class.grabbing={game.bench.is_dragging()}
+      on.mount={await keep_scene_painted(element)}
+      on.pointerdown={press(event)}
+      on.pointermove={move(event)}
+      on.pointerup={if is_dragged_by(event) { game.drop() }}
+      on.pointercancel={if is_dragged_by(event) { game.cancel_drag() }}
+      on.pointerleave={@hovering = none}
+      on.dblclick={game.apply(:unpin)}
     ></canvas>
   </div>
 }

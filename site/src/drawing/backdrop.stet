@@ -9,6 +9,7 @@ import ./brush { Brush, outline, rectangle }
 import ./buildings { draw_box, draw_gable, draw_tree, draw_windows }
 import ./camera { behind }
 import ./colors
+import ./ramps { draw_friend_ramp }
 
 const baseboard = Block { left: -14.0, right: 116.0, bottom: -4.5, top: 0.0, material: :cork }
 const board_front = -5.0
@@ -28,14 +29,17 @@ pub fn draw(brush: Brush, model: Model) {
 
   tower = Block { left: -11.0, right: 0.0, top: model.roof }
   tea_house = Block { left: span, right: span + 14.0, top: model.terrace }
-  for block in [tower, tea_house] {
-    draw_box(brush, block, 0.0, building_depth)
-    draw_windows(brush, block, 0.0)
-  }
-
+  draw_building(brush, tower)
+  draw_friend_ramp(brush, model)
+  draw_building(brush, tea_house)
   draw_finish(brush, model.finish())
   draw_tree(brush, behind(Vector(-10.5, 0.0), -2.5), 7.0)
   draw_tree(brush, behind(Vector(112.5, 0.0), -2.5), 6.0)
+}
+
+fn draw_building(brush: Brush, block: Block) {
+  draw_box(brush, block, 0.0, building_depth)
+  draw_windows(brush, block, 0.0)
 }
 
 // A wall, and the table that the model stands on.

@@ -1,0 +1,55 @@
+// The two strips of wood, each in its own lane.
+import ../rules/model { Model }
+import ../rules/strip { Plank }
+import ../rules/vector { Vector }
+import ./brush { Brush }
+import ./camera { behind }
+import ./colors
+
+// These are the depths of the lanes' front edges.
+pub const player_lane = 0.0
+pub const friend_lane = 6.5
+pub const lane_width = 2.6
+
+const thickness = 0.4
+const stilt_spacing = 12.5
+
+pub fn draw_friend_ramp(brush: Brush, model: Model) {
+  straight = Plank { from: model.start(), to: model.finish() }
+  brush.faded(0.5, () => {
+    for x in [25.0, 50.0, 75.0] { draw_stilt(brush, straight.point_at(x), friend_lane) }
+  })
+
+  draw_wood(brush, [straight], friend_lane, "#e3ece6", colors.friend)
+}
+
+pub fn draw_player_ramp(brush: Brush, planks: [Plank]) {
+  for plank in planks {
+    x = (plank.to.x / stilt_spacing).floor() * stilt_spacing
+    if plank.from.x < x < 100.0 { draw_stilt(brush, plank.point_at(x), player_lane) }
+  }
+
+  var first = 0
+  for i, plank in planks {
+    if planks.get(i + 1)?.from == plank.to { continue }
+    draw_wood(brush, planks[first..i + 1], player_lane, colors.wood, colors.wood_edge)
+    first = i + 1
+  }
+}
+
+fn draw_stilt(brush: Brush, top: Vector, lane: F64) {
+  depth = lane + lane_width / 2.0
+  foot = behind(Vector(top.x, 0.0), depth)
+  brush.line([foot, foot + Vector(2.2, -0.35)], "rgb(70 40 10 / 0.16)", 0.35)
+  brush.line([foot, behind(top, depth)], "#c9a56d", 0.2)
+}
+
+// Draws one unbroken piece: its running surface, and then the edge that faces us.
+fn draw_wood(brush: Brush, planks: [Plank], lane: F64, face: Str, edge: Str) {
+  var near = planks.map(plank => behind(plank.to, lane))
+  near.insert(0, behind(planks[0].from, lane))
+  far = near.map(point => behind(point, lane_width))
+  brush.line(far, edge, thickness * 0.3)
+  brush.fill(near + far.reversed(), face)
+  brush.shadowed(0.9, () => brush.line(near, edge, thickness))
+}

@@ -37,3 +37,30 @@ h1 em { color: var(--friend); }
 #scene { touch-action: none; outline-offset: -2px; user-select: none; }
 #scene.can-grab { cursor: grab; }
 #scene.grabbing { cursor: grabbing; }
+
+.studio { position: relative; display: grid; }
+
+.caption {
+  position: absolute;
+  inset: 0.9rem 12% auto 22%;
+  text-align: center;
+  font-family: var(--font-heading);
+  pointer-events: none;
+}
+
+.caption h2 { margin: 0; font-size: 1.9rem; font-weight: 400; line-height: 1.15; }
+.caption p { margin: 0; font-size: 1.1rem; font-style: italic; line-height: 1.35; }
+
+main > footer { display: grid; gap: 0.4rem; padding: 0 1.5rem 0.75rem; }
+.controls { display: flex; flex-wrap: wrap; align-items: center; gap: 0.5rem 1.5rem; }
+.controls .row { --gap: 0.15rem; }
+.tea { flex: 1; }
+
+#go {
+  width: 10rem;
+  height: 3.1rem;
+  margin-left: 0.5rem;
+  border-radius: 2rem;
+  font: italic 1.3rem var(--font-heading);
+  touch-action: manipulation;
+}

@@ -1,40 +1,71 @@
-import test_tabs { css }
+import test_tabs { TestColor, css, role, wait }
 
-import ./player { color_at, has_wood_at, open_game, pixel_of, point_at, pull, strip_label }
+import ./player { bend_swoop, color_at, headline, linger, open_game, pull, strip_label }
 
 with test_tabs
 
-test "the tower is white card up to the height of the roof" {
+test "a swoop buys two seconds of tea" {
   tab = open_game()
-  expect color_at(tab, (-10.5, 47.5), canvas: "#backdrop").r > 245
-  expect color_at(tab, (-10.5, 49.5), canvas: "#backdrop").r < 220
+  bend_swoop(tab)
+  linger(tab, 2200ms)
+  wait(5600ms)
+  expect headline(tab) == "After her!"
+  wait(400ms)
+  expect headline(tab) == "Together, after 2.20 s of tea"
+  expect tab.has_text(css(".caption"), "Your ride took 5.84 s.")
+  expect tab.texts(role(:timer)) == ["2.20 s"]
 }
 
-test "the strip is drawn where it's pulled, and springs back when it's unpinned" {
+test "a miss says by how much, and the next try starts at once" {
   tab = open_game()
-  expect has_wood_at(tab, (75.0, 21.0))
+  bend_swoop(tab)
+  linger(tab, 1s)
+  wait(6s)
+  expect headline(tab) == "1.16 s early"
+  linger(tab, 3s)
+  wait(6s)
+  expect headline(tab) == "0.84 s late"
+}
+
+// On the straight ramps, a sledge has gone 1.661 t² meters. A coat is 1.6 m up from the runners and
+// 1 m back, and the two lanes are drawn (0.5, 0.4) and (3.1, 2.3) from the section.
+test "both sledges are drawn where gravity has taken them" {
+  tab = open_game()
+  linger(tab, 2s)
+  wait(4s)
+  expect color_at(tab, (25.1, 41.3)) == TestColor { r: 207, g: 63, b: 42, a: 255 }
+  expect color_at(tab, (59.0, 31.8)) == TestColor { r: 23, g: 112, b: 124, a: 255 }
+}
+
+test "a press on the model lets go, and nothing bends the strip or lets go again during the ride" {
+  tab = open_game()
+  tab.click("Send her off")
+  wait(1s)
   pull(tab, (50.0, 30.0), (50.0, 12.0))
-  expect strip_label(tab) == "Your strip, aimed 44° down, with 1 pin"
-  expect not has_wood_at(tab, (75.0, 21.0)) and has_wood_at(tab, (75.0, 9.5))
-  point_at(tab, (50.0, 12.0))
-  tab.double_click(css("#scene"))
-  expect has_wood_at(tab, (75.0, 21.0))
+  wait(1s)
+  pull(tab, (50.0, 30.0), (50.0, 12.0))
+  expect strip_label(tab).ends_with("0 pins") and tab.is_disabled("Whee!")
+  wait(7200ms)
+  expect headline(tab) == "1.00 s late"
 }
 
-test "the brass knob aims the strip" {
+test "a round can be called off, or slept through" {
   tab = open_game()
-  pull(tab, (12.2, 43.6), (-5.0, 20.0))
-  expect strip_label(tab) == "Your strip, aimed 90° down, with 0 pins"
+  linger(tab, 1s)
+  tab.click("Back to the roof")
+  expect headline(tab) == "The Open Slope" and tab.texts(role(:timer)) == ["0.00 s"]
+  tab.click("Send her off")
+  wait(9500ms)
+  expect headline(tab) == "The tea went cold"
 }
 
-test "a second finger is ignored, and an interrupted touch puts the strip back" {
+test "a round waits while its tab is hidden" {
   tab = open_game()
-  (first, second) = (pixel_of(tab, (50.0, 30.0)), pixel_of(tab, (98.0, 12.5)))
-  tab.finger_down(css("#scene"), first.x, first.y)
-  tab.finger_move(css("#scene"), first.x, first.y + 100.0)
-  tab.finger_down(css("#scene"), second.x, second.y, finger: 2)
-  tab.finger_up(finger: 2)
-  expect strip_label(tab).ends_with("1 pin")
-  tab.cancel_touch()
-  expect strip_label(tab) == "Your strip, aimed 20° down, with 0 pins"
+  tab.click("Send her off")
+  wait(400ms)
+  tab.hide()
+  wait(1m)
+  tab.show()
+  wait(400ms)
+  expect headline(tab) == "She's off"
 }

@@ -6,7 +6,7 @@ import ./rules/vector { Vector }
 
 pub fn open_game() -> BrowserTab {
   tab = open_tab("/")
-  tab.set_frame_rate(10)
+  tab.set_frame_rate(5)
   wait(200ms)
   tab
 }
@@ -35,8 +35,23 @@ pub fn color_at(tab: BrowserTab, place: (F64, F64), canvas: Str = "#scene") -> T
 
 // Waits for a frame, and looks for the brown of the strip's edge.
 pub fn has_wood_at(tab: BrowserTab, place: (F64, F64)) -> Bool {
-  wait(100ms)
+  wait(200ms)
   color_at(tab, place) == TestColor { r: 162, g: 106, b: 46, a: 255 }
 }
 
 pub fn strip_label(tab: BrowserTab) -> Text { tab.name_of(css("#scene")) }
+
+pub fn headline(tab: BrowserTab) -> Text { tab.texts(css(".caption h2"))[0] }
+
+// Bends the first model's strip to within a hair of the cycloid, which takes 5.84 s to her 8.00.
+pub fn bend_swoop(tab: BrowserTab) {
+  pull(tab, (50.0, 30.0), (50.0, 12.0))
+  pull(tab, (9.35, 38.97), (4.2, 18.3))
+  pull(tab, (50.0, 12.0), (79.8, 6.0))
+}
+
+pub fn linger(tab: BrowserTab, time: Duration) {
+  tab.click(css("#go"))
+  wait(time)
+  tab.click("Let go")
+}

@@ -46,7 +46,7 @@ fn press(event: PointerEvent) {
   hand = hand_of(event)
   @hovering = none
   @dragging_id = event.id
-  game.grab(hand.at, hand.reach)
+  if game.round.stage == :sipping { game.go() } else { game.grab(hand.at, hand.reach) }
 }
 
 fn move(event: PointerEvent) {
@@ -71,8 +71,8 @@ fn backdrop_inputs(canvas: HTMLCanvasElement) -> (Text, Camera, F64) {
 
 fn keep_scene_painted(canvas: HTMLCanvasElement) {
   loop {
-    _ = await Window.next_frame()
-    if Brush.on_blank(canvas) is some(brush) { scene.draw(brush, @new_pin) }
+    now = await Window.next_frame()
+    if Brush.on_blank(canvas) is some(brush) { scene.draw(brush, @new_pin, now / 1000.0) }
   }
 }
 
@@ -88,7 +88,7 @@ pub view Stage() {
       role="application"
       tabindex="0"
       aria-label="Your strip, aimed {game.bench.degrees()}° down, with {game.bench.ramp.pins.size.with_noun("pin", "pins")}"
-      class.can-grab={@is_over_handle or @new_pin is not none}
+      class.can-grab={not game.round.is_under_way() and (@is_over_handle or @new_pin is not none)}
       class.grabbing={game.bench.is_dragging()}
       on.mount={await keep_scene_painted(element)}
       on.pointerdown={press(event)}

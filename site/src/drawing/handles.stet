@@ -14,7 +14,7 @@ pub fn draw_handles(brush: Brush, start: Vector, bench: Bench) {
     brush.line([start, knob], colors.brass, 2.0 * brush.pixel)
   }
 
-  brush.write("{bench.degrees()}°", knob + Vector(24.0, 6.0) * brush.pixel, colors.ink)
+  brush.write("{bench.degrees()}°", knob + Vector(-2.0, -22.0) * brush.pixel, colors.ink)
   for handle in bench.handles() {
     place = bench.place(handle)
     draw_head(brush, place, 7.0, if handle == :knob { colors.brass } else { colors.player })
@@ -36,7 +36,8 @@ pub fn draw_ghost_pin(brush: Brush, place: Vector) {
 
 fn draw_head(brush: Brush, place: Vector, pixels: F64, color: Str) {
   radius = pixels * brush.pixel
-  brush.shadowed(radius * 0.5, () => brush.disc(place, radius, color))
+  brush.disc(place + Vector(0.35, -0.35) * radius, radius, "rgb(48 40 28 / 0.22)")
+  brush.disc(place, radius, color)
   brush.disc(place + Vector(-0.3, 0.35) * radius, radius * 0.3, "rgb(255 255 255 / 0.7)")
 }
 

@@ -49,7 +49,11 @@ fn draw_wood(brush: Brush, planks: [Plank], lane: F64, face: Str, edge: Str) {
   var near = planks.map(plank => behind(plank.to, lane))
   near.insert(0, behind(planks[0].from, lane))
   far = near.map(point => behind(point, lane_width))
+
+  // A real blur is too slow for every frame, so the shadow is a few faint strokes.
+  shadow = near.map(point => point + Vector(0.4, -0.8))
+  for width in [0.7, 1.2, 1.8] { brush.line(shadow, "rgb(48 40 28 / 0.04)", width) }
   brush.line(far, edge, thickness * 0.3)
   brush.fill(near + far.reversed(), face)
-  brush.shadowed(0.9, () => brush.line(near, edge, thickness))
+  brush.line(near, edge, thickness)
 }

@@ -1,0 +1,63 @@
+// The bar under the model.
+import icons { Icon }
+
+import ./game
+import ./rules/ramp { Ramp }
+import ./rules/round { Stage }
+import ./rules/ticks { time_text }
+
+table go_label(stage: Stage) -> Str {
+  :bending   => "Send her off"
+  :sipping   => "Let go"
+  :riding(_) => "Whee!"
+  else       => "Go again"
+}
+
+pub view Controls() {
+  <div class="controls">
+    <Tools/>
+    <p class="tea">"Tea " <strong role="timer">{time_text(game.round.lingered())}</strong></p>
+    <div class="row play">
+      <button class="ghost" disabled={game.round.stage == :bending} on.click={game.back_to_roof()}>
+        <Icon name={icons.rotate_ccw}/>"Back to the roof"
+      </button>
+      <button
+        id="go"
+        class="primary"
+        aria-disabled={game.round.stage is :riding(_)}
+        on.click={game.go()}
+      >
+        {go_label(game.round.stage)}
+      </button>
+    </div>
+  </div>
+}
+
+view Tools() {
+  live is_busy = game.round.is_under_way()
+  live can_unpin = match game.bench.chosen {
+    some(:knob) => game.bench.ramp.aim is not none
+    some(:pin(_)) => true
+    none => false
+  }
+
+  <div class="row tools" role="group" aria-label="Tools">
+    <button
+      class="ghost"
+      disabled={@is_busy or not game.bench.can_undo()}
+      on.click={game.apply(:undo)}
+    >
+      <Icon name={icons.undo_2}/>"Undo"
+    </button>
+    <button class="ghost" disabled={@is_busy or not @can_unpin} on.click={game.apply(:unpin)}>
+      <Icon name={icons.pin_off}/>"Unpin"
+    </button>
+    <button
+      class="ghost"
+      disabled={@is_busy or game.bench.ramp == Ramp.straight()}
+      on.click={game.apply(:replace(Ramp.straight()))}
+    >
+      <Icon name={icons.ruler}/>"Straighten"
+    </button>
+  </div>
+}

@@ -1,0 +1,40 @@
+import test_tabs { css }
+
+import ./player { color_at, has_wood_at, open_game, pixel_of, point_at, pull, strip_label }
+
+with test_tabs
+
+test "the tower is white card up to the height of the roof" {
+  tab = open_game()
+  expect color_at(tab, (-10.5, 47.5), canvas: "#backdrop").r > 245
+  expect color_at(tab, (-10.5, 49.5), canvas: "#backdrop").r < 220
+}
+
+test "the strip is drawn where it's pulled, and springs back when it's unpinned" {
+  tab = open_game()
+  expect has_wood_at(tab, (75.0, 21.0))
+  pull(tab, (50.0, 30.0), (50.0, 12.0))
+  expect strip_label(tab) == "Your strip, aimed 44° down, with 1 pin"
+  expect not has_wood_at(tab, (75.0, 21.0)) and has_wood_at(tab, (75.0, 9.5))
+  point_at(tab, (50.0, 12.0))
+  tab.double_click(css("#scene"))
+  expect has_wood_at(tab, (75.0, 21.0))
+}
+
+test "the brass knob aims the strip" {
+  tab = open_game()
+  pull(tab, (12.2, 43.6), (-5.0, 20.0))
+  expect strip_label(tab) == "Your strip, aimed 90° down, with 0 pins"
+}
+
+test "a second finger is ignored, and an interrupted touch puts the strip back" {
+  tab = open_game()
+  (first, second) = (pixel_of(tab, (50.0, 30.0)), pixel_of(tab, (98.0, 12.5)))
+  tab.finger_down(css("#scene"), first.x, first.y)
+  tab.finger_move(css("#scene"), first.x, first.y + 100.0)
+  tab.finger_down(css("#scene"), second.x, second.y, finger: 2)
+  tab.finger_up(finger: 2)
+  expect strip_label(tab).ends_with("1 pin")
+  tab.cancel_touch()
+  expect strip_label(tab) == "Your strip, aimed 20° down, with 0 pins"
+}

@@ -1,0 +1,42 @@
+// What the page says at each stage of a round.
+import ./rules/model { Model }
+import ./rules/ride { Mishap }
+import ./rules/round { Stage }
+import ./rules/run { Run }
+import ./rules/ticks { time_text }
+
+pub data Caption { headline: Text, detail: Text }
+
+fn Caption.new(headline: Str, detail: Str) -> Caption { Caption { headline, detail } }
+
+pub fn caption_for(model: Model, stage: Stage) -> Caption {
+  match stage {
+    :bending => Caption(model.title, model.brief)
+    :sipping => Caption("She's off", "Sip for as long as you dare, and then let go.")
+    :riding(run) => Caption("After her!", "You gave her {time_text(run.release)}.")
+    :finished(run) => verdict_caption(run)
+    :never_left =>
+      Caption("The tea went cold", "She's at the bottom, and you're still on the roof.")
+  }
+}
+
+fn verdict_caption(run: Run) -> Caption {
+  ride = "Your ride took {time_text(run.ticks)}."
+  match run.verdict {
+    :together => Caption("Together, after {time_text(run.release)} of tea", ride)
+    :early(by) => Caption("{time_text(by)} early", "{ride} There was time for more tea.")
+    :late(by) => Caption("{time_text(by)} late", "{ride} Leave sooner, or bend a faster curve.")
+    :stopped(mishap) => mishap_caption(mishap)
+  }
+}
+
+fn mishap_caption(mishap: Mishap) -> Caption {
+  match mishap {
+    :stalled => Caption("Out of puff", "The sledge hadn't the speed to climb that.")
+    :grounded => Caption("Into the cork", "Keep the strip above the baseboard.")
+    :hit_wall => Caption("Mind the architecture", "Leave room for the sledge, and for your head.")
+    :fell_short => Caption("Short of the bank", "Take off more steeply, or lower the far side.")
+    :overshot => Caption("Over her head", "The sledge flew past the finish. Ease the last hump.")
+    :hit_door => Caption("Caught by the door", "Come at it another way, or at another moment.")
+  }
+}

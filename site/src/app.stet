@@ -1,15 +1,18 @@
+import widgets/tabs
+
 import ./controls { Controls }
 import ./game
+import ./shelf { Shelf }
 import ./stage { Stage }
 import ./words { caption_for }
 
 view Page() {
   <main class="light">
-    <header><h1>"Leave Last, " <em>"Arrive Together"</em></h1></header>
-    <div class="studio">
+    <header><h1>"Leave Last, " <em>"Arrive Together"</em></h1><Shelf/></header>
+    <tabs.Panel id="models" class="studio">
       <Stage/>
       <Caption/>
-    </div>
+    </tabs.Panel>
     <footer><Controls/></footer>
   </main>
 }

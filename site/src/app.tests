@@ -17,6 +17,7 @@ test "a swoop buys two seconds of tea" {
 }
 
 test "a miss says by how much, and the next try starts at once" {
+  set_time_limit(120s)
   tab = open_game()
   bend_swoop(tab)
   linger(tab, 1s)

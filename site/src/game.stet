@@ -4,18 +4,38 @@ import ./rules/models
 import ./rules/ramp { Ramp }
 import ./rules/ride { Ride }
 import ./rules/round { Round }
+import ./rules/run { Run, architects_tea, level_release }
+import ./rules/ticks { Ticks }
 import ./rules/vector { Vector }
 
 // A hidden tab gets no frames, so a long gap counts as a short one, and the round waits.
 const longest_frame = 250
 
-pub live model = models.all[0]
+pub var model_index = 0
 pub var bench = Bench(models.all[0], Ramp.straight())
 pub var round = Round()
 
+pub live model = models.all[@model_index]
 pub live planks = @model.planks(@bench.ramp)
 pub live ride = Ride.down(@model, @bench.ramp)
 pub live friend = Ride.of_friend(@model)
+
+// The run that this ramp would give with perfect timing.
+pub live forecast = Run.of(@model, @ride, level_release(@model, @ride) else likely_release())
+
+// A ramp that doesn't finish has no perfect release, so the architect's stands in for it.
+fn likely_release() -> Ticks {
+  if @ride.mishap is none { 0 } else { @par }
+}
+
+pub live par = architects_tea(@model)
+
+pub fn open(index: Int) {
+  if index == @model_index { return }
+  back_to_roof()
+  @model_index = index
+  @bench = Bench(@model, Ramp.straight())
+}
 
 task keep_time {
   run while @round.stage != :bending

@@ -55,3 +55,8 @@ pub fn linger(tab: BrowserTab, time: Duration) {
   wait(time)
   tab.click("Let go")
 }
+
+pub fn open_model(tab: BrowserTab, number: Int) {
+  tab.click(css("[role=tab]:nth-of-type({number})"))
+  wait(200ms)
+}

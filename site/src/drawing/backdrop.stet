@@ -9,6 +9,7 @@ import ./brush { Brush, outline, rectangle }
 import ./buildings { draw_box, draw_gable, draw_tree, draw_windows }
 import ./camera { behind }
 import ./colors
+import ./obstacles { draw_arch_under, draw_block, draw_drum, draw_water }
 import ./ramps { draw_friend_ramp }
 
 const baseboard = Block { left: -14.0, right: 116.0, bottom: -4.5, top: 0.0, material: :cork }
@@ -22,6 +23,7 @@ const wall_top = "#aec0bd"
 pub fn draw(brush: Brush, model: Model) {
   draw_studio(brush)
   draw_box(brush, baseboard, board_front, board_back)
+  for gap in model.gaps { draw_water(brush, gap, board_front, board_back) }
   draw_label(brush, model)
   draw_town(brush, model)
   draw_haze(brush)
@@ -31,10 +33,20 @@ pub fn draw(brush: Brush, model: Model) {
   tea_house = Block { left: span, right: span + 14.0, top: model.terrace }
   draw_building(brush, tower)
   draw_friend_ramp(brush, model)
+  draw_obstacles(brush, model)
   draw_building(brush, tea_house)
   draw_finish(brush, model.finish())
   draw_tree(brush, behind(Vector(-10.5, 0.0), -2.5), 7.0)
   draw_tree(brush, behind(Vector(112.5, 0.0), -2.5), 6.0)
+}
+
+fn draw_obstacles(brush: Brush, model: Model) {
+  for door in model.doors { draw_drum(brush, door) }
+  for block in model.blocks {
+    rests_on_drum = model.doors.any(door => block.left < door.hub.x < block.right)
+    if block.bottom > 0.0 and not rests_on_drum { draw_arch_under(brush, block) }
+    draw_block(brush, block)
+  }
 }
 
 fn draw_building(brush: Brush, block: Block) {
@@ -73,7 +85,7 @@ fn draw_sunlight(brush: Brush) {
 fn band(bottom: F64, top: F64) -> List<Vector> { rectangle(-far_away, bottom, far_away, top) }
 
 fn draw_label(brush: Brush, model: Model) {
-  brush.placed(behind(Vector(14.0, -2.25), board_front), 0.0, () => {
+  brush.placed(behind(Vector(3.0, -2.25), board_front), 0.0, () => {
     brush.shadowed(0.2, () => brush.fill(rectangle(-12.0, -1.3, 12.0, 1.3), colors.card))
     brush.write("{model.title}  ·  1 : 200", Vector {}, colors.ink, size: 1.6 / brush.pixel)
   })
@@ -85,15 +97,23 @@ fn draw_town(brush: Brush, model: Model) {
   var left = 2.0
   while left < span - 12.0 {
     house = Block { left, right: left + 7.0 + 5.0 * plan.float(), top: 6.0 + 11.0 * plan.float() }
-    draw_box(brush, house, 14.0, 19.0)
-    brush.faded(0.4, () => draw_windows(brush, house, 14.0))
-    if plan.below(3) > 0 { draw_gable(brush, house, 14.0, 19.0) }
-    left = house.right + 0.5
-    if plan.below(2) == 0 {
-      draw_tree(brush, behind(Vector(left + 3.5, 0.0), 12.5), 6.0 + 3.0 * plan.float())
+    if model.gaps.first_where(it => it.left < house.right and left < it.right) is some(gap) {
+      left = gap.right + 1.0
+    } else if plan.below(4) == 0 {
+      draw_tree(brush, behind(Vector(left + 3.5, 0.0), 13.0), 6.0 + 3.0 * plan.float())
       left += 6.0
+    } else {
+      draw_house(brush, house, has_gable: plan.below(3) > 0)
+      left = house.right + 0.5
     }
   }
+}
+
+fn draw_house(brush: Brush, house: Block, has_gable: Bool = false) {
+  (near, far) = (14.0, 19.0)
+  draw_box(brush, house, near, far)
+  brush.faded(0.5, () => draw_windows(brush, house, near))
+  if has_gable { draw_gable(brush, house, near, far) }
 }
 
 // A checkered line across the terrace, with bunting over it.

@@ -49,6 +49,12 @@ pub fn Brush.fill(self, points: [Vector], color: Str) {
   @pen.fill()
 }
 
+pub fn Brush.erase(self, points: [Vector]) {
+  @pen.global_composite_operation = :destination_out
+  @fill(points, "black")
+  @pen.global_composite_operation = :source_over
+}
+
 // Fills a shape with a color that changes from the height of its first point to that of its last.
 pub fn Brush.shade(self, points: [Vector], first: Str, last: Str) {
   blend = @pen.create_linear_gradient(0, points[0].y, 0, points[points.size - 1].y)

@@ -35,11 +35,16 @@ pub fn front_of(block: Block, depth: F64 = 0.0) -> List<Vector> {
   rectangle(block.left, block.bottom, block.right, block.top).map(corner => behind(corner, depth))
 }
 
+pub fn silhouette_of(block: Block, near: F64, far: F64) -> List<Vector> {
+  (front, back) = (front_of(block, depth: near), front_of(block, depth: far))
+  [front[0], front[1], back[1], back[2], back[3], front[3]]
+}
+
 // Draws a block that stands between two depths.
 pub fn draw_box(brush: Brush, block: Block, near: F64, far: F64) {
   (front, back) = (front_of(block, depth: near), front_of(block, depth: far))
   tones = tones_of(block.material)
-  silhouette = [front[0], front[1], back[1], back[2], back[3], front[3]]
+  silhouette = silhouette_of(block, near, far)
   brush.shadowed(1.6, () => brush.fill(silhouette, tones.top))
   brush.shade([front[1], back[1], back[2], front[2]], tones.side_foot, tones.side)
   brush.shade(front, tones.front_foot, tones.front)

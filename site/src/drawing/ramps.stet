@@ -23,12 +23,18 @@ pub fn draw_friend_ramp(brush: Brush, model: Model) {
   draw_wood(brush, [straight], friend_lane, "#e3ece6", colors.friend)
 }
 
-pub fn draw_player_ramp(brush: Brush, planks: [Plank]) {
-  for plank in planks {
+// There are stilts at even steps, and a pier on each side of a gap.
+pub fn draw_player_stilts(brush: Brush, planks: [Plank]) {
+  for i in 1..planks.size {
+    (plank, next) = (planks[i - 1], planks[i])
     x = (plank.to.x / stilt_spacing).floor() * stilt_spacing
-    if plank.from.x < x < 100.0 { draw_stilt(brush, plank.point_at(x), player_lane) }
+    if plank.from.x < x { draw_stilt(brush, plank.point_at(x), player_lane) }
+    if next.from == plank.to { continue }
+    for lip in [plank.to, next.from] { draw_stilt(brush, lip, player_lane) }
   }
+}
 
+pub fn draw_player_ramp(brush: Brush, planks: [Plank]) {
   var first = 0
   for i, plank in planks {
     if planks.get(i + 1)?.from == plank.to { continue }
@@ -41,7 +47,7 @@ fn draw_stilt(brush: Brush, top: Vector, lane: F64) {
   depth = lane + lane_width / 2.0
   foot = behind(Vector(top.x, 0.0), depth)
   brush.line([foot, foot + Vector(2.2, -0.35)], "rgb(70 40 10 / 0.16)", 0.35)
-  brush.line([foot, behind(top, depth)], "#c9a56d", 0.2)
+  brush.line([foot, behind(top, depth)], "#b98f55", 0.2)
 }
 
 // Draws one unbroken piece: its running surface, and then the edge that faces us.

@@ -61,3 +61,8 @@ pub fn level_release(model: Model, ride: Ride) -> Ticks? {
   if ride.mishap is not none { return none }
   Ticks.of(Ride.of_friend(model).ticks() - ride.ticks())
 }
+
+// The mark to aim for: what the architect's ramp earns when it comes in exactly level.
+pub fn architects_tea(model: Model) -> Ticks {
+  level_release(model, Ride.down(model, model.answer)) else panic("the answer doesn't finish")
+}

@@ -1,0 +1,59 @@
+// Pencil notes that appear while the strip is being bent. They show where a ride would leave the
+// wood or come to grief, but never how long it takes, which has to be found out by riding.
+import ../rules/model { Model }
+import ../rules/ramp { Ramp }
+import ../rules/ride { Ride }
+import ../rules/run { Run }
+import ../rules/strip { bend }
+import ../rules/vector { Vector }
+import ./brush { Brush }
+import ./colors
+
+pub fn draw_forecast(brush: Brush, model: Model, ride: Ride, run: Run) {
+  for tick in 0..=run.ticks by 4 {
+    pose = ride.poses[tick]
+    if pose.is_airborne { brush.disc(pose.at, 1.7 * brush.pixel, colors.ink) }
+  }
+
+  for door in model.doors {
+    passing = ride.poses.find_where(pose => pose.center().x >= door.hub.x) else continue
+    if ride.poses[run.ticks].center().x < door.hub.x - door.radius - 2.0 { continue }
+    leaf = door.leaf(run.release + min(passing, run.ticks))
+    brush.dashes([door.hub - leaf, door.hub + leaf], colors.ink, 2.0 * brush.pixel)
+  }
+
+  if run.verdict is :stopped(_) { draw_cross(brush, ride.poses[run.ticks].center()) }
+}
+
+fn draw_cross(brush: Brush, center: Vector) {
+  brush.disc(center, 10.0 * brush.pixel, colors.card)
+  for arm in [Vector(4.0, 4.0), Vector(4.0, -4.0)] {
+    reach = arm * brush.pixel
+    brush.line([center - reach, center + reach], colors.player, 2.5 * brush.pixel)
+  }
+}
+
+// The wood that was sawn out still shapes the strip, and can still be pinned.
+pub fn draw_offcuts(brush: Brush, model: Model, ramp: Ramp) {
+  for gap in model.gaps {
+    points = bend(model.start(), ramp, model.finish()).map(plank => plank.to)
+    offcut = points.filter(point => gap.left < point.x < gap.right)
+    brush.dashes(offcut, colors.wood_edge, brush.pixel)
+  }
+}
+
+// For someone who has yet to touch the strip.
+pub fn draw_first_hints(brush: Brush, model: Model) {
+  middle = (model.start() + model.finish()) / 2.0
+  tip = middle + Vector(-4.0, -7.0)
+  brush.line([middle + Vector(-0.4, -1.2), tip], colors.ink, 1.2 * brush.pixel)
+  brush.line([tip + Vector(0.1, 1.5), tip, tip + Vector(1.3, 0.7)], colors.ink, 1.2 * brush.pixel)
+  size = (2.0 / brush.pixel).clamp(12.0, 20.0)
+  brush.write("Pull your strip down, and pin it", tip - Vector(4.0, 2.0), colors.ink, size: size)
+  brush.write(
+    "Aim it with the brass knob",
+    tip - Vector(4.0, 2.0 + 1.3 * size * brush.pixel),
+    colors.ink,
+    size: size,
+  )
+}

@@ -1,0 +1,71 @@
+// What's kept about one model. An attempt is only its ramp and its release, since the rest of the
+// run can always be worked out again.
+import json { Json }
+
+import ./ramp { Ramp }
+import ./run { Run }
+import ./ticks { Ticks }
+
+const max_recent = 4
+
+// The number belongs to the ramp, and stays the same when that's ridden again.
+pub data Attempt { number: Size, ramp: Ramp, release: Ticks }
+pub Attempt is Json
+
+pub type Notebook {
+  pub draft: Ramp = Ramp.straight(),
+  pub readonly recent: List<Attempt> = [],
+  pub readonly best: Attempt? = none,
+}
+  claim @recent.size <= max_recent
+
+pub Notebook is Json
+
+pub fn Notebook.new() -> Notebook { Notebook {} }
+
+pub fn Notebook.best_tea(self) -> Ticks? { @best?.release }
+
+// One attempt for each ramp, oldest first. The best one's ramp is there however old it is.
+pub fn Notebook.attempts(self) -> List<Attempt> {
+  claim if @best is some(best) {
+    any attempt in result { attempt.ramp == best.ramp }
+  }
+
+  var kept = @recent
+  if @best is some(best) and not kept.any(it => it.ramp == best.ramp) { kept.insert(0, best) }
+  kept
+}
+
+pub fn Notebook.record(edit self, ramp: Ramp, run: Run) {
+  spec is_record = run.verdict == :together and run.release > (old @best_tea() else -1)
+  claim if is_record { @best_tea() == run.release and @best?.ramp == ramp }
+  claim if not is_record { @best == old @best }
+
+  // No try, however bad, costs the player their score.
+  claim if old @best_tea() is some(before) { @best_tea() is some(after) and after >= before }
+
+  attempt = Attempt { number: @number_for(ramp), ramp, release: run.release }
+  if run.tea() is some(tea) and tea > (@best_tea() else -1) { @best = attempt }
+
+  // Practicing the timing on one ramp mustn't crowd out the others.
+  @recent.retain(it => it.ramp != ramp)
+  if @recent.size == max_recent { _ = @recent.remove(0) }
+  @recent.push(attempt)
+}
+
+fn Notebook.number_for(self, ramp: Ramp) -> Size {
+  if @attempts().first_where(it => it.ramp == ramp) is some(same) { return same.number }
+  (@attempts().map(it => it.number).max() else 0) + 1
+}
+
+pub fn two_cup_mark(architects_tea: Ticks) -> Int { architects_tea * 4 / 5 }
+
+// Any meeting earns a cup, and matching the architect earns three.
+pub fn cups(tea: Ticks?, architects_tea: Ticks) -> Int {
+  claim (result == 0) == (tea is none)
+  claim (result == 3) == (tea is some(ticks) and ticks >= architects_tea)
+
+  lingered = tea else return 0
+  if lingered >= architects_tea { return 3 }
+  if lingered >= two_cup_mark(architects_tea) { 2 } else { 1 }
+}

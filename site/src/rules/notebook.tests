@@ -1,0 +1,22 @@
+fn dip(depth: Int) -> Ramp { Ramp.through(none, [(500, depth)]) }
+
+fn meeting(release: Ticks) -> Run { Run { release, ticks: 600, verdict: :together } }
+fn miss(release: Ticks) -> Run { Run { release, ticks: 600, verdict: :late(50) } }
+
+test "only a longer tea that ends in a meeting is a new best" {
+  var notebook = Notebook()
+  notebook.record(dip(100), miss(900))
+  expect notebook.best_tea() is none
+  for run in [meeting(0), meeting(200), meeting(150), miss(300)] { notebook.record(dip(100), run) }
+  expect notebook.best_tea() == 200
+}
+
+test "the last four ramps are kept, and the best, and a ramp that's ridden again keeps its number" {
+  var notebook = Notebook()
+  notebook.record(dip(100), meeting(200))
+  for depth in [102, 103, 104, 105, 106, 104, 104] { notebook.record(dip(depth), miss(300)) }
+  expect notebook.attempts().map(it => it.number) == [1, 3, 5, 6, 4]
+}
+
+expect cups(none, 200) == 0 and cups(0, 200) == 1 and cups(159, 200) == 1
+expect cups(160, 200) == 2 and cups(199, 200) == 2 and cups(200, 200) == 3

@@ -1,0 +1,36 @@
+// The path of an old attempt, with a bead for each half second after it was let go.
+import ./model { Model }
+import ./notebook { Attempt }
+import ./ramp { Ramp }
+import ./ride { Ride }
+import ./run { Run }
+import ./ticks { Ticks }
+import ./vector { Vector }
+
+pub const ticks_per_bead = 50
+
+// The path has a point for every tick.
+pub data Thread { key number: Size, ramp: Ramp, run: Run, path: List<Vector> }
+
+pub fn Thread.of(model: Model, attempt: Attempt) -> Thread {
+  ride = Ride.down(model, attempt.ramp)
+  run = Run.of(model, ride, attempt.release)
+  path = ride.poses[..run.ticks + 1].map(pose => pose.at)
+  Thread { number: attempt.number, ramp: attempt.ramp, run, path }
+}
+
+// This is none if the sledge didn't get to the finish.
+pub fn Thread.ride_time(self) -> Ticks? {
+  if @run.verdict is :stopped(_) { none } else { @run.ticks }
+}
+
+pub fn beads_along(path: [Vector]) -> List<Vector> {
+  List.filled_by((path.size - 1) / ticks_per_bead, i => path[(i + 1) * ticks_per_bead])
+}
+
+// The fastest thread before the latest one, which the latest is measured against.
+pub fn rival_of(threads: [Thread]) -> Thread? {
+  if threads.is_empty() { return none }
+  finished = threads[..threads.size - 1].filter(it => it.ride_time() is not none)
+  finished.min_by(it => it.run.ticks)
+}

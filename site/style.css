@@ -64,3 +64,21 @@ main > footer { display: grid; gap: 0.4rem; padding: 0 1.5rem 0.75rem; }
   font: italic 1.3rem var(--font-heading);
   touch-action: manipulation;
 }
+
+.spools {
+  display: flex;
+  flex: 1 1 20rem;
+  align-items: center;
+  gap: 0.15rem;
+  min-height: 2.25rem;
+  margin: 0;
+  padding: 0;
+  overflow-x: auto;
+  scrollbar-width: thin;
+  font-size: 0.85rem;
+  white-space: nowrap;
+}
+
+.spools li { display: flex; align-items: center; gap: 0.4rem; margin: 0; }
+.spools .hers { margin-right: 0.6rem; }
+.bead { flex: none; width: 0.7rem; height: 0.7rem; border-radius: 50%; background: var(--friend); }

@@ -5,6 +5,7 @@ import ./game
 import ./rules/ramp { Ramp }
 import ./rules/round { Stage }
 import ./rules/ticks { time_text }
+import ./spools { Spools }
 
 table go_label(stage: Stage) -> Str {
   :bending   => "Send her off"
@@ -14,8 +15,8 @@ table go_label(stage: Stage) -> Str {
 }
 
 pub view Controls() {
+  <div class="controls"><Spools/><Tools/></div>
   <div class="controls">
-    <Tools/>
     <p class="tea">"Tea " <strong role="timer">{time_text(game.round.lingered())}</strong></p>
     <div class="row play">
       <button class="ghost" disabled={game.round.stage == :bending} on.click={game.back_to_roof()}>

@@ -1,21 +1,32 @@
 // The state of play, and all that can be done to it.
+import storage
+
 import ./rules/bench { Bench, Tool }
+import ./rules/model { Model }
 import ./rules/models
-import ./rules/ramp { Ramp }
+import ./rules/notebook { Notebook }
 import ./rules/ride { Ride }
 import ./rules/round { Round }
 import ./rules/run { Run, architects_tea, level_release }
+import ./rules/thread { Thread }
 import ./rules/ticks { Ticks }
 import ./rules/vector { Vector }
 
 // A hidden tab gets no frames, so a long gap counts as a short one, and the round waits.
 const longest_frame = 250
 
-pub var model_index = 0
-pub var bench = Bench(models.all[0], Ramp.straight())
+live notebooks = storage.slot("notebooks", Map<Text, Notebook>())
+live last_opened = storage.slot("model", "")
+
+pub var model_index = models.all.find_where(it => it.id == @last_opened.value) else 0
+pub live model = models.all[@model_index]
+pub live notebook = notebook_of(@model)
+
+pub var bench = Bench(@model, @notebook.draft)
 pub var round = Round()
 
-pub live model = models.all[@model_index]
+live attempts = @notebook.attempts()
+pub live threads = @attempts.map(attempt => Thread.of(@model, attempt))
 pub live planks = @model.planks(@bench.ramp)
 pub live ride = Ride.down(@model, @bench.ramp)
 pub live friend = Ride.of_friend(@model)
@@ -30,11 +41,15 @@ fn likely_release() -> Ticks {
 
 pub live par = architects_tea(@model)
 
+pub fn notebook_of(which: Model) -> Notebook { @notebooks.value.get(which.id) else Notebook() }
+
 pub fn open(index: Int) {
   if index == @model_index { return }
+  drop()
   back_to_roof()
   @model_index = index
-  @bench = Bench(@model, Ramp.straight())
+  @bench = Bench(@model, @notebook.draft)
+  @last_opened.set(@model.id)
 }
 
 task keep_time {
@@ -45,8 +60,19 @@ task keep_time {
     now = (await Window.next_frame()).floor()
     elapsed = u16((now - last_frame).to_int_clamped(0, longest_frame))
     last_frame = now
-    _ = @round.advance(elapsed, @friend.ticks())
+    if @round.advance(elapsed, @friend.ticks()) is some(ended) { record(ended) }
   }
+}
+
+fn record(ended: Run) {
+  (id, ramp) = (@model.id, @bench.ramp)
+  @notebooks.change(all => all.get_or_insert(id, Notebook()).record(ramp, ended))
+}
+
+fn save_draft() {
+  (id, ramp) = (@model.id, @bench.ramp)
+  if ramp == @notebook.draft { return }
+  @notebooks.change(all => all.get_or_insert(id, Notebook()).draft = ramp)
 }
 
 // The one button: it sends her off, and then lets go.
@@ -69,11 +95,16 @@ pub fn grab(point: Vector, reach: F64) {
 }
 
 pub fn drag(point: Vector) { @bench.drag(point) }
-pub fn drop() { @bench.drop() }
 pub fn cancel_drag() { @bench.cancel() }
+
+pub fn drop() {
+  @bench.drop()
+  save_draft()
+}
 
 pub fn apply(tool: Tool) {
   if @round.is_under_way() { return }
   back_to_roof()
   @bench.apply(tool)
+  save_draft()
 }

@@ -1,13 +1,18 @@
 // Paints all that moves, from back to front.
 import ./drawing/brush { Brush }
+import ./drawing/camera { behind }
+import ./drawing/colors
 import ./drawing/handles { draw_ghost_pin, draw_handles, draw_pressed_pins }
 import ./drawing/obstacles { draw_door, uncover_block }
 import ./drawing/pencil { draw_first_hints, draw_forecast, draw_offcuts }
-import ./drawing/ramps { draw_player_ramp, draw_player_stilts }
+import ./drawing/ramps { draw_player_ramp, draw_player_stilts, friend_lane }
 import ./drawing/sledges { draw_friend, draw_player }
+import ./drawing/threads { draw_bead, draw_ghost, draw_numbered_thread, draw_thread, draw_ties }
 import ./game
 import ./rules/ramp { Ramp }
+import ./rules/thread { beads_along, rival_of }
 import ./rules/vector { Vector }
+import ./spools
 
 // The seconds only animate steam and scarves. The sledges go by the round's own clock.
 pub fn draw(brush: Brush, new_pin: Vector?, seconds: F64) {
@@ -16,6 +21,7 @@ pub fn draw(brush: Brush, new_pin: Vector?, seconds: F64) {
   for block in game.model.blocks { uncover_block(brush, block) }
   draw_player_ramp(brush, game.planks)
   for door in game.model.doors { draw_door(brush, door, door_clock()) }
+  if game.round.is_under_way() { draw_race(brush) } else { draw_study(brush) }
   if game.round.stage == :bending { draw_notes(brush) }
   if game.round.is_under_way() {
     draw_pressed_pins(brush, game.bench)
@@ -25,6 +31,37 @@ pub fn draw(brush: Brush, new_pin: Vector?, seconds: F64) {
   }
 
   draw_player(brush, game.model, game.ride, game.round, seconds)
+}
+
+// The old threads fade back, and the sledge drops new beads as it goes.
+fn draw_race(brush: Brush) {
+  brush.faded(0.3, () => {
+    for thread in game.threads { draw_thread(brush, thread) }
+  })
+
+  run = game.round.run() else return
+  tick = min(game.round.clock() - run.release, run.ticks)
+  for thread in game.threads { draw_ghost(brush, thread, tick) }
+  for bead in beads_along(game.ride.path()[..tick + 1]) { draw_bead(brush, bead, 0.38, colors.ink) }
+}
+
+// The latest thread is tied to the one that's pointed at, or to the fastest other, or to hers.
+fn draw_study(brush: Brush) {
+  latest = game.threads.last() else return
+  picked = game.threads.first_where(it => spools.picked == it.number)
+  rival = if picked is none { rival_of(game.threads) } else { picked }
+  brush.faded(0.45, () => {
+    for thread in game.threads { draw_thread(brush, thread) }
+  })
+
+  if rival is some(other) {
+    draw_ties(brush, latest.path, other.path, Vector {})
+    draw_numbered_thread(brush, other)
+  } else {
+    draw_ties(brush, latest.path, game.friend.path(), behind(Vector {}, friend_lane))
+  }
+
+  draw_numbered_thread(brush, latest)
 }
 
 fn draw_notes(brush: Brush) {

@@ -1,10 +1,13 @@
 // The two strips of wood, each in its own lane.
 import ../rules/model { Model }
+import ../rules/ride { Ride }
 import ../rules/strip { Plank }
+import ../rules/thread { beads_along }
 import ../rules/vector { Vector }
 import ./brush { Brush }
 import ./camera { behind }
 import ./colors
+import ./threads { draw_bead }
 
 // These are the depths of the lanes' front edges.
 pub const player_lane = 0.0
@@ -21,6 +24,9 @@ pub fn draw_friend_ramp(brush: Brush, model: Model) {
   })
 
   draw_wood(brush, [straight], friend_lane, "#e3ece6", colors.friend)
+  for bead in beads_along(Ride.of_friend(model).path()) {
+    draw_bead(brush, behind(bead, friend_lane), 0.38, colors.friend)
+  }
 }
 
 // There are stilts at even steps, and a pier on each side of a gap.

@@ -41,6 +41,7 @@ pub fn Ride.of_friend(model: Model) -> Ride {
 }
 
 pub fn Ride.ticks(self) -> Ticks { @poses.size - 1 }
+pub fn Ride.path(self) -> List<Vector> { @poses.map(pose => pose.at) }
 
 fn poses_along(descent: Descent) -> List<Pose> {
   claim 1 <= result.size <= longest + 1

@@ -15,7 +15,7 @@ pub data Thread { key number: Size, ramp: Ramp, run: Run, path: List<Vector> }
 pub fn Thread.of(model: Model, attempt: Attempt) -> Thread {
   ride = Ride.down(model, attempt.ramp)
   run = Run.of(model, ride, attempt.release)
-  path = ride.poses[..run.ticks + 1].map(pose => pose.at)
+  path = ride.path()[..run.ticks + 1]
   Thread { number: attempt.number, ramp: attempt.ramp, run, path }
 }
 

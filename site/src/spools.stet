@@ -1,0 +1,32 @@
+// The list of threads. Pointing at one picks it out, and pressing it bends the strip to match.
+import ./drawing/threads { hue_of }
+import ./game
+import ./rules/thread { Thread }
+import ./rules/ticks { time_text }
+
+// The number of the thread that's being pointed at.
+pub var picked: Size? = none
+
+pub view Spools() {
+  <ul class="spools" aria-label="Ride times">
+    <li class="hers"><span class="bead"></span>"Her ride {time_text(game.friend.ticks())}"</li>
+    for thread in game.threads.sorted_by(it => it.number) { <Spool thread={thread}/> }
+  </ul>
+}
+
+view Spool(thread: Thread) {
+  <li on.pointerenter={@picked = thread.number} on.pointerleave={@picked = none}>
+    <button
+      class="ghost small"
+      aria-pressed={game.bench.ramp == thread.ramp}
+      disabled={game.round.is_under_way()}
+      data-tip="Bend the strip like this again"
+      on.click={game.apply(:replace(thread.ramp))}
+    >
+      <span class="bead" style.background-color="hsl({hue_of(thread.number)} 60% 36%)"></span>
+      "No. {thread.number}: "
+      if thread.ride_time() is some(ticks) { {time_text(ticks)} } else { "spilled" }
+      if game.notebook.best?.ramp == thread.ramp { " ★" }
+    </button>
+  </li>
+}

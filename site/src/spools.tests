@@ -1,0 +1,66 @@
+import test_tabs { BrowserTab, TestColor, css, wait }
+
+import ./player { bend_swoop, color_at, headline, linger, open_game, open_model, pull, strip_label }
+
+with test_tabs
+
+// This is hsl(277 60% 36%).
+const first_thread = TestColor { r: 105, g: 37, b: 147, a: 255 }
+
+fn listed(tab: BrowserTab) -> List<Text> { tab.texts(css(".spools li")) }
+
+test "old attempts stay as beaded threads, outlast a reload, and can be bent again" {
+  set_time_limit(120s)
+  tab = open_game()
+  expect listed(tab) == ["Her ride 8.00 s"]
+  linger(tab, 200ms)
+  wait(8200ms)
+  bend_swoop(tab)
+  linger(tab, 0s)
+  wait(6s)
+  tab.reload()
+  wait(200ms)
+  expect listed(tab) == ["Her ride 8.00 s", "No. 1: 8.00 s ★", "No. 2: 5.84 s"]
+
+  // After 5.5 s, the first sledge had gone 50.26 m down the straight strip.
+  expect color_at(tab, (47.29, 30.98)) == first_thread
+  expect color_at(tab, (45.0, 32.3)).a == 0
+  expect strip_label(tab) == "Your strip, aimed 82° down, with 1 pin"
+  tab.click("No. 1: 8.00 s ★")
+  expect strip_label(tab) == "Your strip, aimed 20° down, with 0 pins"
+}
+
+test "each model has its own strip and threads, and a ride that's called off leaves none" {
+  tab = open_game()
+  linger(tab, 200ms)
+  tab.click("Back to the roof")
+  pull(tab, (50.0, 30.0), (30.0, 53.0))
+  linger(tab, 200ms)
+  wait(200ms)
+  expect headline(tab) == "Out of puff"
+  open_model(tab, 2)
+  tab.reload()
+  expect listed(tab) == ["Her ride 12.19 s"] and strip_label(tab).ends_with("0 pins")
+  open_model(tab, 1)
+  expect listed(tab) == ["Her ride 8.00 s", "No. 1: spilled"]
+    and strip_label(tab).ends_with("1 pin")
+}
+
+test "two tabs that ride at once both keep their threads" {
+  set_time_limit(120s)
+  (first, second) = (open_game(), open_game())
+  bend_swoop(second)
+  linger(first, 400ms)
+  linger(second, 400ms)
+  wait(8s)
+  expect listed(first) == ["Her ride 8.00 s", "No. 1: 5.84 s", "No. 2: 8.00 s"]
+  expect listed(second) == listed(first)
+}
+
+test "the game opens afresh if what's saved can't be read" {
+  tab = open_game()
+  tab.store(:local, "notebooks", `{"open-slope":{"draft":{"pins":[{"x":-5,"y":9000}]}}}`)
+  tab.store(:local, "model", `"demolished"`)
+  tab.reload()
+  expect headline(tab) == "The Open Slope" and strip_label(tab).ends_with("0 pins")
+}

@@ -54,7 +54,6 @@ h1 em { color: var(--friend); }
 main > footer { display: grid; gap: 0.4rem; padding: 0 1.5rem 0.75rem; }
 .controls { display: flex; flex-wrap: wrap; align-items: center; gap: 0.5rem 1.5rem; }
 .controls .row { --gap: 0.15rem; }
-.tea { flex: 1; }
 
 #go {
   width: 10rem;
@@ -82,3 +81,51 @@ main > footer { display: grid; gap: 0.4rem; padding: 0 1.5rem 0.75rem; }
 .spools li { display: flex; align-items: center; gap: 0.4rem; margin: 0; }
 .spools .hers { margin-right: 0.6rem; }
 .bead { flex: none; width: 0.7rem; height: 0.7rem; border-radius: 50%; background: var(--friend); }
+
+.shelf { gap: 0.15rem; margin: 0; border: 0; box-shadow: none; }
+.shelf [role="tab"] { height: auto; padding: 0.15rem 0.45rem 0.3rem; }
+.model { display: grid; justify-items: center; font: 1.05rem / 1.2 var(--font-heading); }
+
+.cups, .cups span { display: flex; }
+.cups svg { width: 0.8rem; height: 0.8rem; color: #bdb5a5; }
+.cups .earned svg { color: #7d4516; fill: #d99a4e; }
+
+.tea { display: grid; width: 5.5rem; margin: 0; font: italic 1rem / 1.1 var(--font-heading); }
+.tea strong { font-size: 1.8rem; font-weight: 400; font-variant-numeric: tabular-nums; white-space: nowrap; }
+.tea small { color: var(--faint-ink); font-size: 0.95rem; }
+
+.gauge {
+  position: relative;
+  flex: 1 1 10rem;
+  height: 0.9rem;
+  border-radius: 0.45rem;
+  background: #fffdf8;
+  box-shadow: inset 0 1px 3px rgb(70 50 20 / 0.3);
+  font: italic 0.85rem / 1 var(--font-heading);
+  white-space: nowrap;
+}
+
+.poured { height: 100%; border-radius: 0.45rem 0 0 0.45rem; background: linear-gradient(#d99a4e, #a85f20); }
+
+.band {
+  position: absolute;
+  inset-block: -0.2rem;
+  border: 1px dashed;
+  border-radius: 0.2rem;
+  color: var(--faint-ink);
+}
+
+.band.current { border: 2px solid; background: rgb(23 112 124 / 0.18); color: var(--friend); }
+.band span { position: absolute; bottom: calc(100% + 0.2rem); left: 50%; translate: -50%; }
+
+.mark {
+  position: absolute;
+  top: 100%;
+  display: flex;
+  gap: 0.25rem;
+  padding: 0.4rem 0 0 0.2rem;
+  border-left: 1px solid;
+  color: var(--faint-ink);
+}
+
+.caption button { margin-top: 0.4rem; border-radius: 1rem; font-family: var(--font-sans); pointer-events: auto; }

@@ -2,6 +2,7 @@ import widgets/tabs
 
 import ./controls { Controls }
 import ./game
+import ./rules/models
 import ./shelf { Shelf }
 import ./stage { Stage }
 import ./words { caption_for }
@@ -23,5 +24,10 @@ view Caption() {
   <div class="caption" role="status">
     <h2>{@caption.headline}</h2>
     <p>{@caption.detail}</p>
+    if game.round.has_met() and models.all.get(game.model_index + 1) is some(next) {
+      <button class="small" on.click={game.open(game.model_index + 1)}>
+        "On to {next.title} →"
+      </button>
+    }
   </div>
 }

@@ -2,9 +2,9 @@
 import icons { Icon }
 
 import ./game
+import ./gauge { Gauge }
 import ./rules/ramp { Ramp }
 import ./rules/round { Stage }
-import ./rules/ticks { time_text }
 import ./spools { Spools }
 
 table go_label(stage: Stage) -> Str {
@@ -17,7 +17,7 @@ table go_label(stage: Stage) -> Str {
 pub view Controls() {
   <div class="controls"><Spools/><Tools/></div>
   <div class="controls">
-    <p class="tea">"Tea " <strong role="timer">{time_text(game.round.lingered())}</strong></p>
+    <Gauge/>
     <div class="row play">
       <button class="ghost" disabled={game.round.stage == :bending} on.click={game.back_to_roof()}>
         <Icon name={icons.rotate_ccw}/>"Back to the roof"

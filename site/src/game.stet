@@ -15,11 +15,15 @@ import ./rules/vector { Vector }
 // A hidden tab gets no frames, so a long gap counts as a short one, and the round waits.
 const longest_frame = 250
 
+// The architect's score on each model, which is worked out as the page is built.
+pub const pars: List<Ticks> = models.all.map(architects_tea)
+
 live notebooks = storage.slot("notebooks", Map<Text, Notebook>())
 live last_opened = storage.slot("model", "")
 
 pub var model_index = models.all.find_where(it => it.id == @last_opened.value) else 0
 pub live model = models.all[@model_index]
+pub live par = pars[@model_index]
 pub live notebook = notebook_of(@model)
 
 pub var bench = Bench(@model, @notebook.draft)
@@ -38,8 +42,6 @@ pub live forecast = Run.of(@model, @ride, level_release(@model, @ride) else like
 fn likely_release() -> Ticks {
   if @ride.mishap is none { 0 } else { @par }
 }
-
-pub live par = architects_tea(@model)
 
 pub fn notebook_of(which: Model) -> Notebook { @notebooks.value.get(which.id) else Notebook() }
 

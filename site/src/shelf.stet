@@ -1,8 +1,10 @@
-// The row of models to choose from.
+// The row of models to choose from, and the cups that each has earned.
+import icons { Icon }
 import widgets/tabs
 
 import ./game
 import ./rules/models
+import ./rules/notebook { cups }
 
 pub view Shelf() {
   <tabs.Tabs
@@ -14,7 +16,20 @@ pub view Shelf() {
     on.select={game.open(value)}
   >
     view label(index) {
-      <span>"{index + 1}"<span class="sr-only">". {models.all[index].title}"</span></span>
+      model = models.all[index]
+      <span class="model" data-tip={model.title}>
+        "{index + 1}"
+        <span class="sr-only">{model.title}</span>
+        <Cups earned={cups(game.notebook_of(model).best_tea(), game.pars[index])} shown={3}/>
+      </span>
     }
   </tabs.Tabs>
+}
+
+pub view Cups(earned: Int, shown: Int) {
+  <span class="cups" role="img" aria-label={earned.with_noun("cup", "cups")}>
+    for cup in 1..=shown {
+      <span class.earned={cup <= earned}><Icon name={icons.coffee}/></span>
+    }
+  </span>
 }

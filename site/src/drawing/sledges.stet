@@ -18,8 +18,7 @@ const braking_distance = 8.5
 
 pub fn draw_friend(brush: Brush, model: Model, ride: Ride, round: Round, seconds: F64) {
   pose = pose_at(model, ride, round.clock())
-  has_company = round.stage is :finished(run) and run.verdict == :together
-  sip: F64? = if has_company and pose.speed < 3.0 { sip_at(seconds) } else { none }
+  sip: F64? = if round.has_met() and pose.speed < 3.0 { sip_at(seconds) } else { none }
   draw_on_lane(brush, pose, friend_lane, Figure {
     color: colors.friend,
     speed: pose.speed,
@@ -46,10 +45,9 @@ pub fn draw_player(brush: Brush, model: Model, ride: Ride, round: Round, seconds
   }
 
   pose = pose_at(model, ride, tick)
-  has_met = run.verdict == :together and since_end >= 0.0
-  sip: F64? = if has_met and pose.speed < 3.0 { sip_at(seconds) } else { none }
+  sip: F64? = if round.has_met() and pose.speed < 3.0 { sip_at(seconds) } else { none }
   draw_on_lane(brush, pose, player_lane, Figure { ..figure, speed: pose.speed, sip })
-  if has_met { draw_confetti(brush, behind(model.finish(), 5.0), since_end) }
+  if round.has_met() { draw_confetti(brush, behind(model.finish(), 5.0), since_end) }
 }
 
 fn draw_on_lane(brush: Brush, pose: Pose, lane: F64, figure: Figure) {

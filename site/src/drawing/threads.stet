@@ -7,8 +7,10 @@ import ./colors
 const ahead = "#1d8a3e"
 const trailing = "#d1302a"
 
-// Stepping by the golden angle keeps neighboring threads far apart in color.
-pub fn hue_of(number: Size) -> Int { (140 + number % 360 * 137) % 360 }
+// These keep clear of the wood, the brass and the friend's teal.
+const hues = [0, 277, 212, 328, 110, 243]
+
+pub fn hue_of(number: Size) -> Int { hues[number % hues.size] }
 
 fn color_of(thread: Thread) -> Text { "hsl({hue_of(thread.number)} 60% 36%)" }
 

@@ -18,6 +18,7 @@ pub fn Round.pushed_off() -> Round { Round { stage: :sipping } }
 
 pub fn Round.clock(self) -> Size { @milliseconds / 10 }
 pub fn Round.is_under_way(self) -> Bool { @stage is :sipping | :riding(_) }
+pub fn Round.has_met(self) -> Bool { @stage is :finished(ended) and ended.verdict == :together }
 
 pub fn Round.run(self) -> Run? {
   match @stage {

@@ -1,0 +1,39 @@
+import test_tabs { BrowserTab, css, wait }
+
+import ./player { bend_swoop, headline, linger, open_game }
+
+with test_tabs
+
+// On the first model, a full gauge is the architect's 2.16 s and one more.
+fn covers(tab: BrowserTab, part: Str, from: F64, to: F64) -> Bool {
+  (whole, box) = (tab.bounding_box(css(".gauge")), tab.bounding_box(css(part)))
+  scale = 3.16 / whole.width
+  ((box.x - whole.x) * scale).is_near(from, 0.01) and (box.width * scale).is_near(to - from, 0.01)
+}
+
+fn cups_earned(tab: BrowserTab) -> Text { tab.name_of(css("[aria-selected=true] .cups")) }
+
+test "the gauge shows when to let go, once the ramp has been ridden" {
+  set_time_limit(120s)
+  tab = open_game()
+  bend_swoop(tab)
+  expect tab.texts(css(".mark")) == ["1.72 s", "2.16 s"] and tab.count(css(".band")) == 0
+  linger(tab, 1s)
+  wait(6s)
+  expect covers(tab, ".poured", 0.0, 1.0) and covers(tab, ".band", 1.96, 2.36)
+  expect tab.texts(css(".band")) == ["let go here"]
+  expect cups_earned(tab) == "0 cups" and tab.texts(css(".tea small")) == ["of tea"]
+  tab.click("Straighten")
+  expect tab.texts(css(".band")) == ["for No. 1"] and covers(tab, ".band", 1.96, 2.36)
+}
+
+test "a meeting sets the best score, earns cups and leads on to the next model" {
+  set_time_limit(120s)
+  tab = open_game()
+  bend_swoop(tab)
+  linger(tab, 2s)
+  wait(6s)
+  expect cups_earned(tab) == "2 cups" and tab.texts(css(".tea small")) == ["best 2.00 s"]
+  tab.click("On to The High Terrace →")
+  expect headline(tab) == "The High Terrace" and cups_earned(tab) == "0 cups"
+}

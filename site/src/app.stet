@@ -5,7 +5,7 @@ import ./game
 import ./rules/models
 import ./shelf { Shelf }
 import ./stage { Stage }
-import ./words { caption_for }
+import ./words { answer_caption, caption_for }
 
 view Page() {
   <main class="light">
@@ -19,7 +19,10 @@ view Page() {
 }
 
 view Caption() {
-  live caption = caption_for(game.model, game.round.stage)
+  live caption = match game.round.stage {
+    :bending if game.shows_answer => answer_caption(game.model)
+    else => caption_for(game.model, game.round.stage)
+  }
 
   <div class="caption" role="status">
     <h2>{@caption.headline}</h2>

@@ -28,6 +28,10 @@ pub live notebook = notebook_of(@model)
 
 pub var bench = Bench(@model, @notebook.draft)
 pub var round = Round()
+pub var shows_answer = false
+
+// The surprise is kept until the player has had a try of their own.
+pub live may_see_answer = not @attempts.is_empty()
 
 live attempts = @notebook.attempts()
 pub live threads = @attempts.map(attempt => Thread.of(@model, attempt))
@@ -50,6 +54,7 @@ pub fn open(index: Int) {
   drop()
   back_to_roof()
   @model_index = index
+  @shows_answer = false
   @bench = Bench(@model, @notebook.draft)
   @last_opened.set(@model.id)
 }
@@ -109,4 +114,10 @@ pub fn apply(tool: Tool) {
   back_to_roof()
   @bench.apply(tool)
   save_draft()
+}
+
+pub fn toggle_answer() {
+  if @round.is_under_way() or not @may_see_answer { return }
+  back_to_roof()
+  @shows_answer = not @shows_answer
 }

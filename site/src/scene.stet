@@ -1,4 +1,5 @@
 // Paints all that moves, from back to front.
+import ./drawing/answer { draw_answer }
 import ./drawing/brush { Brush }
 import ./drawing/camera { behind }
 import ./drawing/colors
@@ -14,7 +15,8 @@ import ./rules/thread { beads_along, rival_of }
 import ./rules/vector { Vector }
 import ./spools
 
-// The seconds only animate steam and scarves. The sledges go by the round's own clock.
+// The seconds only animate the steam, the scarves and the wheel. The sledges go by the round's own
+// clock.
 pub fn draw(brush: Brush, new_pin: Vector?, seconds: F64) {
   draw_friend(brush, game.model, game.friend, game.round, seconds)
   draw_player_stilts(brush, game.planks)
@@ -22,7 +24,7 @@ pub fn draw(brush: Brush, new_pin: Vector?, seconds: F64) {
   draw_player_ramp(brush, game.planks)
   for door in game.model.doors { draw_door(brush, door, door_clock()) }
   if game.round.is_under_way() { draw_race(brush) } else { draw_study(brush) }
-  if game.round.stage == :bending { draw_notes(brush) }
+  if game.round.stage == :bending { draw_notes(brush, seconds) }
   if game.round.is_under_way() {
     draw_pressed_pins(brush, game.bench)
   } else {
@@ -64,7 +66,8 @@ fn draw_study(brush: Brush) {
   draw_numbered_thread(brush, latest)
 }
 
-fn draw_notes(brush: Brush) {
+fn draw_notes(brush: Brush, seconds: F64) {
+  if game.shows_answer { draw_answer(brush, game.model, seconds) }
   draw_offcuts(brush, game.model, game.bench.ramp)
   draw_forecast(brush, game.model, game.ride, game.forecast)
   if game.model_index == 0 and game.bench.ramp == Ramp.straight() {

@@ -1,6 +1,6 @@
 // What the page says at each stage of a round.
 import ./rules/model { Model }
-import ./rules/ride { Mishap }
+import ./rules/ride { Mishap, Ride }
 import ./rules/round { Stage }
 import ./rules/run { Run }
 import ./rules/ticks { time_text }
@@ -18,6 +18,15 @@ pub fn caption_for(model: Model, stage: Stage) -> Caption {
     :never_left =>
       Caption("The tea went cold", "She's at the bottom, and you're still on the roof.")
   }
+}
+
+pub fn answer_caption(model: Model) -> Caption {
+  ride = time_text(Ride.down(model, model.answer).ticks())
+  if model.is_open_slope() {
+    return Caption("The cycloid", "A rolling wheel draws the fastest way down there is: {ride}.")
+  }
+
+  Caption("The architect's line", "It takes {ride}. There may be a faster one.")
 }
 
 fn verdict_caption(run: Run) -> Caption {

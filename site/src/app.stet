@@ -1,20 +1,28 @@
 import widgets/tabs
+import widgets/tooltips
 
 import ./controls { Controls }
 import ./game
+import ./help { Help }
+import ./keys
 import ./rules/models
 import ./shelf { Shelf }
 import ./stage { Stage }
 import ./words { answer_caption, caption_for }
 
 view Page() {
-  <main class="light">
-    <header><h1>"Leave Last, " <em>"Arrive Together"</em></h1><Shelf/></header>
+  <main class="light" on.keydown={keys.press(event)}>
+    <header>
+      <h1>"Leave Last, " <em>"Arrive Together"</em></h1>
+      <Shelf/>
+      <div class="extras"><Help/></div>
+    </header>
     <tabs.Panel id="models" class="studio">
       <Stage/>
       <Caption/>
     </tabs.Panel>
     <footer><Controls/></footer>
+    <tooltips.Tooltips/>
   </main>
 }
 

@@ -5,6 +5,7 @@ import ./drawing/backdrop
 import ./drawing/brush { Brush, camera_of }
 import ./drawing/camera { Camera }
 import ./game
+import ./keys
 import ./rules/ramp { max_pins }
 import ./rules/vector { Vector }
 import ./scene
@@ -96,6 +97,7 @@ pub view Stage() {
       on.pointerup={if is_dragged_by(event) { game.drop() }}
       on.pointercancel={if is_dragged_by(event) { game.cancel_drag() }}
       on.pointerleave={@hovering = none}
+      on.keydown={keys.nudge(event)}
       on.dblclick={game.apply(:unpin)}
     ></canvas>
   </div>

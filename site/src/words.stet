@@ -12,7 +12,10 @@ fn Caption.new(headline: Str, detail: Str) -> Caption { Caption { headline, deta
 pub fn caption_for(model: Model, stage: Stage) -> Caption {
   match stage {
     :bending => Caption(model.title, model.brief)
-    :sipping => Caption("She's off", "Sip for as long as you dare, and then let go.")
+    :sipping => Caption(
+      "She's off",
+      "Sip for as long as you dare, then press Space, or the model, to let go.",
+    )
     :riding(run) => Caption("After her!", "You gave her {time_text(run.release)}.")
     :finished(run) => verdict_caption(run)
     :never_left =>

@@ -36,7 +36,7 @@ pub fn draw_ghost_pin(brush: Brush, place: Vector) {
 
 fn draw_head(brush: Brush, place: Vector, pixels: F64, color: Str) {
   radius = pixels * brush.pixel
-  brush.disc(place + Vector(0.35, -0.35) * radius, radius, "rgb(48 40 28 / 0.22)")
+  brush.disc(place + Vector(0.35, -0.35) * radius, radius, colors.shadow)
   brush.disc(place, radius, color)
   brush.disc(place + Vector(-0.3, 0.35) * radius, radius * 0.3, "rgb(255 255 255 / 0.7)")
 }

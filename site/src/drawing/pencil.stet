@@ -6,7 +6,7 @@ import ../rules/ride { Ride }
 import ../rules/run { Run }
 import ../rules/strip { bend }
 import ../rules/vector { Vector }
-import ./brush { Brush }
+import ./brush { Brush, rectangle }
 import ./colors
 
 pub fn draw_forecast(brush: Brush, model: Model, ride: Ride, run: Run) {
@@ -43,17 +43,22 @@ pub fn draw_offcuts(brush: Brush, model: Model, ramp: Ramp) {
 }
 
 // For someone who has yet to touch the strip.
-pub fn draw_first_hints(brush: Brush, model: Model) {
-  middle = (model.start() + model.finish()) / 2.0
-  tip = middle + Vector(-4.0, -7.0)
-  brush.line([middle + Vector(-0.4, -1.2), tip], colors.ink, 1.2 * brush.pixel)
-  brush.line([tip + Vector(0.1, 1.5), tip, tip + Vector(1.3, 0.7)], colors.ink, 1.2 * brush.pixel)
+pub fn draw_first_hints(brush: Brush, model: Model, knob: Vector) {
+  on_strip = model.start() + (model.finish() - model.start()) * 0.55
+  draw_tag(brush, "Swing the knob to aim", knob, knob + Vector(8.0, -13.0))
+  draw_tag(brush, "Pull your strip down to pin it", on_strip, on_strip + Vector(-4.0, -11.0))
+}
+
+// A slip of paper on a string.
+fn draw_tag(brush: Brush, text: Str, tied_to: Vector, center: Vector) {
   size = (2.0 / brush.pixel).clamp(12.0, 20.0)
-  brush.write("Pull your strip down, and pin it", tip - Vector(4.0, 2.0), colors.ink, size: size)
-  brush.write(
-    "Aim it with the brass knob",
-    tip - Vector(4.0, 2.0 + 1.3 * size * brush.pixel),
-    colors.ink,
-    size: size,
-  )
+  half = Vector(0.22 * F64(text.size) + 0.4, 0.85) * (size * brush.pixel)
+  brush.line([tied_to, center], colors.ink, brush.pixel)
+  brush.disc(tied_to, 2.5 * brush.pixel, colors.ink)
+  brush.placed(center, 0.03, () => {
+    slip = rectangle(-half.x, -half.y, half.x, half.y)
+    brush.fill(slip.map(corner => corner + Vector(0.3, -0.3)), colors.shadow)
+    brush.fill(slip, "#fff4cf")
+    brush.write(text, Vector {}, colors.ink, size: size)
+  })
 }

@@ -6,7 +6,7 @@ import ./vector { Vector }
 const open_slope = Model {
   id: "open-slope",
   title: "The Open Slope",
-  brief: "Her ramp is the shortest way down. It isn't the quickest.",
+  brief: "Give your friend a head start, linger over your tea, and still finish beside her.",
   roof: 48.0,
   terrace: 12.0,
   answer: Ramp.through(85, [(58, 342), (403, 96), (830, 69)]),

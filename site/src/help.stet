@@ -1,0 +1,56 @@
+// How to play.
+import icons { Icon }
+import widgets/dialog
+import widgets/shortcuts
+
+import ./game
+import ./keys
+
+var is_open = false
+
+pub fn open() {
+  game.drop()
+  if game.round.stage == :sipping { game.back_to_roof() }
+  @is_open = true
+}
+
+pub view Help() {
+  <button class="ghost icon" aria-label="How to play" data-tip="How to play" on.click={open()}>
+    <Icon name={icons.circle_question_mark}/>
+  </button>
+  if @is_open {
+    <dialog.Dialog class="help" aria-label="How to play" on.close={@is_open = false}>
+      <header class="row">
+        <h2>"How to play"</h2>
+        <button class="end" on.click={@is_open = false}>"Close"</button>
+      </header>
+      <div class="columns">
+        <Instructions/>
+        <div>
+          <shortcuts.Sheet commands={keys.commands}/>
+          <p class="muted">"The arrow keys nudge what's chosen, and go further with Shift."</p>
+        </div>
+      </div>
+    </dialog.Dialog>
+  }
+}
+
+view Instructions() {
+  <div>
+    <p>
+      <strong>"Bend. "</strong>
+      "Drag the wooden strip to pin it, in up to six places, and swing the brass knob to aim it. "
+      "Double-click either to set it free. Dots show a jump, and a cross shows a spill."
+    </p>
+    <p>
+      <strong>"Linger. "</strong>
+      "Send your friend off, and let go when you dare. Finish within a fifth of a second of her, "
+      "and all the time that you lingered is your score."
+    </p>
+    <p>
+      <strong>"Learn. "</strong>
+      "Each ride leaves a thread, with a bead for every half second. Your latest beads are tied to "
+      "those of your fastest other ride: green where you were further on, and red where you weren't."
+    </p>
+  </div>
+}

@@ -7,6 +7,7 @@ import ./help { Help }
 import ./keys
 import ./rules/models
 import ./shelf { Shelf }
+import ./sound { SoundSwitch }
 import ./stage { Stage }
 import ./words { answer_caption, caption_for }
 
@@ -15,7 +16,7 @@ view Page() {
     <header>
       <h1>"Leave Last, " <em>"Arrive Together"</em></h1>
       <Shelf/>
-      <div class="extras"><Help/></div>
+      <div class="extras"><SoundSwitch/><Help/></div>
     </header>
     <tabs.Panel id="models" class="studio">
       <Stage/>

@@ -11,6 +11,7 @@ import ./rules/run { Run, architects_tea, level_release }
 import ./rules/thread { Thread }
 import ./rules/ticks { Ticks }
 import ./rules/vector { Vector }
+import ./sound
 
 // A hidden tab gets no frames, so a long gap counts as a short one, and the round waits.
 const longest_frame = 250
@@ -72,6 +73,7 @@ task keep_time {
 }
 
 fn record(ended: Run) {
+  sound.announce(ended.verdict)
   (id, ramp) = (@model.id, @bench.ramp)
   @notebooks.change(all => all.get_or_insert(id, Notebook()).record(ramp, ended))
 }
@@ -85,11 +87,15 @@ fn save_draft() {
 // The one button: it sends her off, and then lets go.
 pub fn go() {
   match @round.stage {
-    :sipping => @round.let_go(@model, @ride)
+    :sipping => {
+      @round.let_go(@model, @ride)
+      sound.clink()
+    }
     :riding(_) => {}
     else => {
       drop()
       @round = Round.pushed_off()
+      sound.push_off()
     }
   }
 }

@@ -21,6 +21,8 @@ main {
   color: var(--ink);
 }
 
+/* The title and the row of models */
+
 main > header {
   display: flex;
   flex-wrap: wrap;
@@ -32,28 +34,56 @@ main > header {
 h1 { margin: 0 auto 0 0; font-size: 1.6rem; font-weight: 400; color: var(--player); }
 h1 em { color: var(--friend); }
 
+.extras { display: flex; }
+.extras > button:not(:hover) { background: none; }
+
+.shelf { gap: 0.15rem; margin: 0; border: 0; box-shadow: none; }
+.shelf [role="tab"] { height: auto; padding: 0.15rem 0.45rem 0.3rem; }
+.model { display: grid; justify-items: center; font: 1.05rem / 1.2 var(--font-heading); }
+
+.cups, .cups span { display: flex; }
+.cups svg { width: var(--cup, 0.8rem); height: var(--cup, 0.8rem); color: #aaa190; }
+.cups .earned svg { color: #7d4516; fill: #d99a4e; }
+
+.help { width: 52rem; max-width: calc(100vw - 1.5rem); background: var(--paper); }
+.help header { margin-bottom: 1rem; }
+.help h2 { margin: 0; font: 1.7rem var(--font-heading); }
+.help .columns { --gap: 2rem; }
+
+/* The model, and the caption that hangs over it */
+
+.studio { position: relative; display: grid; }
 .stage { position: relative; }
 .stage canvas { position: absolute; inset: 0; width: 100%; height: 100%; }
+
 #scene { touch-action: none; outline-offset: -2px; user-select: none; }
 #scene.can-grab { cursor: grab; }
 #scene.grabbing { cursor: grabbing; }
 
-.studio { position: relative; display: grid; }
-
 .caption {
   position: absolute;
-  inset: 0.9rem 12% auto 22%;
+  inset: 0.8em 8% auto 22%;
   text-align: center;
-  font-family: var(--font-heading);
+  font: clamp(0.85rem, 2.2dvh, 1.4rem) var(--font-heading);
   pointer-events: none;
 }
 
-.caption h2 { margin: 0; font-size: 1.9rem; font-weight: 400; line-height: 1.15; }
-.caption p { margin: 0; font-size: 1.1rem; font-style: italic; line-height: 1.35; }
+.caption h2 { margin: 0; font-size: 1.7em; font-weight: 400; line-height: 1.15; }
+.caption p { margin: 0; font-style: italic; line-height: 1.35; text-wrap: balance; }
+
+.caption button {
+  margin-top: 0.4rem;
+  border-radius: 1rem;
+  font-family: var(--font-sans);
+  pointer-events: auto;
+}
+
+/* The threads, the tools and the main button */
 
 main > footer { display: grid; gap: 0.4rem; padding: 0 1.5rem 0.75rem; }
-.controls { display: flex; flex-wrap: wrap; align-items: center; gap: 0.5rem 1.5rem; }
+.controls { display: flex; flex-wrap: wrap; align-items: center; gap: 0.5rem 1.5rem; min-width: 0; }
 .controls .row { --gap: 0.15rem; }
+.controls [aria-pressed="true"] { background: #e6dcc6; }
 
 #go {
   width: 10rem;
@@ -69,10 +99,10 @@ main > footer { display: grid; gap: 0.4rem; padding: 0 1.5rem 0.75rem; }
   flex: 1 1 20rem;
   align-items: center;
   gap: 0.15rem;
-  min-height: 2.25rem;
+  height: 2.6rem;
   margin: 0;
   padding: 0;
-  overflow-x: auto;
+  overflow: auto hidden;
   scrollbar-width: thin;
   font-size: 0.85rem;
   white-space: nowrap;
@@ -80,19 +110,19 @@ main > footer { display: grid; gap: 0.4rem; padding: 0 1.5rem 0.75rem; }
 
 .spools li { display: flex; align-items: center; gap: 0.4rem; margin: 0; }
 .spools .hers { margin-right: 0.6rem; }
-.bead { flex: none; width: 0.7rem; height: 0.7rem; border-radius: 50%; background: var(--friend); }
+.bead { flex: none; width: 12px; height: 12px; border-radius: 50%; background: var(--friend); }
 
-.shelf { gap: 0.15rem; margin: 0; border: 0; box-shadow: none; }
-.shelf [role="tab"] { height: auto; padding: 0.15rem 0.45rem 0.3rem; }
-.model { display: grid; justify-items: center; font: 1.05rem / 1.2 var(--font-heading); }
-
-.cups, .cups span { display: flex; }
-.cups svg { width: 0.8rem; height: 0.8rem; color: #bdb5a5; }
-.cups .earned svg { color: #7d4516; fill: #d99a4e; }
+/* The tea gauge */
 
 .tea { display: grid; width: 5.5rem; margin: 0; font: italic 1rem / 1.1 var(--font-heading); }
-.tea strong { font-size: 1.8rem; font-weight: 400; font-variant-numeric: tabular-nums; white-space: nowrap; }
 .tea small { color: var(--faint-ink); font-size: 0.95rem; }
+
+.tea strong {
+  font-size: 1.8rem;
+  font-weight: 400;
+  font-variant-numeric: tabular-nums;
+  white-space: nowrap;
+}
 
 .gauge {
   position: relative;
@@ -105,7 +135,11 @@ main > footer { display: grid; gap: 0.4rem; padding: 0 1.5rem 0.75rem; }
   white-space: nowrap;
 }
 
-.poured { height: 100%; border-radius: 0.45rem 0 0 0.45rem; background: linear-gradient(#d99a4e, #a85f20); }
+.poured {
+  height: 100%;
+  border-radius: 0.45rem 0 0 0.45rem;
+  background: linear-gradient(#d99a4e, #a85f20);
+}
 
 .band {
   position: absolute;
@@ -128,4 +162,27 @@ main > footer { display: grid; gap: 0.4rem; padding: 0 1.5rem 0.75rem; }
   color: var(--faint-ink);
 }
 
-.caption button { margin-top: 0.4rem; border-radius: 1rem; font-family: var(--font-sans); pointer-events: auto; }
+@media (width < 68rem) {
+  .mark-time { display: none; }
+}
+
+/* A phone that's held upright */
+@media (width < 52rem) and (orientation: portrait) {
+  main > header, main > footer { padding-inline: 0.75rem; }
+  h1 { font-size: 1.25rem; }
+  .shelf { order: 1; width: 100%; justify-content: space-between; --cup: 0.7rem; }
+  .shelf [role="tab"] { padding-inline: 0.1rem; }
+  .caption { inset: 1rem 1rem auto; font-size: 1rem; }
+  .controls .row { flex: 1 1 100%; justify-content: space-between; }
+  .tools button { padding-inline: 0.3rem; gap: 0.25rem; font-size: 0.8rem; }
+}
+
+/* On a phone that's held sideways, the model and the gauge fill the screen, above the tools. */
+@media (height < 32rem) and (orientation: landscape) {
+  main { grid-template-rows: 2.75rem calc(100dvh - 6.25rem) auto; }
+  main > header { flex-wrap: nowrap; padding-block: 0; }
+  h1 { font-size: 1rem; }
+  .shelf { --cup: 0.6rem; }
+  .controls:first-child { order: 1; }
+  .caption { inset: 0.2rem 0.75rem auto 35%; text-align: right; }
+}

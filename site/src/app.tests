@@ -70,3 +70,16 @@ test "a round waits while its tab is hidden" {
   wait(400ms)
   expect headline(tab) == "She's off"
 }
+
+test "the page fits a phone either way up, with the main button in view" {
+  (width, height) = each((360, 700), (844, 390))
+  tab = open_game()
+  tab.resize(width, height)
+  button = tab.bounding_box(css("#go"))
+  expect not tab.overflows_horizontally(css("html")) and button.y + button.height <= F64(height)
+}
+
+test "random steps never make the page panic" {
+  set_time_limit(180s)
+  open_game().run_random_steps(40)
+}

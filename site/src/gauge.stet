@@ -54,6 +54,6 @@ pub view Gauge() {
 view Mark(cups: Int, ticks: Int) {
   <div class="mark" style.left="{percent(ticks)}%">
     <Cups earned={cups} shown={cups}/>
-    <span class="wide-only">{time_text(ticks)}</span>
+    <span class="mark-time">{time_text(ticks)}</span>
   </div>
 }

@@ -50,7 +50,8 @@ view Instructions() {
     <p>
       <strong>"Learn. "</strong>
       "Each ride leaves a thread, with a bead for every half second. Your latest beads are tied to "
-      "those of your fastest other ride: green where you were further on, and red where you weren't."
+      "those of your fastest other ride, or to hers: green where you were further on, and red "
+      "where you weren't."
     </p>
   </div>
 }

@@ -85,7 +85,7 @@ fn draw_sunlight(brush: Brush) {
 fn band(bottom: F64, top: F64) -> List<Vector> { rectangle(-far_away, bottom, far_away, top) }
 
 fn draw_label(brush: Brush, model: Model) {
-  brush.placed(behind(Vector(3.0, -2.25), board_front), 0.0, () => {
+  brush.placed(behind(Vector(8.0, -2.25), board_front), 0.0, () => {
     brush.shadowed(0.2, () => brush.fill(rectangle(-12.0, -1.3, 12.0, 1.3), colors.card))
     brush.write("{model.title}  ·  1 : 200", Vector {}, colors.ink, size: 1.6 / brush.pixel)
   })

@@ -16,20 +16,27 @@ pub fn Camera.pixels_a_meter(self) -> F64 {
   max(min(@width / across, @height / full_height), 0.1)
 }
 
+// Most of any spare height goes above the model, where the caption hangs.
+fn Camera.middle_pixel(self) -> Vector {
+  spare = @height - full_height * @pixels_a_meter()
+  Vector(@width / 2.0, @height / 2.0 + spare / 4.0)
+}
+
 pub fn Camera.to_pixels(self, point: Vector) -> Vector {
-  offset = (point - middle) * @pixels_a_meter()
-  Vector(@width / 2.0 + offset.x, @height / 2.0 - offset.y)
+  @middle_pixel() + flipped(point - middle) * @pixels_a_meter()
 }
 
 pub fn Camera.to_meters(self, pixel: Vector) -> Vector {
-  middle + Vector(pixel.x - @width / 2.0, @height / 2.0 - pixel.y) / @pixels_a_meter()
+  middle + flipped(pixel - @middle_pixel()) / @pixels_a_meter()
 }
+
+fn flipped(offset: Vector) -> Vector { Vector(offset.x, -offset.y) }
 
 // The model is drawn in oblique projection, so the section at depth 0 keeps its true shape.
 pub fn behind(point: Vector, depth: F64) -> Vector { point + Vector(0.4, 0.3) * depth }
 
-test "the middle of the model is in the middle of the canvas, and y points up" {
+test "the model sits low in a tall canvas, and y points up" {
   camera = Camera { width: 1440.0, height: 1000.0 }
-  expect camera.to_pixels(Vector(54.0, 26.0)) == Vector(730.0, 480.0)
-  expect camera.to_meters(Vector(730.0, 480.0)) == Vector(54.0, 26.0)
+  expect camera.to_pixels(Vector(54.0, 26.0)) == Vector(730.0, 560.0)
+  expect camera.to_meters(Vector(730.0, 560.0)) == Vector(54.0, 26.0)
 }

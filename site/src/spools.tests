@@ -64,3 +64,18 @@ test "the game opens afresh if what's saved can't be read" {
   tab.reload()
   expect headline(tab) == "The Open Slope" and strip_label(tab).ends_with("0 pins")
 }
+
+fn colors_around(tab: BrowserTab, x: F64, y: F64) -> List<TestColor> {
+  List.filled_by(11, i => color_at(tab, (x + F64(i - 5) / 10.0, y))).filter(it => it.a > 100)
+}
+
+// After 1 s a cycloid is 0.9 m across to her 1.6, and after 4 s it's 49 m across to her 25.
+test "a tie is red where the ride trailed hers, and green where it led" {
+  set_time_limit(120s)
+  tab = open_game()
+  bend_swoop(tab)
+  linger(tab, 0s)
+  wait(6200ms)
+  expect colors_around(tab, 3.7, 48.5).any(it => it.r > 200 and it.g < 60)
+  expect colors_around(tab, 34.5, 30.0).any(it => it.g > 130 and it.r < 40)
+}

@@ -1,0 +1,37 @@
+import json
+import test_tabs { BrowserTab, wait }
+
+import ./player { headline, linger, open_game }
+
+with test_tabs
+
+fn open_with_answer(which: Model) -> BrowserTab {
+  tab = open_game()
+  tab.store(:local, "model", json.encode(which.id))
+  tab.store(:local, "notebooks", "\{\"{which.id}\":\{\"draft\":{json.encode(which.answer)}}}")
+  tab.reload()
+  wait(200ms)
+  tab
+}
+
+fn meets_on(index: Int) -> Bool {
+  tab = open_with_answer(models.all[index])
+
+  // These tests have a frame every 20 ticks.
+  linger(tab, 200ms * (pars[index] / 20))
+  wait(7s)
+  headline(tab).starts_with("Together")
+}
+
+test "every model can be won in the page itself" {
+  set_time_limit(5m)
+  expect meets_on(each(0..models.all.size))
+}
+
+test "the ramp that gets through the door is caught by it after too much tea" {
+  set_time_limit(120s)
+  tab = open_with_answer(models.all[6])
+  linger(tab, 5s)
+  wait(5s)
+  expect headline(tab) == "Caught by the door"
+}

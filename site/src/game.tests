@@ -1,7 +1,8 @@
 import json
-import test_tabs { BrowserTab, wait }
+import test_tabs { BrowserTab, css, wait }
 
 import ./player { headline, linger, open_game }
+import ./rules/ramp { Ramp }
 
 with test_tabs
 
@@ -34,4 +35,12 @@ test "the ramp that gets through the door is caught by it after too much tea" {
   linger(tab, 5s)
   wait(5s)
   expect headline(tab) == "Caught by the door"
+}
+
+test "the gauge doesn't say when to let go if that would mean hitting the door" {
+  set_time_limit(120s)
+  tab = open_with_answer(Model { ..models.all[6], answer: Ramp.through(82, [(560, 120)]) })
+  linger(tab, 3400ms)
+  wait(5s)
+  expect headline(tab) == "Caught by the door" and tab.count(css(".band")) == 0
 }

@@ -14,7 +14,8 @@ live band = known_band()
 // A ramp's time is only known once it's been ridden. Until then, the last one's is a guide.
 fn known_band() -> Band? {
   is_ridden = game.threads.any(thread => thread.ramp == game.bench.ramp)
-  if is_ridden and level_release(game.model, game.ride) is some(middle) {
+  is_clear = game.forecast.verdict == :together
+  if is_ridden and is_clear and level_release(game.model, game.ride) is some(middle) {
     return Band { label: "let go here", middle, is_current: true }
   }
 

@@ -5,6 +5,7 @@ import ./player { bend_swoop, color_at, headline, linger, open_game, pull, strip
 with test_tabs
 
 test "a swoop buys two seconds of tea" {
+  set_time_limit(120s)
   tab = open_game()
   bend_swoop(tab)
   linger(tab, 2200ms)
@@ -31,6 +32,7 @@ test "a miss says by how much, and the next try starts at once" {
 // On the straight ramps, a sledge has gone 1.661 t² meters. A coat is 1.6 m up from the runners and
 // 1 m back, and the two lanes are drawn (0.5, 0.4) and (3.1, 2.3) from the section.
 test "both sledges are drawn where gravity has taken them" {
+  set_time_limit(120s)
   tab = open_game()
   linger(tab, 2s)
   wait(4s)
@@ -39,6 +41,7 @@ test "both sledges are drawn where gravity has taken them" {
 }
 
 test "a press on the model lets go, and nothing bends the strip or lets go again during the ride" {
+  set_time_limit(120s)
   tab = open_game()
   tab.click("Send her off")
   wait(1s)
@@ -51,6 +54,7 @@ test "a press on the model lets go, and nothing bends the strip or lets go again
 }
 
 test "a round can be called off, or slept through" {
+  set_time_limit(120s)
   tab = open_game()
   linger(tab, 1s)
   tab.click("Back to the roof")

@@ -1,7 +1,7 @@
 import json
 import test_tabs { BrowserTab, css, wait }
 
-import ./player { headline, linger, open_game }
+import ./player { color_at, headline, linger, open_game }
 import ./rules/ramp { Ramp }
 
 with test_tabs
@@ -43,4 +43,22 @@ test "the gauge doesn't say when to let go if that would mean hitting the door" 
   linger(tab, 3400ms)
   wait(5s)
   expect headline(tab) == "Caught by the door" and tab.count(css(".band")) == 0
+}
+
+// With 3.34 s of tea, the sledge passes the hub at about 7.6 s, when the door has turned 129°.
+test "the pencil shows the door as the sledge will find it" {
+  tab = open_with_answer(models.all[6])
+  for (degrees, is_drawn) in [(39.0, true), (30.0, false), (48.0, false)] {
+    ray = List.filled_by(8, i => Vector.at_angle(degrees.to_radians()) * (7.0 + F64(i) / 8.0))
+    expect ray.any(it => color_at(tab, (56.0 + it.x, 14.0 + it.y)).a > 100) == is_drawn
+  }
+}
+
+test "the game goes on when the browser's storage is full" {
+  set_time_limit(120s)
+  tab = open_with_answer(models.all[0])
+  tab.set_storage_full(true)
+  linger(tab, 2s)
+  wait(6s)
+  expect tab.texts(css(".tea small")) == ["best 2.00 s"]
 }

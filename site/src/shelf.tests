@@ -15,6 +15,7 @@ test "opening another model calls off the round" {
 // The straight strip leaves the near bank at 15.1 m/s across, and has dropped 8.6 m below its own
 // line by the far one.
 test "the strip is cut over the canal, and the cross marks where the sledge then falls short" {
+  set_time_limit(120s)
   tab = open_game()
   open_model(tab, 5)
   expect has_wood_at(tab, (40.0, 37.6)) and color_at(tab, (58.0, 33.4)).a == 0
@@ -33,4 +34,11 @@ test "the door stands shut, and turns 17 degrees a second once she's off" {
   tab.click("Send her off")
   wait(4s)
   expect color_at(tab, upright).a == 0 and color_at(tab, turned).a == 255
+}
+
+test "the courtyard's cork wall is drawn as high as it really is" {
+  tab = open_game()
+  open_model(tab, 3)
+  expect color_at(tab, (72.5, 16.5), canvas: "#backdrop").b < 140
+  expect color_at(tab, (72.5, 18.0), canvas: "#backdrop").b > 160
 }

@@ -11,7 +11,7 @@ import ./drawing/sledges { draw_friend, draw_player }
 import ./drawing/threads { draw_bead, draw_ghost, draw_numbered_thread, draw_thread, draw_ties }
 import ./game
 import ./rules/ramp { Ramp }
-import ./rules/thread { beads_along, rival_of }
+import ./rules/thread { Thread, beads_along, rival_of }
 import ./rules/vector { Vector }
 import ./spools
 
@@ -50,8 +50,8 @@ fn draw_race(brush: Brush) {
 // The latest thread is tied to the one that's pointed at, or to the fastest other, or to hers.
 fn draw_study(brush: Brush) {
   latest = game.threads.last() else return
-  picked = game.threads.first_where(it => spools.picked == it.number)
-  rival = if picked is none { rival_of(game.threads) } else { picked }
+  picked = game.threads.find_where(it => spools.picked == it.number)
+  rival: Thread? = if picked is some(i) { game.threads[i] } else { rival_of(game.threads) }
   brush.faded(0.45, () => {
     for thread in game.threads { draw_thread(brush, thread) }
   })

@@ -24,6 +24,15 @@ pub type Ride { pub readonly poses: List<Pose>, pub readonly mishap: Mishap? }
   claim 1 <= @poses.size <= longest + 1
 
 pub fn Ride.down(model: Model, ramp: Ramp) -> Ride uses nothing {
+  // Every wall is solid, and so is the ground. No ride goes on, or finishes, after touching one.
+  spec last = result.poses[result.ticks()]
+  claim every tick in 0..result.ticks() { is_in_the_clear(model, result.poses[tick]) }
+  claim if result.mishap is none { is_in_the_clear(model, last) }
+
+  // Nor is anyone stopped by thin air.
+  claim (result.mishap == :hit_wall) == touches_wall(model, last)
+  claim if result.mishap == :grounded { not is_above_ground(last) }
+
   descent = descend(model.planks(ramp))
   poses = poses_along(descent)
   for tick, pose in poses {
@@ -32,6 +41,17 @@ pub fn Ride.down(model: Model, ramp: Ramp) -> Ride uses nothing {
   }
 
   Ride { poses, mishap: mishap_at_end(model, descent) }
+}
+
+// The claims write their limits out, so that a slip in one of the code's constants can't move them.
+spec fn touches_wall(model: Model, pose: Pose) -> Bool {
+  any block in model.blocks { block.distance_to(pose.center()) < 1.6 }
+}
+
+spec fn is_above_ground(pose: Pose) -> Bool { pose.center().y >= 1.6 }
+
+spec fn is_in_the_clear(model: Model, pose: Pose) -> Bool {
+  is_above_ground(pose) and not touches_wall(model, pose)
 }
 
 // The friend has a lane of her own behind the buildings, and her ramp is never cut.

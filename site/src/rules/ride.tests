@@ -1,4 +1,5 @@
 import ./model { Block, Gap }
+import ./models
 import ./samples { Bending, slope, swoop }
 
 test "the straight strip ties with the friend" {
@@ -25,6 +26,54 @@ test "a wall stops the sledge at its face" {
   ride = Ride.down(walled, swoop)
   expect ride.mishap == :hit_wall
   expect 58.4 < ride.poses[ride.ticks()].center().x < 58.7
+}
+
+test "a wall is solid wherever it stands, and wherever it comes in the list" {
+  left = F64(each(1..20) * 5 + 4)
+  var blocks = List.filled(3, Block { left: 10.0, right: 90.0, bottom: 55.0, top: 60.0 })
+  blocks.insert(each(0, 3), Block { left, right: left + 0.1, top: 50.0 })
+  ride = Ride.down(Model { ..slope, blocks }, swoop)
+  expect ride.mishap == :hit_wall
+  expect left - 1.6 < ride.poses[ride.ticks()].center().x < left - 1.3
+}
+
+test "every wall of every model stops a rider within 1.6 m of its sides or its corners" {
+  for model in models.all {
+    for block in model.blocks {
+      middle = (block.bottom + block.top) / 2.0
+      (open_end, outward) = if block.bottom > 0.0 { (block.bottom, -1.0) } else { (block.top, 1.0) }
+      approaches = [
+        (Vector(block.left, middle), Vector(-1.0, 0.0)),
+        (Vector(block.right, middle), Vector(1.0, 0.0)),
+        (Vector(block.left + 1.0, open_end), Vector(0.0, outward)),
+        (Vector(block.left, open_end), Vector(-0.6, 0.8 * outward)),
+        (Vector(block.right, block.top), Vector(0.6, 0.8)),
+      ]
+
+      for (edge, away) in approaches {
+        expect collision(model, edge + away * 1.599) == :hit_wall
+        expect collision(model, edge + away * 1.601) != :hit_wall
+      }
+    }
+  }
+}
+
+test "the last arch of The Two Courts stops a ride that has cleared the rest" {
+  ride =
+    Ride.down(models.all[3], Ramp.through(83, [(139, 165), (454, 168), (622, 165), (851, 170)]))
+  expect ride.mishap == :hit_wall and 74.4 < ride.poses[ride.ticks()].center().x < 74.7
+}
+
+test "the ground is at 0, and it's water in each gap" {
+  wharves = models.all[5]
+  for x in [23.9, 38.1, 65.9, 84.1] { expect collision(wharves, Vector(x, 1.599)) == :grounded }
+  for x in [24.1, 37.9, 66.1, 83.9] { expect collision(wharves, Vector(x, 1.599)) == :fell_short }
+  for x in [10.0, 30.0] { expect collision(wharves, Vector(x, 1.6)) is none }
+}
+
+test "the rider sits 1.6 m out from the runners, and leans with them" {
+  pose = Pose { at: Vector(10.0, 20.0), heading: Vector(0.6, -0.8) }
+  expect pose.center().distance_to(Vector(11.28, 20.96)) < 1e-9
 }
 
 test "the rider needs headroom under an arch" {

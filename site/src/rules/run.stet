@@ -1,6 +1,6 @@
 // A run is a ride and a moment of release, and all that follows from them.
 import ./model { Model }
-import ./ride { Mishap, Ride, rider_radius }
+import ./ride { Mishap, Pose, Ride, rider_radius }
 import ./ticks { Ticks }
 
 // Two sledges are level if they finish within a fifth of a second, which is about a sledge's
@@ -17,9 +17,24 @@ pub fn Run.of(model: Model, ride: Ride, release: Ticks) -> Run uses nothing {
   claim result.release == release and result.ticks <= ride.ticks()
 
   // A meeting is made just when the sledge finishes, misses every door, and is level with hers.
-  spec is_level = (release + ride.ticks() - Ride.of_friend(model).ticks()).abs() <= 20
-  spec is_clear = every tick in 0..ride.poses.size { not hits_door(model, ride, release, tick) }
+  spec lateness = release + ride.ticks() - Ride.of_friend(model).ticks()
+  spec is_level = lateness.abs() <= 20
+  spec is_clear = every tick, pose in ride.poses { not touches_door(model, pose, release + tick) }
   claim (result.verdict == :together) == (ride.mishap is none and is_clear and is_level)
+
+  // No door passes through the rider: the first to touch them ends the run, there and then.
+  claim every tick in 0..result.ticks { not touches_door(model, ride.poses[tick], release + tick) }
+  claim if not is_clear {
+    result.verdict == :stopped(:hit_door)
+      and touches_door(model, ride.poses[result.ticks], release + result.ticks)
+  }
+
+  // Otherwise the ride plays out, and a miss says what went wrong.
+  claim if is_clear { result.ticks == ride.ticks() }
+  claim if is_clear and ride.mishap is some(mishap) { result.verdict == :stopped(mishap) }
+  claim if result.verdict is :late(by) { by == lateness and by > 20 }
+  claim if result.verdict is :early(by) { by == -lateness and by > 20 }
+  claim if result.verdict is :stopped(_) { ride.mishap is not none or not is_clear }
 
   for tick in 0..ride.poses.size {
     if hits_door(model, ride, release, tick) {
@@ -33,6 +48,11 @@ pub fn Run.of(model: Model, ride: Ride, release: Ticks) -> Run uses nothing {
   }
 
   Run { release, ticks: ride.ticks(), verdict }
+}
+
+// The claims use this and not hits_door, so that a slip in one can't change both.
+spec fn touches_door(model: Model, pose: Pose, clock: Size) -> Bool {
+  any door in model.doors { door.distance_to(pose.center(), clock) < 1.6 }
 }
 
 fn hits_door(model: Model, ride: Ride, release: Ticks, tick: Ticks) -> Bool {

@@ -1,6 +1,7 @@
 import json
 
 import ./model { Door }
+import ./models
 import ./ramp { Ramp }
 import ./samples { Bending, slope, swoop }
 import ./vector { Vector }
@@ -30,6 +31,28 @@ test "a door keeps turning while the tea is sipped" {
   expect Run.of(lobby, ride, 20).verdict == :together
   blocked = Run.of(lobby, ride, 220)
   expect blocked.verdict == :stopped(:hit_door) and 540 < blocked.ticks < 580
+}
+
+// The straight strip passes through (50, 31). This door stands still, with its lower tip square
+// above that place.
+test "a door catches the top of the rider's head, 3.2 m above the strip" {
+  (height, is_caught) = each((3.19, true), (3.21, false))
+  tip = Vector(50.0, 31.0) + Vector(34.0, 100.0).unit() * height
+  door = Door { hub: tip + Vector(0.0, 5.0), radius: 5.0, degrees_a_second: 0.0 }
+  var doors = List.filled(2, Door { ..door, hub: Vector(20.0, 10.0) })
+  doors.insert(each(0..=2), door)
+  lobby = Model { ..slope, doors }
+  verdict = Run.of(lobby, Ride.down(lobby, Ramp.straight()), 0).verdict
+  expect verdict == if is_caught { Verdict.stopped(:hit_door) } else { :together }
+}
+
+test "each of The Grand Hotel's doors catches a sledge that comes at the wrong moment" {
+  (release, hub) = each((0, 27.0), (250, 81.0))
+  hotel = models.all[7]
+  ride = Ride.down(hotel, Ramp.through(77, [(303, 217), (520, 165), (663, 95)]))
+  caught = Run.of(hotel, ride, release)
+  expect ride.mishap is none and caught.verdict == :stopped(:hit_door)
+  expect ride.poses[caught.ticks].center().x.is_near(hub, 11.6)
 }
 
 test "the same ramp and release give the same run, even after saving" (

@@ -39,9 +39,21 @@ pub fn Model.is_open_slope(self) -> Bool {
 
 // The wood that's left of a ramp once the gaps have been sawn out.
 pub fn Model.planks(self, ramp: Ramp) -> List<Plank> {
+  // No wood is left over any gap, and each plank that's clear of them all is kept.
+  claim every plank in result { is_clear_of(@gaps, plank) }
+  claim every plank in bend(@start(), ramp, @finish()) {
+    if is_clear_of(@gaps, plank) {
+      any kept in result { identical(kept, plank) }
+    }
+  }
+
   var planks = bend(@start(), ramp, @finish())
   for gap in @gaps { planks = planks.filter_map(plank => gap.saw(plank)) }
   planks
+}
+
+spec fn is_clear_of(gaps: [Gap], plank: Plank) -> Bool {
+  every gap in gaps { plank.to.x <= gap.left or gap.right <= plank.from.x }
 }
 
 // A gap is much wider than a plank, so no plank is left in two pieces.

@@ -33,6 +33,17 @@ pub fn Ride.down(model: Model, ramp: Ramp) -> Ride uses nothing {
   claim (result.mishap == :hit_wall) == touches_wall(model, last)
   claim if result.mishap == :grounded { not is_above_ground(last) }
 
+  // A sledge finishes just when it gets to the end untouched, within 30 s, and no more than 2 m up.
+  spec fall = descend(model.planks(ramp))
+  spec is_untouched = is_in_the_clear(model, last)
+  spec is_late = fall.seconds() > 30.0
+  spec arrives = is_untouched and fall.ending == :reached_end and not is_late
+  spec is_high = last.at.y > model.terrace + 2.0
+  claim (result.mishap is none) == (arrives and not is_high)
+  claim (result.mishap == :overshot) == (arrives and is_high)
+  claim (result.mishap == :stalled) == (is_untouched and (is_late or fall.ending == :stalled))
+  claim if result.mishap is none { result.ticks() == ticks_in(fall.seconds()) }
+
   descent = descend(model.planks(ramp))
   poses = poses_along(descent)
   for tick, pose in poses {
@@ -65,6 +76,8 @@ pub fn Ride.path(self) -> List<Vector> { @poses.map(pose => pose.at) }
 
 fn poses_along(descent: Descent) -> List<Pose> {
   claim 1 <= result.size <= longest + 1
+  claim result.size == ticks_in(descent.seconds()) + 1
+  claim is_too_slow(descent) or identical(result[result.size - 1], last_pose(descent))
 
   var poses = List<Pose>(), index = 0, leg_start = 0.0
   for tick in 0..ticks_in(descent.seconds()) {

@@ -90,6 +90,32 @@ test "a strip that starts uphill goes nowhere" {
 expect Ride.down(slope, Ramp.through(none, [(200, 10), (800, 10)])).mishap == :grounded
 expect Ride.down(slope, Ramp.through(none, [(600, 60), (850, 200)])).mishap == :overshot
 
+test "a sledge in the air finishes if it's within 2 m of the terrace, and overshoots if it isn't" {
+  (hump, height, finishes) = each((125, 0.03, true), (140, 1.88, true), (141, 2.02, false))
+  ride = Ride.down(slope, Ramp.through(none, [(600, 60), (850, hump)]))
+  last = ride.poses[ride.ticks()]
+  expect last.is_airborne and last.at.distance_to(Vector(100.0, 14.0 + height)) < 0.005
+  expect if finishes { ride.mishap is none } else { ride.mishap == :overshot }
+}
+
+// Galileo has a straight ramp take 29.977 s if it drops 2.27 m, and 30.043 s if it drops 2.26 m.
+test "a ride has 30 s to finish" {
+  in_time = Ride.down(Model { ..slope, terrace: 48.0 - 2.27 }, Ramp.straight())
+  expect in_time.mishap is none and in_time.ticks() == 2998
+  too_slow = Ride.down(Model { ..slope, terrace: 48.0 - 2.26 }, Ramp.straight())
+  expect too_slow.mishap == :stalled and too_slow.ticks() == 3000
+}
+
+test "a sledge that only creeps is stopped where it has got to after 30 s" {
+  creep = Ramp.through(none, List.filled_by(6, i => (120 * (i + 1), 479 - i)))
+  ride = Ride.down(slope, creep)
+  expect descend(slope.planks(creep)).ending == :reached_end
+  expect ride.mishap == :stalled and ride.ticks() == 3000
+
+  // On a slope of 1 in 120, that's 9.81 / 120 * 30² / 2 meters.
+  expect ride.poses[3000].at.x.is_near(36.79, 1.0)
+}
+
 test "a gap swallows a swoop, but a hump carries the sledge over it" {
   canal = Model { ..slope, gaps: [Gap { left: 50.0, right: 65.0 }] }
   expect Ride.down(canal, swoop).mishap == :fell_short

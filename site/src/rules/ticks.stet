@@ -7,6 +7,8 @@ pub const longest = 3000
 pub type Ticks = Int where 0 <= it <= longest
 
 pub fn ticks_in(seconds: F64) -> Ticks {
+  claim if 0.0 <= seconds <= 30.0 { (F64(result) - seconds * 100.0).abs() <= 0.500001 }
+
   (seconds * F64(ticks_per_second)).round().to_int_clamped(0, longest)
 }
 

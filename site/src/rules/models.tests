@@ -1,6 +1,7 @@
 import ./cycloid { Cycloid }
 import ./gravity { descend }
 import ./ramp { Pin }
+import ./referee { Trial, steps_per_tick }
 import ./ride { Ride }
 import ./run { Run, level_release }
 import ./strip { pin_near }
@@ -15,6 +16,16 @@ test "every model has a meeting, for every release within the leeway" {
   level = level_release(model, ride) else panic("the answer doesn't finish")
   expect level > 200
   for release in level - 20..=level + 20 { expect Run.of(model, ride, release).tea() == release }
+}
+
+test "each architect's ride keeps within 10 cm and half a tick of the smooth curve's" {
+  model = each(all)
+  trial = Trial.of(model, model.answer)
+  expect trial.seconds().is_near(descend(model.planks(model.answer)).seconds(), 0.005)
+  ride = Ride.down(model, model.answer)
+  for tick in 0..ride.ticks() {
+    expect ride.poses[tick].at.distance_to(trial.path[tick * steps_per_tick]) < 0.1
+  }
 }
 
 test "on an open slope, the strip can be bent to tie with the cycloid" {

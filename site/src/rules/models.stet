@@ -31,7 +31,7 @@ const courtyard = Model {
     Block { left: 24.0, right: 38.0, bottom: 14.0, top: 33.0 },
     Block { left: 72.0, right: 78.0, top: 17.0, material: :cork },
   ],
-  answer: Ramp.through(84, [(264, 95), (659, 155), (821, 196)]),
+  answer: Ramp.through(83, [(257, 92), (749, 183), (915, 222)]),
 }
 
 const two_courts = Model {
@@ -45,7 +45,7 @@ const two_courts = Model {
     Block { left: 45.0, right: 54.0, top: 16.0, material: :cork },
     Block { left: 76.0, right: 85.0, bottom: 16.0, top: 34.0 },
   ],
-  answer: Ramp.through(83, [(139, 169), (454, 161), (622, 149), (851, 127)]),
+  answer: Ramp.through(83, [(163, 150), (403, 161), (667, 145), (839, 120)]),
 }
 
 const canal = Model {
@@ -55,7 +55,7 @@ const canal = Model {
   roof: 48.0,
   terrace: 22.0,
   gaps: [Gap { left: 48.0, right: 68.0 }],
-  answer: Ramp.through(84, [(207, 230), (441, 142), (567, 148), (717, 124)]),
+  answer: Ramp.through(84, [(162, 240), (285, 147), (536, 154), (820, 124)]),
 }
 
 const wharves = Model {
@@ -66,7 +66,7 @@ const wharves = Model {
   terrace: 20.0,
   blocks: [Block { left: 46.0, right: 58.0, bottom: 16.0, top: 29.0 }],
   gaps: [Gap { left: 24.0, right: 38.0 }, Gap { left: 66.0, right: 84.0 }],
-  answer: Ramp.through(83, [(89, 265), (327, 153), (550, 44), (682, 102)]),
+  answer: Ramp.through(82, [(86, 285), (296, 185), (537, 59), (676, 124)]),
 }
 
 const revolving_door = Model {
@@ -80,7 +80,7 @@ const revolving_door = Model {
     Block { left: 52.0, right: 60.0, bottom: 25.5, top: 44.0 },
   ],
   doors: [Door { hub: Vector(56.0, 14.0), radius: 11.0, degrees_a_second: 17.0 }],
-  answer: Ramp.through(83, [(241, 147), (428, 49), (831, 127)]),
+  answer: Ramp.through(86, [(102, 276), (473, 37), (857, 137)]),
 }
 
 const grand_hotel = Model {
@@ -100,7 +100,7 @@ const grand_hotel = Model {
     Door { hub: Vector(27.0, 20.0), radius: 10.0, degrees_a_second: -19.0 },
     Door { hub: Vector(81.0, 18.0), radius: 10.0, degrees_a_second: 13.0 },
   ],
-  answer: Ramp.through(77, [(303, 217), (520, 157), (663, 97)]),
+  answer: Ramp.through(83, [(293, 229), (522, 182), (736, 96)]),
 }
 
 pub const all: List<Model> = [

@@ -1,9 +1,11 @@
+import random
+
 import ./cycloid { Cycloid }
 import ./gravity { descend }
 import ./ramp { Pin }
 import ./referee { Trial, steps_per_tick }
 import ./ride { Ride }
-import ./run { Run, level_release }
+import ./run { Run, architects_tea, level_release }
 import ./strip { pin_near }
 import ./ticks { ticks_in }
 
@@ -26,6 +28,68 @@ test "each architect's ride keeps within 10 cm and half a tick of the smooth cur
   for tick in 0..ride.ticks() {
     expect ride.poses[tick].at.distance_to(trial.path[tick * steps_per_tick]) < 0.1
   }
+}
+
+test "on the smooth curve, the architect clears every wall, bank and door by 30 cm" {
+  model = each(all)
+  trial = Trial.of(model, model.answer)
+  expect trial.gets_across and trial.wall_room > 0.3 and trial.jump_room > 0.3
+  level = architects_tea(model)
+  for release in level - 20..=level + 20 { expect trial.door_room(model, release) > 0.3 }
+}
+
+// How far a hand may be out: in degrees at the knob, and in decimeters both ways at each pin.
+data Hand { degrees: Int, decimeters: Int }
+
+const tracing = Hand { degrees: 1, decimeters: 2 }
+
+// There's a slip for the aim and then two for each pin, from -1 to 1 of the hand's greatest.
+fn Hand.copy_of(self, ramp: Ramp, slips: [F64]) -> Ramp {
+  aim = (ramp.aim else panic("it isn't aimed")) + share(slips[0], @degrees)
+  Ramp.through(aim, List.filled_by(ramp.pins.size, i => {
+    (across, up) = (share(slips[2 * i + 1], @decimeters), share(slips[2 * i + 2], @decimeters))
+    (ramp.pins[i].x + across, ramp.pins[i].y + up)
+  }))
+}
+
+fn share(slip: F64, greatest: Int) -> Int { (slip * F64(greatest)).round().to_int_clamped() }
+
+// Every way of making the greatest slip everywhere at once.
+fn Hand.worst_copies_of(self, ramp: Ramp) -> List<Ramp> {
+  count = 2 * ramp.pins.size + 1
+  List.filled_by(1 << count, bits => {
+    @copy_of(ramp, List.filled_by(count, i => if ((bits >> i) & 1) == 0 { -1.0 } else { 1.0 }))
+  })
+}
+
+fn Hand.random_copy_of(self, ramp: Ramp, seed: u64) -> Ramp {
+  var rng = random.new(seed)
+  @copy_of(
+    ramp,
+    List.filled_by(2 * ramp.pins.size + 1, _ => (rng.float() * 3.0 - 1.5).clamp(-1.0, 1.0)),
+  )
+}
+
+fn meets_early_and_late(model: Model, ramp: Ramp) -> Bool {
+  ride = Ride.down(model, ramp)
+  level = level_release(model, ride) else return false
+  [level - 20, level, level + 20].all(release => Run.of(model, ride, release).verdict == :together)
+}
+
+test "the architect's line still makes the meeting if it's traced 20 cm and 1° out" {
+  set_time_limit(120s)
+  model = each(all)
+  for ramp in tracing.worst_copies_of(model.answer) { expect meets_early_and_late(model, ramp) }
+}
+
+test "and on the smooth curve, such a tracing has 5 cm to spare everywhere" (seed: u64) {
+  model = each(all)
+  ramp = tracing.random_copy_of(model.answer, seed)
+  expect meets_early_and_late(model, ramp)
+  trial = Trial.of(model, ramp)
+  expect trial.gets_across and trial.wall_room > 0.05 and trial.jump_room > 0.05
+  level = Ride.of_friend(model).ticks() - ticks_in(trial.seconds())
+  for release in [level - 20, level, level + 20] { expect trial.door_room(model, release) > 0.05 }
 }
 
 test "on an open slope, the strip can be bent to tie with the cycloid" {

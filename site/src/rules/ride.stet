@@ -1,11 +1,14 @@
 // A ride is a sledge's way down through a model, tick by tick from the moment that it's let go. It
 // leaves out the doors, which are all that depends on when that moment is.
+import ./energy { are_legs_in_range, is_at_least, is_at_most, is_plank_in_range, stays_on_wood }
 import ./gravity { Descent, Leg, descend }
 import ./model { Model }
 import ./ramp { Ramp }
 import ./strip { Plank }
 import ./ticks { Ticks, longest, seconds_in, ticks_in }
 import ./vector { Vector }
+
+part proofs/ride
 
 // For bumping into things, the sledge and its rider are a ball that rests on the runners.
 pub const rider_radius = 1.6
@@ -18,6 +21,7 @@ pub type Mishap = stalled | grounded | hit_wall | fell_short | overshot | hit_do
 pub data Pose { at: Vector, heading: Vector, speed: F64 = 0.0, is_airborne: Bool = false }
 
 pub fn Pose.center(self) -> Vector { @at + @heading.turned_left() * rider_radius }
+spec fn Pose.energy(self) -> F64 { energy.energy_of(@speed, @at.y) }
 
 // With no mishap, the last pose is at the finish.
 pub type Ride { pub readonly poses: List<Pose>, pub readonly mishap: Mishap? }
@@ -44,8 +48,20 @@ pub fn Ride.down(model: Model, ramp: Ramp) -> Ride uses nothing {
   claim (result.mishap == :stalled) == (is_untouched and (is_late or fall.ending == :stalled))
   claim if result.mishap is none { result.ticks() == ticks_in(fall.seconds()) }
 
+  // It's never faster than its drop from the roof allows. If it keeps to the wood, nor is it
+  // slower.
+  spec is_covered = is_in_range(model, ramp)
+  claim if is_covered {
+    every pose in result.poses { is_at_most(pose.energy(), model.roof) }
+  }
+
+  claim if is_covered and stays_on_wood(fall.legs) {
+    every pose in result.poses { is_at_least(pose.energy(), model.roof) }
+  }
+
   descent = descend(model.planks(ramp))
   poses = poses_along(descent)
+  proof poses_are_honest(descent.legs, poses, model.roof)
   for tick, pose in poses {
     mishap = collision(model, pose.center()) else continue
     return Ride { poses: poses[..tick + 1], mishap }
@@ -65,6 +81,13 @@ spec fn is_in_the_clear(model: Model, pose: Pose) -> Bool {
   is_above_ground(pose) and not touches_wall(model, pose)
 }
 
+spec fn is_in_range(model: Model, ramp: Ramp) -> Bool {
+  planks = model.planks(ramp)
+  identical(planks[0].from.y, model.roof)
+    and (every plank in planks { is_plank_in_range(plank) })
+    and are_legs_in_range(descend(planks).legs)
+}
+
 // The friend has a lane of her own behind the buildings, and her ramp is never cut.
 pub fn Ride.of_friend(model: Model) -> Ride {
   straight = Plank { from: model.start(), to: model.finish() }
@@ -78,10 +101,22 @@ fn poses_along(descent: Descent) -> List<Pose> {
   claim 1 <= result.size <= longest + 1
   claim result.size == ticks_in(descent.seconds()) + 1
   claim is_too_slow(descent) or identical(result[result.size - 1], last_pose(descent))
+  spec is_covered = are_legs_in_range(descent.legs)
+  claim if is_covered {
+    every pose in result { lies_on(descent.legs, pose) }
+  }
 
   var poses = List<Pose>(), index = 0, leg_start = 0.0
   for tick in 0..ticks_in(descent.seconds()) {
+    invariant if is_covered {
+      every pose in poses { lies_on(descent.legs, pose) }
+    }
+
+    invariant if is_covered { 0.0 <= leg_start <= seconds_in(tick) }
+
     while seconds_in(tick) > leg_start + descent.legs[index].seconds {
+      invariant if is_covered { 0.0 <= leg_start <= seconds_in(tick) }
+
       leg_start += descent.legs[index].seconds
       index += 1
     }

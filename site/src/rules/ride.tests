@@ -134,3 +134,71 @@ test "any ride that finishes has stayed clear of the walls and the ground" (bend
   expect ride.poses[ride.ticks()].at.x.is_near(100.0, 1e-6)
   expect ride.poses.all(pose => pose.at.y >= 0.0 and blocks[0].distance_to(pose.at) > 0.0)
 }
+
+// Wild ramps seldom get past a model's first obstacle, so each is tried on the open slope too.
+fn sample_models() -> List<Model> { [slope, models.all[3], models.all[5]] }
+
+fn energy_in(pose: Pose) -> F64 { pose.speed.powi(2) / 2.0 + 9.81 * pose.at.y }
+
+// The last pose is left out of the timing, since it's up to half a tick early or late.
+fn expect_honest_gravity(model: Model, ride: Ride) {
+  expect ride.poses[0].at == model.start() and ride.poses[0].speed == 0.0
+  for tick in 1..=ride.ticks() {
+    (earlier, later) = (ride.poses[tick - 1], ride.poses[tick])
+    expect energy_in(later) <= energy_in(earlier) + 1e-6
+    if tick == ride.ticks() { continue }
+
+    // It covers no more ground than its speed allows, and no less unless it turns or lands.
+    pace = earlier.at.distance_to(later.at) * 100.0
+    expect pace <= earlier.speed + 0.0491
+    if energy_in(later) > energy_in(earlier) - 1e-6 and earlier.heading.dot(later.heading) > 0.999 {
+      expect pace.is_near((earlier.speed + later.speed) / 2.0, 0.02)
+    }
+  }
+}
+
+test "any ride starts from rest, moves at its speed and never gains energy" (bending: Bending) {
+  for model in sample_models() {
+    expect_honest_gravity(model, Ride.down(model, bending.ramp()))
+  }
+}
+
+test "so do the architect's and the friend's, and she loses none" {
+  for model in models.all {
+    expect_honest_gravity(model, Ride.down(model, model.answer))
+    hers = Ride.of_friend(model)
+    expect_honest_gravity(model, hers)
+    expect hers.poses.all(pose => energy_in(pose).is_near(9.81 * model.roof, 1e-6))
+    expect hers.poses[hers.ticks()].at.distance_to(model.finish()) < 1e-6
+  }
+}
+
+test "a sledge is on the wood or in the air above it, and never sinks through" (bending: Bending) {
+  for model in sample_models() {
+    planks = model.planks(bending.ramp())
+    for pose in Ride.down(model, bending.ramp()).poses {
+      plank = planks[planks.partition_point(it => it.to.x < pose.at.x - 1e-9)]
+      if not pose.is_airborne {
+        expect pose.at.distance_to_segment(plank.from, plank.to) < 1e-6
+      } else if pose.at.x > plank.from.x + 1e-9 {
+        expect pose.at.y > plank.point_at(pose.at.x).y - 1e-6
+      }
+    }
+  }
+}
+
+// A flight that drops all but straight into a gap can be out of range, since its leg runs on
+// underground to the far bank.
+test "the claims about energy apply to any ride that doesn't fall short" (bending: Bending) {
+  for model in sample_models() {
+    ramp = bending.ramp()
+    if descend(model.planks(ramp)).ending != :fell_short {
+      claim is_in_range(model, ramp)
+    }
+  }
+}
+
+test "and to each of the architect's" {
+  model = each(models.all)
+  claim is_in_range(model, model.answer)
+}

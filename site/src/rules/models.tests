@@ -84,12 +84,45 @@ test "the architect's line still makes the meeting if it's traced 20 cm and 1° 
 
 test "and on the smooth curve, such a tracing has 5 cm to spare everywhere" (seed: u64) {
   model = each(all)
-  ramp = tracing.random_copy_of(model.answer, seed)
+  expect_room_to_spare(model, tracing.random_copy_of(model.answer, seed))
+}
+
+fn expect_room_to_spare(model: Model, ramp: Ramp) {
   expect meets_early_and_late(model, ramp)
   trial = Trial.of(model, ramp)
   expect trial.gets_across and trial.wall_room > 0.05 and trial.jump_room > 0.05
   level = Ride.of_friend(model).ticks() - ticks_in(trial.seconds())
   for release in [level - 20, level, level + 20] { expect trial.door_room(model, release) > 0.05 }
+}
+
+const freehand = Hand { degrees: 3, decimeters: 5 }
+
+// One for each model, in order. Most give up some tea for room.
+const roomy_ramps: List<Ramp> = [
+  open_slope.answer,
+  high_terrace.answer,
+  Ramp.through(85, [(40, 331), (237, 87), (523, 130)]),
+  Ramp.through(83, [(108, 172), (431, 177), (629, 145), (911, 133)]),
+  Ramp.through(80, [(263, 162), (474, 198), (580, 200), (833, 145)]),
+  Ramp.through(86, [(283, 256), (553, 37), (702, 104), (861, 113)]),
+  Ramp.through(84, [(161, 181), (412, 15), (664, 113)]),
+  Ramp.through(86, [(135, 294), (496, 206), (720, 84)]),
+]
+
+test "every model has a two-cup meeting for a hand that's 50 cm and 3° out" {
+  set_time_limit(120s)
+  index = each(0..all.size)
+  model = all[index]
+  two_cups = architects_tea(model) * 4 / 5
+  for ramp in freehand.worst_copies_of(roomy_ramps[index]) {
+    expect meets_early_and_late(model, ramp)
+    expect level_release(model, Ride.down(model, ramp)) is some(tea) and tea >= two_cups
+  }
+}
+
+test "and on the smooth curve, that hand has 5 cm to spare too" (seed: u64) {
+  index = each(0..all.size)
+  expect_room_to_spare(all[index], freehand.random_copy_of(roomy_ramps[index], seed))
 }
 
 test "on an open slope, the strip can be bent to tie with the cycloid" {

@@ -65,6 +65,14 @@ fn Gap.saw(self, plank: Plank) -> Plank? {
 }
 
 pub fn Block.distance_to(self, point: Vector) -> F64 {
+  // The claims about walls rest on this one. It's Pythagoras, from the nearest side or corner.
+  spec across = max(max(@left - point.x, point.x - @right), 0.0)
+  spec up = max(max(@bottom - point.y, point.y - @top), 0.0)
+  spec is_on_board = 0.0 <= @left <= @right <= 100.0 and 0.0 <= @bottom <= @top <= 100.0
+  claim if is_on_board and point.x.abs() <= 500.0 and point.y.abs() <= 500.0 {
+    result >= 0.0 and (result * result - (across * across + up * up)).abs() <= 1e-6
+  }
+
   point.distance_to(Vector(point.x.clamp(@left, @right), point.y.clamp(@bottom, @top)))
 }
 

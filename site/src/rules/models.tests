@@ -12,6 +12,16 @@ import ./ticks { ticks_in }
 expect Set.of(all.map(model => model.id)).size == all.size
 expect all.filter(model => model.is_open_slope()) == [open_slope, high_terrace]
 
+// The claims and the tests of solidity take these for granted.
+test "every model is built on the board, with a roof no higher than 48 m" {
+  for model in all {
+    expect 0.0 < model.terrace < model.roof <= 48.0
+    expect model.blocks.all(it => 0.0 < it.left < it.right < 100.0 and 0.0 <= it.bottom < it.top < 100.0)
+    expect model.gaps.all(it => 0.0 < it.left and it.left + 2.0 < it.right < 100.0)
+    expect model.doors.all(it => it.radius * it.degrees_a_second.abs().to_radians() < 4.0)
+  }
+}
+
 test "every model has a meeting, for every release within the leeway" {
   model = each(all)
   ride = Ride.down(model, model.answer)

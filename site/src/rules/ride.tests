@@ -58,6 +58,18 @@ test "every wall of every model stops a rider within 1.6 m of its sides or its c
   }
 }
 
+// Walls are looked for once a tick, so a corner can brush the rider unseen between two looks. This
+// sledge is doing 29.5 m/s, and none can do 31.
+test "a corner that reaches 1 cm into the rider's way is never missed, even at full speed" {
+  steep = Model { ..slope, terrace: 2.0 }
+  (reach, is_hit) = each((0.01, true), (-0.001, false))
+  x = 96.0 + F64(each(0..30)) / 100.0
+  corner = Vector(x, 48.0 - 0.46 * x) + Vector(46.0, 100.0).unit() * (3.2 - reach)
+  eave = Block { left: corner.x, right: 100.0, bottom: corner.y, top: 30.0 }
+  expect (Ride.down(Model { ..steep, blocks: [eave] }, Ramp.straight()).mishap == :hit_wall)
+    == is_hit
+}
+
 test "the last arch of The Two Courts stops a ride that has cleared the rest" {
   ride =
     Ride.down(models.all[3], Ramp.through(83, [(139, 165), (454, 168), (622, 165), (851, 170)]))

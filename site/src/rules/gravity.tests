@@ -53,6 +53,13 @@ test "a jump is a parabola, and a flat landing keeps only the level speed" {
 
 expect jump_to(20.1).ending == :fell_short
 
+test "a sledge that flies square into a bank stops there, and doesn't bounce up it" {
+  dive = planks_through([(0.0, 20.0), (5.0, 10.0)])
+  descent = descend(dive + planks_through([(6.0, 4.0), (8.0, 6.0), (40.0, 0.0)]))
+  expect descent.ending == :stalled and descent.legs.size == 3
+  expect descent.legs[2].velocity.length() == 0.0
+}
+
 test "on any ramp the sledge never jumps in place or gains energy" (bending: Bending) {
   legs = descend(bend(Vector(0.0, 48.0), bending.ramp(), Vector(100.0, 14.0))).legs
   expect legs[0].velocity.length() == 0.0

@@ -88,6 +88,23 @@ fn spot_at(curve: [Cubic], along: F64) -> Spot {
   }
 }
 
+// How far the farthest of these points is from the place on the curve that's as far across.
+pub fn farthest_from_curve(model: Model, ramp: Ramp, points: [Vector]) -> F64 {
+  curve = spline(model, ramp)
+  var farthest = 0.0
+  for point in points {
+    var low = 0.0, high = curve.sum(cubic => cubic.chord)
+    for _ in 0..30 {
+      middle = (low + high) / 2.0
+      if spot_at(curve, middle).at.x < point.x { low = middle } else { high = middle }
+    }
+
+    farthest = max(farthest, spot_at(curve, low).at.distance_to(point))
+  }
+
+  farthest
+}
+
 // In the air, along follows the place on the curve that's under the sledge.
 data Sledge { along: F64 = 0.0, at: Vector, velocity: Vector = Vector {}, is_flying: Bool = false }
 

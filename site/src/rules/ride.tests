@@ -185,6 +185,17 @@ test "so do the architect's and the friend's, and she loses none" {
   }
 }
 
+test "in the air, a sledge falls at 9.81 m/s², and points the way that it's going" {
+  wharves = models.all[5]
+  poses = Ride.down(wharves, wharves.answer).poses
+  for tick in 1..poses.size - 2 {
+    if not poses[tick - 1..tick + 2].all(pose => pose.is_airborne) { continue }
+    (coming, going) = (poses[tick].at - poses[tick - 1].at, poses[tick + 1].at - poses[tick].at)
+    expect ((going - coming) * 10000.0).distance_to(Vector(0.0, -9.81)) < 1e-6
+    expect poses[tick].heading.distance_to((coming + going).unit()) < 1e-6
+  }
+}
+
 test "a sledge is on the wood or in the air above it, and never sinks through" (bending: Bending) {
   for model in sample_models() {
     planks = model.planks(bending.ramp())

@@ -1,4 +1,5 @@
-import ./samples { Bending }
+import ./referee { farthest_from_curve }
+import ./samples { Bending, slope }
 
 const roof = Vector(0.0, 48.0)
 const terrace = Vector(100.0, 14.0)
@@ -28,4 +29,9 @@ test "any strip runs unbroken through its pins, and never doubles back" (bending
   expect planks.all(plank => plank.from.x < plank.to.x)
   for i in 1..planks.size { expect planks[i - 1].to == planks[i].from }
   for pin in bending.ramp().pins { expect planks.any(plank => plank.to == place_of(pin)) }
+}
+
+test "any strip's joints lie on the referee's spline" (bending: Bending) {
+  joints = bend(roof, bending.ramp(), terrace).map(plank => plank.to)
+  expect farthest_from_curve(slope, bending.ramp(), joints) < 1e-4
 }

@@ -35,6 +35,11 @@ pub fn Round.let_go(edit self, model: Model, ride: Ride) {
   claim if old @stage != :sipping { identical(self, old self) }
   claim if old @stage == :sipping { @run() == Run.of(model, ride, old @lingered()) }
 
+  // The release is the time that has gone by since her push, in whole hundredths of a second.
+  claim if old @stage == :sipping and old @milliseconds <= 30000 {
+    @run()?.release == old @milliseconds / 10
+  }
+
   if @stage == :sipping { @stage = :riding(Run.of(model, ride, @lingered())) }
 }
 
@@ -45,6 +50,9 @@ pub fn Round.advance(edit self, milliseconds: u16, friend_ticks: Ticks) -> Run? 
   claim (result is not none) == (old @stage is :riding(_) and @stage is :finished(_))
   claim result is none or result == @run()
   claim if old @stage is :finished(_) { @stage == old @stage }
+
+  // Nor do they lose or add any time, so a second of tea is the same at any frame rate.
+  claim @milliseconds == old @milliseconds + if old @stage == :bending { 0 } else { milliseconds }
 
   if @stage == :bending { return none }
   @milliseconds += milliseconds

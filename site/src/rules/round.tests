@@ -14,6 +14,25 @@ test "the run is the same however the frames fall, and ends once" (frames: List<
   expect round.lingered() == 225
 }
 
+test "the tea is all the time that has gone by, however short the frames" {
+  frame: u16 = each(1, 7, 16, 17, 250)
+  var round = Round.pushed_off()
+  for _ in 0..2259 / Int(frame) { _ = round.advance(frame, 818) }
+  _ = round.advance(2259 % frame, 818)
+  round.let_go(slope, Ride.down(slope, swoop))
+  expect round.run()?.release == 225
+}
+
+test "they have only met once a run has ended with them together" {
+  (milliseconds, meets) = each((u16(1000), false), (u16(2250), true), (u16(4000), false))
+  var round = Round.pushed_off()
+  _ = round.advance(milliseconds, 818)
+  round.let_go(slope, Ride.down(slope, swoop))
+  expect not round.has_met()
+  _ = round.advance(9000, 818)
+  expect round.has_met() == meets
+}
+
 test "the verdict waits for the end of the ride" {
   ride = Ride.down(slope, swoop)
   var round = Round.pushed_off()

@@ -78,6 +78,10 @@ pub fn Run.tea(self) -> Ticks? {
 // The release that brings the sledges in exactly level. There's none for a ride that doesn't
 // finish, or that's slower than hers.
 pub fn level_release(model: Model, ride: Ride) -> Ticks? {
+  spec hers = Ride.of_friend(model).ticks()
+  claim (result is none) == (ride.mishap is not none or ride.ticks() > hers)
+  claim if result is some(release) { release + ride.ticks() == hers }
+
   if ride.mishap is not none { return none }
   Ticks.of(Ride.of_friend(model).ticks() - ride.ticks())
 }

@@ -22,6 +22,11 @@ test "a sledge that doesn't finish earns no tea, whenever it leaves" (release: T
   expect level_release(slope, ride) is none
 }
 
+test "no release brings in a ride that's slower than hers" {
+  ride = Ride.down(slope, Ramp.through(none, [(500, 330)]))
+  expect ride.mishap is none and level_release(slope, ride) is none
+}
+
 // The straight strip passes under this hub 5.8 s after the release. The door lies level when the
 // clock says 6 s, and hangs across the strip when it says 8 s.
 test "a door keeps turning while the tea is sipped" {

@@ -44,6 +44,10 @@ pub fn Notebook.record(edit self, ramp: Ramp, run: Run) {
   // No try, however bad, costs the player their score.
   claim if old @best_tea() is some(before) { @best_tea() is some(after) and after >= before }
 
+  // The try is kept as it was made, and the strip on the bench is left alone.
+  claim @recent.last() is some(latest) and latest.ramp == ramp and latest.release == run.release
+  claim @draft == old @draft
+
   attempt = Attempt { number: @number_for(ramp), ramp, release: run.release }
   if run.tea() is some(tea) and tea > (@best_tea() else -1) { @best = attempt }
 
@@ -64,6 +68,8 @@ pub fn two_cup_mark(architects_tea: Ticks) -> Int { architects_tea * 4 / 5 }
 pub fn cups(tea: Ticks?, architects_tea: Ticks) -> Int {
   claim (result == 0) == (tea is none)
   claim (result == 3) == (tea is some(ticks) and ticks >= architects_tea)
+  claim (result == 1) == (tea is some(ticks) and ticks < architects_tea * 4 / 5)
+  claim 0 <= result <= 3
 
   lingered = tea else return 0
   if lingered >= architects_tea { return 3 }

@@ -11,6 +11,28 @@ test "only a longer tea that ends in a meeting is a new best" {
   expect notebook.best_tea() == 200
 }
 
+test "a meeting with no tea is still a score, and a tie leaves the best with the first ramp" {
+  var notebook = Notebook()
+  for depth in [100, 101] { notebook.record(dip(depth), meeting(0)) }
+  expect notebook.best == Attempt { number: 1, ramp: dip(100), release: 0 }
+}
+
+test "a ramp's attempt has its latest release" {
+  var notebook = Notebook()
+  for run in [meeting(200), miss(300)] { notebook.record(dip(100), run) }
+  expect notebook.attempts() == [Attempt { number: 1, ramp: dip(100), release: 300 }]
+}
+
+test "a notebook that's saved reads back the same" (tries: List<(u8, Run)>) {
+  var notebook = Notebook()
+  for (depth, run) in tries {
+    notebook.draft = dip(100 + Int(depth))
+    notebook.record(dip(100 + Int(depth) % 8), run)
+  }
+
+  expect json.try_decode<Notebook>(json.encode(notebook)) == notebook
+}
+
 test "the last four ramps are kept, and the best, and a ramp that's ridden again keeps its number" {
   var notebook = Notebook()
   notebook.record(dip(100), meeting(200))

@@ -13,6 +13,10 @@ pub const ticks_per_bead = 50
 pub data Thread { key number: Size, ramp: Ramp, run: Run, path: List<Vector> }
 
 pub fn Thread.of(model: Model, attempt: Attempt) -> Thread {
+  // A thread shows the very run that its ramp and release gave, and stops where that did.
+  claim result.run == Run.of(model, Ride.down(model, attempt.ramp), attempt.release)
+  claim result.path.size == result.run.ticks + 1
+
   ride = Ride.down(model, attempt.ramp)
   run = Run.of(model, ride, attempt.release)
   path = ride.path()[..run.ticks + 1]

@@ -1,3 +1,4 @@
+import ./model { Door }
 import ./samples { slope, swoop }
 
 fn thread(number: Size, ramp: Ramp) -> Thread {
@@ -17,4 +18,13 @@ test "the rival is the fastest earlier thread that finished" {
   shallow = thread(2, Ramp.through(none, [(500, 250)]))
   expect rival_of([grounded, shallow]) is none
   expect rival_of([grounded, shallow, thread(3, Ramp.straight()), thread(4, swoop)])?.number == 2
+}
+
+// This is the door of run.tests, which is open after 0.2 s of tea and shut after 2.2 s.
+test "a thread ends at a door that caught its own release" {
+  door = Door { hub: Vector(50.0, 39.0), radius: 8.0, degrees_a_second: 45.0 }
+  (release, end) = each((20, 100.0), (220, 50.0))
+  attempt = Attempt { number: 1, ramp: Ramp.straight(), release }
+  path = Thread.of(Model { ..slope, doors: [door] }, attempt).path
+  expect path[path.size - 1].x.is_near(end, 8.0)
 }

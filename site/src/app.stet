@@ -6,10 +6,15 @@ import ./game
 import ./help { Help }
 import ./keys
 import ./rules/models
+import ./rules/notebook { Notebook }
+import ./rules/round { Round }
 import ./shelf { Shelf }
 import ./sound { SoundSwitch }
 import ./stage { Stage }
 import ./words { answer_caption, caption_for }
+
+// No handler or task can score a run unless a round has just played it to its end.
+claim before Notebook.record(run: scored) { Round.advance returned some(scored) }
 
 view Page() {
   <main class="light" on.keydown={keys.press(event)}>

@@ -53,6 +53,16 @@ test "a press on the model lets go, and nothing bends the strip or lets go again
   expect headline(tab) == "1.00 s late"
 }
 
+test "bending the strip after a ride brings both sledges back to the roof" {
+  tab = open_game()
+  pull(tab, (50.0, 30.0), (30.0, 53.0))
+  linger(tab, 200ms)
+  wait(200ms)
+  expect headline(tab) == "Out of puff"
+  each(pull(tab, (30.0, 53.0), (30.0, 20.0)), tab.click("Straighten"))
+  expect headline(tab) == "The Open Slope" and tab.texts(role(:timer)) == ["0.00 s"]
+}
+
 test "a round can be called off, or slept through" {
   set_time_limit(120s)
   tab = open_game()

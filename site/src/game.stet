@@ -40,6 +40,11 @@ pub live planks = @model.planks(@bench.ramp)
 pub live ride = Ride.down(@model, @bench.ramp)
 pub live friend = Ride.of_friend(@model)
 
+// The run that's shown and scored is always that of the strip on the bench, which nobody is
+// holding.
+tested claim if @round.run() is some(shown) { shown == Run.of(@model, @ride, shown.release) }
+tested claim @round.stage == :bending or not @bench.is_dragging()
+
 // The run that this ramp would give with perfect timing.
 pub live forecast = Run.of(@model, @ride, level_release(@model, @ride) else likely_release())
 

@@ -16,7 +16,9 @@ expect all.filter(model => model.is_open_slope()) == [open_slope, high_terrace]
 test "every model is built on the board, with a roof no higher than 48 m" {
   for model in all {
     expect 0.0 < model.terrace < model.roof <= 48.0
-    expect model.blocks.all(it => 0.0 < it.left < it.right < 100.0 and 0.0 <= it.bottom < it.top < 100.0)
+    expect model.blocks.all(
+      it => 0.0 < it.left < it.right < 100.0 and 0.0 <= it.bottom < it.top < 100.0
+    )
     expect model.gaps.all(it => 0.0 < it.left and it.left + 2.0 < it.right < 100.0)
     expect model.doors.all(it => it.radius * it.degrees_a_second.abs().to_radians() < 4.0)
   }

@@ -3,6 +3,7 @@ import test_tabs { BrowserTab, css, wait }
 
 import ./player { color_at, headline, linger, open_game }
 import ./rules/ramp { Ramp }
+import ./rules/ticks { time_text }
 
 with test_tabs
 
@@ -21,7 +22,10 @@ fn meets_on(index: Int) -> Bool {
   // These tests have a frame every 20 ticks.
   linger(tab, 200ms * (pars[index] / 20))
   wait(7s)
-  headline(tab).starts_with("Together")
+
+  // The browser has to time the ride just as the build did, when it worked out the architect's tea.
+  time = time_text(Ride.of_friend(models.all[index]).ticks() - pars[index])
+  headline(tab).starts_with("Together") and tab.has_text(css(".caption"), "Your ride took {time}.")
 }
 
 test "every model can be won in the page itself" {

@@ -1,6 +1,7 @@
-import test_tabs { role, wait }
+import test_tabs { BrowserTab, role, wait }
 
 import ./player { color_at, has_wood_at, headline, linger, open_game, open_model }
+import ./rules/models
 
 with test_tabs
 
@@ -41,4 +42,44 @@ test "the courtyard's cork wall is drawn as high as it really is" {
   open_model(tab, 3)
   expect color_at(tab, (72.5, 16.5), canvas: "#backdrop").b < 140
   expect color_at(tab, (72.5, 18.0), canvas: "#backdrop").b > 160
+}
+
+// An outline is about a pixel wide, so this looks a pixel to each side too.
+fn has_ink_at(tab: BrowserTab, x: F64, y: F64) -> Bool {
+  [-0.1, 0.0, 0.1].any(off => {
+    color = color_at(tab, (x + off, y + off), canvas: "#backdrop")
+    color.r < 150 and color.g < 150 and color.r >= color.b
+  })
+}
+
+test "every wall, door and gap is drawn where the rules have it" {
+  set_time_limit(120s)
+  tab = open_game()
+  for index, model in models.all {
+    open_model(tab, index + 1)
+    for block in model.blocks {
+      edge = if block.bottom > 0.0 { block.bottom } else { block.top }
+      expect has_ink_at(tab, block.left + 1.0, edge)
+      for x in [block.left, block.right] { expect has_ink_at(tab, x, block.bottom + 1.0) }
+      expect not has_ink_at(tab, block.left - 0.5, block.top + 0.5)
+    }
+
+    for door in model.doors {
+      for way in [-0.9, 0.9] {
+        expect color_at(tab, (door.hub.x, door.hub.y + way * door.radius)).a == 255
+      }
+    }
+
+    for gap in model.gaps {
+      for (x, is_wood) in [
+        (gap.left - 1.0, true),
+        (gap.left + 2.0, false),
+        (gap.right - 1.0, false),
+        (gap.right + 2.0, true),
+      ] {
+        surface = model.roof + (model.terrace - model.roof) * x / 100.0 + 0.5
+        expect (color_at(tab, (x, surface)).a == 255) == is_wood
+      }
+    }
+  }
 }

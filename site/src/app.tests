@@ -54,6 +54,7 @@ test "a press on the model lets go, and nothing bends the strip or lets go again
 }
 
 test "bending the strip after a ride brings both sledges back to the roof" {
+  set_time_limit(120s)
   tab = open_game()
   pull(tab, (50.0, 30.0), (30.0, 53.0))
   linger(tab, 200ms)

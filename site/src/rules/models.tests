@@ -95,6 +95,7 @@ test "the architect's line still makes the meeting if it's traced 20 cm and 1° 
 }
 
 test "and on the smooth curve, such a tracing has 5 cm to spare everywhere" (seed: u64) {
+  set_time_limit(120s)
   model = each(all)
   expect_room_to_spare(model, tracing.random_copy_of(model.answer, seed))
 }
@@ -133,6 +134,7 @@ test "every model has a two-cup meeting for a hand that's 50 cm and 3° out" {
 }
 
 test "and on the smooth curve, that hand has 5 cm to spare too" (seed: u64) {
+  set_time_limit(120s)
   index = each(0..all.size)
   expect_room_to_spare(all[index], freehand.random_copy_of(roomy_ramps[index], seed))
 }

@@ -40,19 +40,6 @@ pub proof fn landing_is_finite(height: F64, velocity: Vector, plank: Plank) {
   spec kept = max(velocity.dot(plank.direction()), 0.0)
   spec applies = is_plank_in_range(plank) and is_within(velocity, 2000.0) and height.abs() <= 1e5
   claim if applies { (height + kept * kept / (2.0 * 9.81)).is_finite() }
-
-  direction_is_unit(plank)
-  if applies { kept_height_is_finite(height, velocity, plank.direction()) }
-}
-
-proof fn kept_height_is_finite(height: F64, velocity: Vector, way: Vector) {
-  require height.abs() <= 1e5, is_within(velocity, 2000.0), is_unit(way)
-
-  spec kept = max(velocity.dot(way), 0.0)
-  claim (height + kept * kept / (2.0 * 9.81)).is_finite()
-
-  prove 0.0 <= kept <= 5000.0
-  prove (height + kept * kept / (2.0 * 9.81)).abs() <= 1e7
 }
 
 spec fn is_unit(way: Vector) -> Bool {

@@ -1,7 +1,7 @@
 import json
 import test_tabs { BrowserTab, css, wait }
 
-import ./player { color_at, headline, linger, open_game }
+import ./player { bend_swoop, color_at, headline, linger, open_game, open_model, strip_label }
 import ./rules/ramp { Ramp }
 import ./rules/ticks { time_text }
 
@@ -65,4 +65,13 @@ test "the game goes on when the browser's storage is full" {
   linger(tab, 2s)
   wait(6s)
   expect tab.texts(css(".tea small")) == ["best 2.00 s"]
+}
+
+test "a tab that was left open doesn't save its old strip over one that's bent in another" {
+  (idle, busy) = (open_game(), open_game())
+  bend_swoop(busy)
+  open_model(idle, 2)
+  open_model(idle, 1)
+  busy.reload()
+  expect strip_label(busy) == "Your strip, aimed 82° down, with 1 pin"
 }

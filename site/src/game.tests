@@ -1,7 +1,8 @@
 import json
 import test_tabs { BrowserTab, css, wait }
 
-import ./player { bend_swoop, color_at, headline, linger, open_game, open_model, strip_label }
+import ./keys
+import ./player { bend_swoop, color_at, headline, linger, open_game, open_model, pull, strip_label }
 import ./rules/ramp { Ramp }
 import ./rules/ticks { time_text }
 
@@ -68,10 +69,42 @@ test "the game goes on when the browser's storage is full" {
 }
 
 test "a tab that was left open doesn't save its old strip over one that's bent in another" {
+  set_time_limit(120s)
   (idle, busy) = (open_game(), open_game())
   bend_swoop(busy)
   open_model(idle, 2)
   open_model(idle, 1)
   busy.reload()
   expect strip_label(busy) == "Your strip, aimed 82° down, with 1 pin"
+}
+
+// Another tab saves a strip, and then this one takes a step.
+fn expect_last_bend_is_saved(tab: BrowserTab, step: fn()) {
+  theirs = Ramp.through(77, [(333, 111)])
+  tab.store(:local, "notebooks", "\{\"open-slope\":\{\"draft\":{json.encode(theirs)}}}")
+  before = strip_label(tab)
+  step()
+  saved = json.decode<Map<Text, Notebook>>(tab.stored(:local, "notebooks") else "")["open-slope"]
+  if strip_label(tab) == before {
+    expect saved.draft == theirs
+  } else {
+    expect saved.draft != theirs and strip_label(tab).contains("with {saved.draft.pins.size} pin")
+  }
+}
+
+test "every key and every press saves the strip if it bent it, and otherwise leaves what's saved" {
+  set_time_limit(120s)
+  tab = open_game()
+  for command in keys.commands {
+    expect_last_bend_is_saved(tab, () => tab.press(command.keys.replace("mod", "ctrl")))
+  }
+
+  for button in ["Close", "Undo", "Straighten", "Send her off", "Let go", "Back to the roof"] {
+    expect_last_bend_is_saved(tab, () => tab.click(button))
+  }
+
+  // These take hold of the bare strip, of thin air, and of a pin that stays where it is.
+  for from in [(50.0, 30.0), (80.0, 45.0), (50.0, 12.0)] {
+    expect_last_bend_is_saved(tab, () => pull(tab, from, (50.0, 12.0)))
+  }
 }

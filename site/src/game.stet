@@ -31,6 +31,9 @@ pub var bench = Bench(@model, @notebook.draft)
 pub var round = Round()
 pub var shows_answer = false
 
+// The strip as this tab last read or saved it. Another tab may have saved a newer one since.
+var known_draft = @bench.ramp
+
 // The surprise is kept until the player has had a try of their own.
 pub live may_see_answer = not @attempts.is_empty()
 
@@ -62,6 +65,7 @@ pub fn open(index: Int) {
   @model_index = index
   @shows_answer = false
   @bench = Bench(@model, @notebook.draft)
+  @known_draft = @bench.ramp
   @last_opened.set(@model.id)
 }
 
@@ -85,7 +89,8 @@ fn record(ended: Run) {
 
 fn save_draft() {
   (id, ramp) = (@model.id, @bench.ramp)
-  if ramp == @notebook.draft { return }
+  if ramp == @known_draft { return }
+  @known_draft = ramp
   @notebooks.change(all => all.get_or_insert(id, Notebook()).draft = ramp)
 }
 

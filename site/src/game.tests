@@ -99,7 +99,9 @@ test "every key and every press saves the strip if it bent it, and otherwise lea
     expect_last_bend_is_saved(tab, () => tab.press(command.keys.replace("mod", "ctrl")))
   }
 
-  for button in ["Close", "Undo", "Straighten", "Send her off", "Let go", "Back to the roof"] {
+  for button in [
+    "Close", "Straighten", "Undo", "Send her off", "Let go", "Back to the roof", "Undo",
+  ] {
     expect_last_bend_is_saved(tab, () => tab.click(button))
   }
 

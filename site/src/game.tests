@@ -2,20 +2,11 @@ import json
 import test_tabs { BrowserTab, css, wait }
 
 import ./keys
-import ./player { bend_swoop, color_at, headline, linger, open_game, open_model, pull, strip_label }
+import ./player { bend_swoop, color_at, headline, linger, open_game, open_model, open_with_answer, pull, strip_label }
 import ./rules/ramp { Ramp }
 import ./rules/ticks { time_text }
 
 with test_tabs
-
-fn open_with_answer(which: Model) -> BrowserTab {
-  tab = open_game()
-  tab.store(:local, "model", json.encode(which.id))
-  tab.store(:local, "notebooks", "\{\"{which.id}\":\{\"draft\":{json.encode(which.answer)}}}")
-  tab.reload()
-  wait(200ms)
-  tab
-}
 
 fn meets_on(index: Int) -> Bool {
   tab = open_with_answer(models.all[index])

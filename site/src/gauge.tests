@@ -1,13 +1,16 @@
 import test_tabs { BrowserTab, css, wait }
 
-import ./player { bend_swoop, headline, linger, open_game }
+import ./player { bend_swoop, headline, linger, open_game, open_with_answer }
+import ./rules/model { Model }
+import ./rules/models
+import ./rules/ramp { Ramp }
 
 with test_tabs
 
 // On the first model, a full gauge is the architect's 2.16 s and one more.
-fn covers(tab: BrowserTab, part: Str, from: F64, to: F64) -> Bool {
+fn covers(tab: BrowserTab, part: Str, from: F64, to: F64, seconds: F64 = 3.16) -> Bool {
   (whole, box) = (tab.bounding_box(css(".gauge")), tab.bounding_box(css(part)))
-  scale = 3.16 / whole.width
+  scale = seconds / whole.width
   ((box.x - whole.x) * scale).is_near(from, 0.01) and (box.width * scale).is_near(to - from, 0.01)
 }
 
@@ -36,4 +39,15 @@ test "a meeting sets the best score, earns cups and leads on to the next model" 
   expect cups_earned(tab) == "2 cups" and tab.texts(css(".tea small")) == ["best 2.00 s"]
   tab.click("On to The High Terrace →")
   expect headline(tab) == "The High Terrace" and cups_earned(tab) == "0 cups"
+}
+
+// These two ramps come in level after 3.18 s and 3.22 s of tea.
+test "the gauge leaves out the releases that a door would catch" {
+  set_time_limit(120s)
+  (aim, from, to) = each((66, 2.98, 3.22), (72, 3.02, 3.05))
+  tab = open_with_answer(Model { ..models.all[6], answer: Ramp.through(aim, []) })
+  linger(tab, 3400ms)
+  wait(5s)
+  expect headline(tab) == "Caught by the door" and tab.texts(css(".band")) == ["let go here"]
+  expect covers(tab, ".band", from, to, seconds: 4.34)
 }

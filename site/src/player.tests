@@ -1,12 +1,23 @@
 // Steps that the page tests share. Places are in the model's meters.
+import json
 import test_tabs { BrowserTab, TestColor, css, open_tab, wait }
 
 import ./drawing/camera { Camera }
+import ./rules/model { Model }
 import ./rules/vector { Vector }
 
 pub fn open_game() -> BrowserTab {
   tab = open_tab("/")
   tab.set_frame_rate(5)
+  wait(200ms)
+  tab
+}
+
+pub fn open_with_answer(which: Model) -> BrowserTab {
+  tab = open_game()
+  tab.store(:local, "model", json.encode(which.id))
+  tab.store(:local, "notebooks", "\{\"{which.id}\":\{\"draft\":{json.encode(which.answer)}}}")
+  tab.reload()
   wait(200ms)
   tab
 }

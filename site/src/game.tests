@@ -2,7 +2,10 @@ import json
 import test_tabs { BrowserTab, css, wait }
 
 import ./keys
-import ./player { bend_swoop, color_at, headline, linger, open_game, open_model, open_with_answer, pull, strip_label }
+import ./player {
+  bend_swoop, color_at, headline, linger, open_game, open_model, open_with_answer, pull,
+  strip_label,
+}
 import ./rules/ramp { Ramp }
 import ./rules/ticks { time_text }
 

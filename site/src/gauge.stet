@@ -1,28 +1,35 @@
 // The gauge fills with tea while the player lingers, and shows when to let go.
 import ./game
 import ./rules/notebook { two_cup_mark }
-import ./rules/run { leeway, level_release }
+import ./rules/ride { Ride }
+import ./rules/run { Releases, meeting_releases }
+import ./rules/thread { Thread }
 import ./rules/ticks { ticks_per_second, time_text }
 import ./shelf { Cups }
 
-// The releases that would bring a ramp in level.
-data Band { label: Text, middle: Int, is_current: Bool }
+data Band { label: Text, releases: Releases, is_current: Bool }
 
 live full = game.par + ticks_per_second
 live band = known_band()
 
+// These are live values of their own, so that a drag doesn't work the releases out again.
+live ridden = game.threads.first_where(thread => thread.ramp == game.bench.ramp)
+live last_finished = game.threads.last_where(thread => thread.ride_time() is not none)
+live current_releases = releases_for(@ridden)
+live last_releases = releases_for(@last_finished)
+
+fn releases_for(thread: Thread?) -> Releases? {
+  meeting_releases(game.model, Ride.down(game.model, try thread?.ramp))
+}
+
 // A ramp's time is only known once it's been ridden. Until then, the last one's is a guide.
 fn known_band() -> Band? {
-  is_ridden = game.threads.any(thread => thread.ramp == game.bench.ramp)
-  is_clear = game.forecast.verdict == :together
-  if is_ridden and is_clear and level_release(game.model, game.ride) is some(middle) {
-    return Band { label: "let go here", middle, is_current: true }
+  if @current_releases is some(releases) {
+    return Band { label: "let go here", releases, is_current: true }
   }
 
-  last = try game.threads.last_where(thread => thread.ride_time() is not none)
-  middle = game.friend.ticks() - last.run.ticks
-  if middle < 0 { return none }
-  Band { label: "for No. {last.number}", middle, is_current: false }
+  number = try @last_finished?.number
+  Band { label: "for No. {number}", releases: try @last_releases, is_current: false }
 }
 
 fn percent(ticks: Int) -> F64 { 100.0 * F64(ticks.clamp(0, @full)) / F64(@full) }
@@ -37,7 +44,7 @@ pub view Gauge() {
   <div class="gauge">
     <div class="poured" style.width="{percent(game.round.lingered())}%"></div>
     if @band is some(band) {
-      (from, to) = (percent(band.middle - leeway), percent(band.middle + leeway))
+      (from, to) = (percent(band.releases.first), percent(band.releases.last))
       <div
         class="band"
         class.current={band.is_current}

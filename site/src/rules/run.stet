@@ -1,7 +1,7 @@
 // A run is a ride and a moment of release, and all that follows from them.
 import ./model { Model }
 import ./ride { Mishap, Pose, Ride, rider_radius }
-import ./ticks { Ticks }
+import ./ticks { Ticks, longest }
 
 // Two sledges are level if they finish within a fifth of a second, which is about a sledge's
 // length.
@@ -84,6 +84,33 @@ pub fn level_release(model: Model, ride: Ride) -> Ticks? {
 
   if ride.mishap is not none { return none }
   Ticks.of(Ride.of_friend(model).ticks() - ride.ticks())
+}
+
+pub data Releases { first: Ticks, last: Ticks }
+
+// When to let go. If a door splits the meetings in two, these are the later, which earn more tea.
+pub fn meeting_releases(model: Model, ride: Ride) -> Releases? {
+  // Every release that's offered makes the meeting.
+  claim if result is some(found) {
+    found.first <= found.last and every release: Ticks {
+      if found.first <= release <= found.last { meets(model, ride, release) }
+    }
+  }
+
+  // No meeting with more tea is kept from the player, and nor is one just before the first.
+  claim every release: Ticks {
+    if meets(model, ride, release) {
+      result is some(found) and release <= found.last and release != found.first - 1
+    }
+  }
+
+  level = try level_release(model, ride)
+  if Run.of(model, ride, level).verdict != :together { return none }
+  Releases { first: max(level - leeway, 0), last: min(level + leeway, longest) }
+}
+
+spec fn meets(model: Model, ride: Ride, release: Ticks) -> Bool {
+  Run.of(model, ride, release).verdict == :together
 }
 
 // The mark to aim for: what the architect's ramp earns when it comes in exactly level.

@@ -93,24 +93,41 @@ pub fn meeting_releases(model: Model, ride: Ride) -> Releases? {
   // Every release that's offered makes the meeting.
   claim if result is some(found) {
     found.first <= found.last and every release: Ticks {
-      if found.first <= release <= found.last { meets(model, ride, release) }
+      if found.first <= release <= found.last { Run.of(model, ride, release).verdict == :together }
     }
   }
 
   // No meeting with more tea is kept from the player, and nor is one just before the first.
   claim every release: Ticks {
-    if meets(model, ride, release) {
+    if Run.of(model, ride, release) returns Run { verdict: :together, .. } {
       result is some(found) and release <= found.last and release != found.first - 1
     }
   }
 
-  level = try level_release(model, ride)
-  if Run.of(model, ride, level).verdict != :together { return none }
-  Releases { first: max(level - leeway, 0), last: min(level + leeway, longest) }
-}
+  level = Ride.of_friend(model).ticks() - ride.ticks()
+  prove every release: Ticks {
+    if Run.of(model, ride, release) returns Run { verdict: :together, .. } {
+      (release - level).abs() <= leeway
+    }
+  }
 
-spec fn meets(model: Model, ride: Ride, release: Ticks) -> Bool {
-  Run.of(model, ride, release).verdict == :together
+  var latest: Releases? = none
+  for release in reverse max(level - leeway, 0)..=min(level + leeway, longest) {
+    invariant if latest is some(found) { found.first == release + 1 }
+    invariant every later: Ticks {
+      if later > release and Run.of(model, ride, later) returns Run { verdict: :together, .. } {
+        latest is some(found) and later <= found.last
+      }
+    }
+
+    if Run.of(model, ride, release).verdict == :together {
+      latest = Releases { first: release, last: latest?.last else release }
+    } else if latest is not none {
+      break
+    }
+  }
+
+  latest
 }
 
 // The mark to aim for: what the architect's ramp earns when it comes in exactly level.

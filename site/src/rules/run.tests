@@ -68,3 +68,9 @@ test "the same ramp and release give the same run, even after saving" (
   second = Ride.down(slope, json.decode<Ramp>(json.encode(bending.ramp())))
   expect first == second and Run.of(slope, first, release) == Run.of(slope, second, release)
 }
+
+test "a ride that's a little slower than hers still has releases that meet" {
+  ride = Ride.down(slope, Ramp.through(none, [(500, 315)]))
+  expect 818 < ride.ticks() < 838
+  expect meeting_releases(slope, ride) == Releases { first: 0, last: 838 - ride.ticks() }
+}

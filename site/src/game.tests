@@ -44,13 +44,25 @@ test "the gauge doesn't say when to let go if that would mean hitting the door" 
   expect headline(tab) == "Caught by the door" and tab.count(css(".band")) == 0
 }
 
+fn expect_door_penciled_at(tab: BrowserTab, degrees: F64) {
+  for off in [0.0, -9.0, 9.0] {
+    way = Vector.at_angle((degrees + off).to_radians())
+    ray = List.filled_by(8, i => way * (7.0 + F64(i) / 8.0))
+    expect ray.any(it => color_at(tab, (56.0 + it.x, 14.0 + it.y)).a > 100) == (off == 0.0)
+  }
+}
+
 // With 3.34 s of tea, the sledge passes the hub at about 7.6 s, when the door has turned 129°.
 test "the pencil shows the door as the sledge will find it" {
-  tab = open_with_answer(models.all[6])
-  for (degrees, is_drawn) in [(39.0, true), (30.0, false), (48.0, false)] {
-    ray = List.filled_by(8, i => Vector.at_angle(degrees.to_radians()) * (7.0 + F64(i) / 8.0))
-    expect ray.any(it => color_at(tab, (56.0 + it.x, 14.0 + it.y)).a > 100) == is_drawn
-  }
+  expect_door_penciled_at(open_with_answer(models.all[6]), 39.0)
+}
+
+// The first is caught after 8.68 s on its way into the doorstep, and the second after 7.82 s, when
+// it's well past the hub.
+test "the pencil shows a door that catches the sledge where it does so" {
+  (ramp, degrees) =
+    each((Ramp.through(none, [(400, 200), (540, 10)]), 57.6), (Ramp.through(80, []), 42.9))
+  expect_door_penciled_at(open_with_answer(Model { ..models.all[6], answer: ramp }), degrees)
 }
 
 test "the game goes on when the browser's storage is full" {

@@ -1,6 +1,6 @@
 // Pencil notes that appear while the strip is being bent. They show where a ride would leave the
 // wood or come to grief, but never how long it takes, which has to be found out by riding.
-import ../rules/model { Model }
+import ../rules/model { Door, Model }
 import ../rules/ramp { Ramp }
 import ../rules/ride { Ride }
 import ../rules/run { Run }
@@ -16,13 +16,29 @@ pub fn draw_forecast(brush: Brush, model: Model, ride: Ride, run: Run) {
   }
 
   for door in model.doors {
-    passing = ride.poses.find_where(pose => pose.center().x >= door.hub.x) else continue
-    if ride.poses[run.ticks].center().x < door.hub.x - door.radius - 2.0 { continue }
-    leaf = door.leaf(run.release + min(passing, run.ticks))
+    tick = tick_at_door(door, ride, run) else continue
+    leaf = door.leaf(run.release + tick)
     brush.dashes([door.hub - leaf, door.hub + leaf], colors.ink, 2.0 * brush.pixel)
   }
 
   if run.verdict is :stopped(_) { draw_cross(brush, ride.poses[run.ticks].center()) }
+}
+
+// The moment of the ride at which a door is drawn. There's none if the run ends well short of it.
+fn tick_at_door(door: Door, ride: Ride, run: Run) -> Int? {
+  require run.ticks < ride.poses.size
+
+  // A door that catches the rider is drawn touching them, and one that they reach is drawn too.
+  spec rider = ride.poses[run.ticks].center()
+  claim if door.distance_to(rider, run.release + run.ticks) < 1.6 {
+    result is some(tick) and door.distance_to(rider, run.release + tick) < 1.6
+  }
+
+  claim if door.hub.x - door.radius - 2.0 <= rider.x { result is not none }
+
+  passing = try ride.poses.find_where(pose => pose.center().x >= door.hub.x)
+  if ride.poses[run.ticks].center().x < door.hub.x - door.radius - 2.0 { return none }
+  min(passing, run.ticks)
 }
 
 fn draw_cross(brush: Brush, center: Vector) {

@@ -2,7 +2,7 @@
 // wood or come to grief, but never how long it takes, which has to be found out by riding.
 import ../rules/model { Door, Model }
 import ../rules/ramp { Ramp }
-import ../rules/ride { Ride }
+import ../rules/ride { Ride, rider_radius }
 import ../rules/run { Run }
 import ../rules/strip { bend }
 import ../rules/vector { Vector }
@@ -36,9 +36,10 @@ fn tick_at_door(door: Door, ride: Ride, run: Run) -> Int? {
 
   claim if door.hub.x - door.radius - 2.0 <= rider.x { result is not none }
 
-  passing = try ride.poses.find_where(pose => pose.center().x >= door.hub.x)
-  if ride.poses[run.ticks].center().x < door.hub.x - door.radius - 2.0 { return none }
-  min(passing, run.ticks)
+  end = ride.poses[run.ticks].center()
+  if door.distance_to(end, run.release + run.ticks) < rider_radius { return run.ticks }
+  if end.x < door.hub.x - door.radius - 2.0 { return none }
+  ride.poses[..run.ticks].find_where(pose => pose.center().x >= door.hub.x) else run.ticks
 }
 
 fn draw_cross(brush: Brush, center: Vector) {

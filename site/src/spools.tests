@@ -1,6 +1,10 @@
+import json
 import test_tabs { BrowserTab, TestColor, css, wait }
 
 import ./player { bend_swoop, color_at, headline, linger, open_game, open_model, pull, strip_label }
+import ./rules/notebook { Notebook }
+import ./rules/ramp { Ramp }
+import ./rules/run { Run }
 
 with test_tabs
 
@@ -78,4 +82,30 @@ test "a tie is red where the ride trailed hers, and green where it led" {
   wait(6200ms)
   expect colors_around(tab, 3.7, 48.5).any(it => it.r > 200 and it.g < 60)
   expect colors_around(tab, 34.5, 30.0).any(it => it.g > 130 and it.r < 40)
+}
+
+// No. 1 is straight, No. 2 is faster, and No. 3 is the latest.
+fn open_with_three_threads() -> BrowserTab {
+  tab = open_game()
+  var notebook = Notebook()
+  for ramp in [Ramp.straight(), Ramp.through(85, [(300, 60)]), Ramp.through(82, [(798, 60)])] {
+    notebook.record(ramp, Run { release: 0, ticks: 0, verdict: :early(99) })
+  }
+
+  tab.store(:local, "notebooks", "\{\"open-slope\":{json.encode(notebook)}}")
+  tab
+}
+
+// This looks for the tie between the beads at 4 s.
+fn is_tied_to_straight(tab: BrowserTab) -> Bool {
+  wait(200ms)
+  colors_around(tab, 37.0, 23.2).any(it => it.g > 130 and it.r < 40)
+}
+
+test "the keyboard can pick a thread to compare the latest with" {
+  set_time_limit(120s)
+  tab = open_with_three_threads()
+  expect not is_tied_to_straight(tab)
+  tab.focus("No. 1: 8.00 s")
+  expect is_tied_to_straight(tab)
 }

@@ -109,3 +109,23 @@ test "the keyboard can pick a thread to compare the latest with" {
   tab.focus("No. 1: 8.00 s")
   expect is_tied_to_straight(tab)
 }
+
+fn is_tied_to_fastest(tab: BrowserTab) -> Bool {
+  wait(200ms)
+  colors_around(tab, 47.7, 4.5).any(it => it.g > 130 and it.r < 40)
+}
+
+test "the ties follow the pointer and the focus alike, and go back to the fastest afterward" {
+  set_time_limit(120s)
+  tab = open_with_three_threads()
+  has_mouse = each(true, false)
+  (first, second, latest) = ("No. 1: 8.00 s", "No. 2: 5.89 s", "No. 3: 5.84 s")
+  for target in [first, second, first, latest, first, "Sound"] {
+    if has_mouse { tab.hover(target) } else { tab.focus(target) }
+    expect is_tied_to_straight(tab) == (target == first)
+    expect is_tied_to_fastest(tab) == (target != first)
+
+    // A round disables the threads' buttons.
+    for key in ["space", "escape", "escape"] { tab.press(key) }
+  }
+}

@@ -47,10 +47,10 @@ fn draw_race(brush: Brush) {
   for bead in beads_along(game.ride.path()[..tick + 1]) { draw_bead(brush, bead, 0.38, colors.ink) }
 }
 
-// The latest thread is tied to the one that's pointed at, or to the fastest other, or to hers.
+// The latest thread is tied to the one that's picked, or to the fastest other, or to hers.
 fn draw_study(brush: Brush) {
   latest = game.threads.last() else return
-  picked = game.threads.find_where(it => spools.picked == it.number)
+  picked = game.threads[..game.threads.size - 1].find_where(it => spools.picked == it.number)
   rival: Thread? = if picked is some(i) { game.threads[i] } else { rival_of(game.threads) }
   brush.faded(0.45, () => {
     for thread in game.threads { draw_thread(brush, thread) }

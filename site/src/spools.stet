@@ -4,7 +4,7 @@ import ./game
 import ./rules/thread { Thread }
 import ./rules/ticks { time_text }
 
-// The number of the thread that's being pointed at.
+// The number of the thread that's pointed at, or has the focus.
 pub var picked: Size? = none
 
 pub view Spools() {
@@ -21,6 +21,8 @@ view Spool(thread: Thread) {
       aria-pressed={game.bench.ramp == thread.ramp}
       disabled={game.round.is_under_way()}
       data-tip="Bend the strip like this again"
+      on.focus={@picked = thread.number}
+      on.blur={@picked = none}
       on.click={game.apply(:replace(thread.ramp))}
     >
       <span class="bead" style.background-color="hsl({hue_of(thread.number)} 60% 36%)"></span>

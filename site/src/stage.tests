@@ -38,3 +38,13 @@ test "a second finger is ignored, and an interrupted touch puts the strip back" 
   tab.cancel_touch()
   expect strip_label(tab) == "Your strip, aimed 20° down, with 0 pins"
 }
+
+// The strip passes (8.5, 25.6), which is out of the pin's reach but within 2 m of it across.
+test "the pointer isn't offered a pin where there's no room for one" {
+  tab = open_game()
+  pull(tab, (50.0, 30.0), (10.0, 23.0))
+  point_at(tab, (8.5, 25.6))
+  expect tab.count(css("#scene.can-grab")) == 0
+  point_at(tab, (98.0, 12.0))
+  expect tab.count(css("#scene.can-grab")) == 1
+}

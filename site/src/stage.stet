@@ -6,7 +6,6 @@ import ./drawing/brush { Brush, camera_of }
 import ./drawing/camera { Camera }
 import ./game
 import ./keys
-import ./rules/ramp { max_pins }
 import ./rules/vector { Vector }
 import ./scene
 
@@ -28,8 +27,7 @@ live new_pin = spot_for_new_pin()
 
 fn spot_for_new_pin() -> Vector? {
   hand = try @hovering
-  if @is_over_handle or game.bench.ramp.pins.size == max_pins { return none }
-  game.bench.strip_near(hand.at, hand.reach)
+  game.bench.new_pin_near(hand.at, hand.reach)
 }
 
 fn hand_of(event: PointerEvent) -> Hand {

@@ -2,7 +2,7 @@
 import extra/undo
 
 import ./model { Model }
-import ./ramp { Pin, Ramp }
+import ./ramp { Pin, Ramp, max_pins }
 import ./strip { bend, pin_near, place_of }
 import ./vector { Vector }
 
@@ -58,7 +58,7 @@ pub fn Bench.handle_near(self, point: Vector, reach: F64) -> Handle? {
 }
 
 // The part of the strip that's sawn out over a gap can be pinned too, since it shapes the rest.
-pub fn Bench.strip_near(self, point: Vector, reach: F64) -> Vector? {
+fn Bench.strip_near(self, point: Vector, reach: F64) -> Vector? {
   var nearest: Vector? = none, distance = reach
   for plank in bend(@model.start(), @ramp, @model.finish()) {
     if plank.to.distance_to(point) > distance { continue }
@@ -67,6 +67,12 @@ pub fn Bench.strip_near(self, point: Vector, reach: F64) -> Vector? {
   }
 
   nearest
+}
+
+// Where a press at this point would put a new pin.
+pub fn Bench.new_pin_near(self, point: Vector, reach: F64) -> Vector? {
+  if @handle_near(point, reach) is not none or @ramp.pins.size == max_pins { return none }
+  @strip_near(point, reach)
 }
 
 // Takes hold of a handle, or of the bare strip with a new pin. Returns false if it got nothing.

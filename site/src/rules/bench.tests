@@ -1,4 +1,4 @@
-import ./samples { slope, swoop }
+import ./samples { Bending, slope, swoop }
 
 // The straight strip passes through (50, 31).
 fn pulled_down() -> Bench {
@@ -50,6 +50,18 @@ test "a ramp can be made without a pointer" {
   var bench = Bench(slope, Ramp.straight())
   for tool in [Tool.add_pin, :nudge(-10, -100), :choose_next, :nudge(0, -90)] { bench.apply(tool) }
   expect bench.ramp == Ramp.through(90, [(490, 210)])
+}
+
+test "a press puts in a new pin just where one was offered" (bending: Bending) {
+  bench = Bench(slope, bending.ramp())
+  planks = slope.planks(bench.ramp)
+  for i in 0..planks.size by 23 {
+    point = planks[i].to + Vector(0.3, 0.4)
+    var pressed = copy bench
+    _ = pressed.grab(point, 2.0)
+    added = pressed.ramp.pins.filter(pin => not bench.ramp.pins.has(pin)).map(place_of)
+    expect added.first() == bench.new_pin_near(point, 2.0)
+  }
 }
 
 type Step = grab(u8, u8) | drag(u8, u8) | drop | cancel | straighten | tool(u8)

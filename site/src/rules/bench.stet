@@ -2,7 +2,7 @@
 import extra/undo
 
 import ./model { Model }
-import ./ramp { Pin, Ramp, max_pins }
+import ./ramp { Pin, Ramp }
 import ./strip { bend, pin_near, place_of }
 import ./vector { Vector }
 
@@ -71,8 +71,10 @@ fn Bench.strip_near(self, point: Vector, reach: F64) -> Vector? {
 
 // Where a press at this point would put a new pin.
 pub fn Bench.new_pin_near(self, point: Vector, reach: F64) -> Vector? {
-  if @handle_near(point, reach) is not none or @ramp.pins.size == max_pins { return none }
-  @strip_near(point, reach)
+  if @handle_near(point, reach) is not none { return none }
+  pin = pin_near(try @strip_near(point, reach))
+  var trial = copy @ramp
+  if trial.add_pin(pin) is none { none } else { place_of(pin) }
 }
 
 // Takes hold of a handle, or of the bare strip with a new pin. Returns false if it got nothing.

@@ -1,6 +1,9 @@
-import test_tabs { css }
+import test_tabs { css, wait }
 
-import ./player { color_at, has_wood_at, open_game, pixel_of, point_at, pull, strip_label }
+import ./player {
+  bend_swoop, color_at, has_wood_at, headline, linger, open_game, pixel_of, point_at, pull,
+  strip_label,
+}
 
 with test_tabs
 
@@ -47,4 +50,18 @@ test "the pointer isn't offered a pin where there's no room for one" {
   expect tab.count(css("#scene.can-grab")) == 0
   point_at(tab, (98.0, 12.0))
   expect tab.count(css("#scene.can-grab")) == 1
+}
+
+test "a double click in thin air, just as the ride ends, doesn't pull out the chosen pin" {
+  set_time_limit(120s)
+  tab = open_game()
+  bend_swoop(tab)
+  linger(tab, 0s)
+  wait(5800ms)
+  pull(tab, (50.0, 45.0), (50.0, 45.0))
+  tab.pointer_down()
+  wait(200ms)
+  tab.pointer_up()
+  tab.fire_event(css("#scene"), "dblclick")
+  expect strip_label(tab).ends_with("1 pin") and headline(tab) == "2.16 s early"
 }

@@ -65,3 +65,19 @@ test "a double click in thin air, just as the ride ends, doesn't pull out the ch
   tab.fire_event(css("#scene"), "dblclick")
   expect strip_label(tab).ends_with("1 pin") and headline(tab) == "2.16 s early"
 }
+
+test "a double click frees the handle that's under it, and does nothing anywhere else" {
+  set_time_limit(120s)
+  tab = open_game()
+  pull(tab, (50.0, 30.0), (30.0, 53.0))
+  if each(false, true) { linger(tab, 0s) }
+  wait(400ms)
+  before = (strip_label(tab), headline(tab))
+  for place in [(80.0, 5.0), (27.0, 56.0), (30.0, 53.0)] {
+    point_at(tab, place)
+    tab.double_click(css("#scene"))
+    expect ((strip_label(tab), headline(tab)) == before) == (place != (30.0, 53.0))
+  }
+
+  expect strip_label(tab).ends_with("0 pins")
+}

@@ -20,6 +20,9 @@ var hovering: Hand? = none
 // Only the pointer that began a drag can move it or end it.
 var dragging_id = 0
 
+// A double click only frees a handle that its own press took hold of.
+var did_press_grab = false
+
 live is_over_handle =
   @hovering is some(hand) and game.bench.handle_near(hand.at, hand.reach) is not none
 
@@ -46,6 +49,7 @@ fn press(event: PointerEvent) {
   @hovering = none
   @dragging_id = event.id
   if game.round.stage == :sipping { game.go() } else { game.grab(hand.at, hand.reach) }
+  @did_press_grab = game.bench.is_dragging()
 }
 
 fn move(event: PointerEvent) {
@@ -96,7 +100,7 @@ pub view Stage() {
       on.pointercancel={if is_dragged_by(event) { game.cancel_drag() }}
       on.pointerleave={@hovering = none}
       on.keydown={keys.nudge(event)}
-      on.dblclick={game.apply(:unpin)}
+      on.dblclick={if @did_press_grab { game.apply(:unpin) }}
     ></canvas>
   </div>
 }

@@ -45,6 +45,7 @@ fn verdict_caption(run: Run) -> Caption {
 fn mishap_caption(mishap: Mishap) -> Caption {
   match mishap {
     :stalled => Caption("Out of puff", "The sledge hadn't the speed to climb that.")
+    :out_of_time => Caption("Out of time", "A ride has 30 s to get there. Start more steeply.")
     :grounded => Caption("Into the cork", "Keep the strip above the baseboard.")
     :hit_wall => Caption("Mind the architecture", "Leave room for the sledge, and for your head.")
     :fell_short => Caption("Short of the bank", "Take off more steeply, or lower the far side.")

@@ -16,7 +16,7 @@ pub const rider_radius = 1.6
 // A sledge that's in the air still finishes if it's no higher than this above the terrace.
 const finish_headroom = 2.0
 
-pub type Mishap = stalled | grounded | hit_wall | fell_short | overshot | hit_door
+pub type Mishap = stalled | out_of_time | grounded | hit_wall | fell_short | overshot | hit_door
 
 pub data Pose { at: Vector, heading: Vector, speed: F64 = 0.0, is_airborne: Bool = false }
 
@@ -45,7 +45,8 @@ pub fn Ride.down(model: Model, ramp: Ramp) -> Ride uses nothing {
   spec is_high = last.at.y > model.terrace + 2.0
   claim (result.mishap is none) == (arrives and not is_high)
   claim (result.mishap == :overshot) == (arrives and is_high)
-  claim (result.mishap == :stalled) == (is_untouched and (is_late or fall.ending == :stalled))
+  claim (result.mishap == :stalled) == (is_untouched and fall.ending == :stalled and not is_late)
+  claim (result.mishap == :out_of_time) == (is_untouched and is_late)
   claim if result.mishap is none { result.ticks() == ticks_in(fall.seconds()) }
 
   // It's never faster than its drop from the roof allows. If it keeps to the wood, nor is it

@@ -153,7 +153,8 @@ fn collision(model: Model, center: Vector) -> Mishap? {
 }
 
 fn mishap_at_end(model: Model, descent: Descent) -> Mishap? {
-  if descent.ending == :stalled or is_too_slow(descent) { return :stalled }
+  if is_too_slow(descent) { return :out_of_time }
+  if descent.ending == :stalled { return :stalled }
   if descent.ending == :fell_short { return :fell_short }
   if last_pose(descent).at.y > model.terrace + finish_headroom { :overshot } else { none }
 }

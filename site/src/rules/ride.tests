@@ -115,14 +115,14 @@ test "a ride has 30 s to finish" {
   in_time = Ride.down(Model { ..slope, terrace: 48.0 - 2.27 }, Ramp.straight())
   expect in_time.mishap is none and in_time.ticks() == 2998
   too_slow = Ride.down(Model { ..slope, terrace: 48.0 - 2.26 }, Ramp.straight())
-  expect too_slow.mishap == :stalled and too_slow.ticks() == 3000
+  expect too_slow.mishap == :out_of_time and too_slow.ticks() == 3000
 }
 
 test "a sledge that only creeps is stopped where it has got to after 30 s" {
   creep = Ramp.through(none, List.filled_by(6, i => (120 * (i + 1), 479 - i)))
   ride = Ride.down(slope, creep)
   expect descend(slope.planks(creep)).ending == :reached_end
-  expect ride.mishap == :stalled and ride.ticks() == 3000
+  expect ride.mishap == :out_of_time and ride.ticks() == 3000
 
   // On a slope of 1 in 120, that's 9.81 / 120 * 30² / 2 meters.
   expect ride.poses[3000].at.x.is_near(36.79, 1.0)

@@ -14,7 +14,12 @@ pub type Stage = bending | sipping | riding(Run) | finished(Run) | never_left
 pub type Round { pub readonly stage: Stage = :bending, pub readonly milliseconds: Size = 0 }
 
 pub fn Round.new() -> Round { Round {} }
-pub fn Round.pushed_off() -> Round { Round { stage: :sipping } }
+
+pub fn Round.pushed_off() -> Round {
+  claim result.stage == :sipping and result.milliseconds == 0
+
+  Round { stage: :sipping }
+}
 
 pub fn Round.clock(self) -> Size { @milliseconds / 10 }
 pub fn Round.is_under_way(self) -> Bool { @stage is :sipping | :riding(_) }
@@ -35,6 +40,10 @@ pub fn Round.let_go(edit self, model: Model, ride: Ride) {
   claim if old @stage != :sipping { identical(self, old self) }
   claim if old @stage == :sipping { @run() == Run.of(model, ride, old @lingered()) }
 
+  // Nor does it skip any of the ride.
+  claim @milliseconds == old @milliseconds
+  claim if old @stage == :sipping { @stage is :riding(_) }
+
   // The release is the time that has gone by since her push, in whole hundredths of a second.
   claim if old @stage == :sipping and old @milliseconds <= 30000 {
     @run()?.release == old @milliseconds / 10
@@ -53,6 +62,13 @@ pub fn Round.advance(edit self, milliseconds: u16, friend_ticks: Ticks) -> Run? 
 
   // Nor do they lose or add any time, so a second of tea is the same at any frame rate.
   claim @milliseconds == old @milliseconds + if old @stage == :bending { 0 } else { milliseconds }
+
+  // A run ends just when its time has come, and a try isn't called off while a meeting can be made.
+  claim if old @stage is :riding(settled) {
+    (result is not none) == (@milliseconds >= 10 * (settled.release + settled.ticks))
+  }
+
+  claim if old @stage == :sipping and @milliseconds / 10 <= friend_ticks + 20 { @stage == :sipping }
 
   if @stage == :bending { return none }
   @milliseconds += milliseconds

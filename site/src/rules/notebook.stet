@@ -27,6 +27,7 @@ pub fn Notebook.best_tea(self) -> Ticks? { @best?.release }
 
 // One attempt for each ramp, oldest first. The best one's ramp is there however old it is.
 pub fn Notebook.attempts(self) -> List<Attempt> {
+  claim every attempt in @recent { result.has(attempt) }
   claim if @best is some(best) {
     any attempt in result { attempt.ramp == best.ramp }
   }
@@ -47,6 +48,12 @@ pub fn Notebook.record(edit self, ramp: Ramp, run: Run) {
   // The try is kept as it was made, and the strip on the bench is left alone.
   claim @recent.last() is some(latest) and latest.ramp == ramp and latest.release == run.release
   claim @draft == old @draft
+
+  // The only other ramp that can be lost is the oldest of four, to make room for a new one.
+  spec needs_room = old @recent.size == 4 and every other in old @recent { other.ramp != ramp }
+  claim every i, other in old @recent {
+    other.ramp == ramp or @recent.has(other) or (i == 0 and needs_room)
+  }
 
   attempt = Attempt { number: @number_for(ramp), ramp, release: run.release }
   if run.tea() is some(tea) and tea > (@best_tea() else -1) { @best = attempt }

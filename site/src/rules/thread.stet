@@ -16,6 +16,12 @@ pub fn Thread.of(model: Model, attempt: Attempt) -> Thread {
   // A thread shows the very run that its ramp and release gave, and stops where that did.
   claim result.run == Run.of(model, Ride.down(model, attempt.ramp), attempt.release)
   claim result.path.size == result.run.ticks + 1
+  claim every tick, point in result.path {
+    identical(point, Ride.down(model, attempt.ramp).poses[tick].at)
+  }
+
+  // Pressing it bends the strip to the ramp that was ridden.
+  claim result.ramp == attempt.ramp
 
   ride = Ride.down(model, attempt.ramp)
   run = Run.of(model, ride, attempt.release)

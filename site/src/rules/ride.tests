@@ -225,3 +225,15 @@ test "and to each of the architect's" {
   model = each(models.all)
   claim is_in_range(model, model.answer)
 }
+
+test "a sledge that tips all but straight into a gap still falls honestly, and into the water" {
+  canal = models.all[4]
+  ramp = each(
+    Ramp.through(63, [(435, 365), (479, 476), (499, 52)]),
+    Ramp.through(77, [(454, 327), (477, 442), (497, 85)]),
+  )
+  expect descend(canal.planks(ramp)).legs.any(leg => leg.seconds > 100.0)
+  ride = Ride.down(canal, ramp)
+  expect_honest_gravity(canal, ride)
+  expect ride.mishap == :fell_short and ride.poses[ride.ticks()].center().y < 1.6
+}

@@ -1,9 +1,15 @@
 import json
 import test_tabs { BrowserTab, TestColor, css, wait }
 
-import ./player { bend_swoop, color_at, headline, linger, open_game, open_model, pull, strip_label }
+import ./player {
+  bend_swoop, color_at, headline, linger, open_game, open_model, open_with_answer, pull,
+  strip_label,
+}
+import ./rules/model { Model }
+import ./rules/models
 import ./rules/notebook { Notebook }
 import ./rules/ramp { Ramp }
+import ./rules/ride { Ride }
 import ./rules/run { Run }
 
 with test_tabs
@@ -127,5 +133,27 @@ test "the ties follow the pointer and the focus alike, and go back to the fastes
 
     // A round disables the threads' buttons.
     for key in ["space", "escape", "escape"] { tab.press(key) }
+  }
+}
+
+// The doorway is at 56 m, and this looks over the last 3 m before the finish.
+fn has_thread_at_finish(tab: BrowserTab) -> Bool {
+  wait(200ms)
+  path = Ride.down(models.all[6], Ramp.through(66, [])).path().filter(it => it.x > 97.0)
+  path.map(it => color_at(tab, (it.x, it.y))).any(it => it.b > it.g + 20 and it.r > it.g + 20)
+}
+
+test "a later spill on the best ramp leaves its thread whole" {
+  set_time_limit(120s)
+  tab = open_with_answer(Model { ..models.all[6], answer: Ramp.through(66, []) })
+  linger(tab, 3200ms)
+  wait(6600ms)
+  expect headline(tab).starts_with("Together")
+  linger(tab, 3600ms)
+  wait(5s)
+  expect headline(tab) == "Caught by the door"
+  for _ in 0..2 {
+    expect listed(tab) == ["Her ride 9.48 s", "No. 1: 6.30 s ★"] and has_thread_at_finish(tab)
+    tab.reload()
   }
 }

@@ -27,10 +27,13 @@ pub fn Notebook.best_tea(self) -> Ticks? { @best?.release }
 
 // One attempt for each ramp, oldest first. The best one's ramp is there however old it is.
 pub fn Notebook.attempts(self) -> List<Attempt> {
-  claim every attempt in @recent { result.has(attempt) }
+  // The best ramp shows the run that earned the score, and no other.
   claim if @best is some(best) {
-    any attempt in result { attempt.ramp == best.ramp }
+    result.has(best) and every attempt in result { attempt.ramp != best.ramp or attempt == best }
   }
+
+  // The other ramps show their latest.
+  claim every attempt in @recent { attempt.ramp == @best?.ramp or result.has(attempt) }
 
   var kept = @recent
   if @best is some(best) and not kept.any(it => it.ramp == best.ramp) { kept.insert(0, best) }

@@ -35,8 +35,9 @@ pub fn Notebook.attempts(self) -> List<Attempt> {
   // The other ramps show their latest.
   claim every attempt in @recent { attempt.ramp == @best?.ramp or result.has(attempt) }
 
-  var kept = @recent
-  if @best is some(best) and not kept.any(it => it.ramp == best.ramp) { kept.insert(0, best) }
+  best = @best else return @recent
+  var kept = @recent.map(it => if it.ramp == best.ramp { best } else { it })
+  if not @recent.any(it => it.ramp == best.ramp) { kept.insert(0, best) }
   kept
 }
 

@@ -17,10 +17,12 @@ test "a meeting with no tea is still a score, and a tie leaves the best with the
   expect notebook.best == Attempt { number: 1, ramp: dip(100), release: 0 }
 }
 
-test "a ramp's attempt has its latest release" {
+test "a ramp's attempt has its latest release, except while it has the best" {
   var notebook = Notebook()
   for run in [meeting(200), miss(300)] { notebook.record(dip(100), run) }
-  expect notebook.attempts() == [Attempt { number: 1, ramp: dip(100), release: 300 }]
+  expect notebook.attempts().map(it => (it.number, it.release)) == [(1, 200)]
+  notebook.record(dip(101), meeting(201))
+  expect notebook.attempts().map(it => (it.number, it.release)) == [(1, 300), (2, 201)]
 }
 
 test "a notebook that's saved reads back the same" (tries: List<(u8, Run)>) {

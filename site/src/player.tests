@@ -1,9 +1,10 @@
 // Steps that the page tests share. Places are in the model's meters.
 import json
-import test_tabs { BrowserTab, TestColor, css, open_tab, wait }
+import test_tabs { BrowserTab, TestColor, css, open_tab, role, wait }
 
 import ./drawing/camera { Camera }
 import ./rules/model { Model }
+import ./rules/ticks { time_text }
 import ./rules/vector { Vector }
 
 pub fn open_game() -> BrowserTab {
@@ -65,6 +66,20 @@ pub fn linger(tab: BrowserTab, time: Duration) {
   tab.click(css("#go"))
   wait(time)
   tab.click("Let go")
+}
+
+// For a release that falls between the usual frames, which are 200 ms apart.
+pub fn linger_exactly(tab: BrowserTab, time: Duration) {
+  tab.click(css("#go"))
+  wait(time - 200ms)
+  tab.set_frame_rate(100)
+  for _ in 0..60 {
+    if tab.texts(role(:timer)) == [time_text(time.ms() / 10)] { break }
+    wait(10ms)
+  }
+
+  tab.click("Let go")
+  tab.set_frame_rate(5)
 }
 
 pub fn open_model(tab: BrowserTab, number: Int) {

@@ -2,8 +2,8 @@ import json
 import test_tabs { BrowserTab, TestColor, css, wait }
 
 import ./player {
-  bend_swoop, color_at, headline, linger, open_game, open_model, open_with_answer, pull,
-  strip_label,
+  bend_swoop, color_at, headline, linger, linger_exactly, open_game, open_model, open_with_answer,
+  pull, strip_label,
 }
 import ./rules/model { Model }
 import ./rules/models
@@ -11,6 +11,7 @@ import ./rules/notebook { Notebook }
 import ./rules/ramp { Ramp }
 import ./rules/ride { Ride }
 import ./rules/run { Run }
+import ./rules/thread { beads_along }
 
 with test_tabs
 
@@ -155,5 +156,45 @@ test "a later spill on the best ramp leaves its thread whole" {
   for _ in 0..2 {
     expect listed(tab) == ["Her ride 9.48 s", "No. 1: 6.30 s ★"] and has_thread_at_finish(tab)
     tab.reload()
+  }
+}
+
+// Each thread's name, and the style of the bead beside it.
+fn listed_colors(tab: BrowserTab) -> List<(Text, Text)> {
+  names = listed(tab)[1..]
+  List.filled_by(names.size, i => {
+    bead = css(".spools li:nth-of-type({i + 2}) .bead")
+    (names[i], tab.attribute(bead, "style") else panic("it has no color"))
+  })
+}
+
+test "the seventh ramp doesn't share the color of a first that's still the best" {
+  set_time_limit(5m)
+  tab = open_with_answer(Model { ..models.all[0], answer: Ramp.through(80, []) })
+  linger_exactly(tab, 2080ms)
+  expect tab.texts(css(".tea strong")) == ["2.08 s"]
+  wait(6200ms)
+  var first_seen = Map.of(listed_colors(tab), it => it)
+  tab.press("n")
+  for degrees in [10, 5, 5, 10, 10, 10] {
+    tab.focus(css("#scene"))
+    for _ in 0..degrees { tab.press("up") }
+    linger(tab, 0s)
+    wait(7600ms)
+    shown = listed_colors(tab)
+    expect Set.of(shown.map(it => it.1)).size == shown.size
+    for (name, color) in shown { expect first_seen.get_or_insert(name, color) == color }
+  }
+
+  tab.reload()
+  expect listed(tab).size == 6
+  for i, (number, aim) in [(1, 80), (4, 60), (5, 50), (6, 40), (7, 30)] {
+    (name, color) = listed_colors(tab)[i]
+    expect name.starts_with("No. {number}:") and color == first_seen[name]
+    tab.focus(name)
+    wait(200ms)
+    bead = beads_along(Ride.down(models.all[0], Ramp.through(aim, [])).path())[6]
+    drawn = color_at(tab, (bead.x, bead.y))
+    expect color.contains("rgb({drawn.r}, {drawn.g}, {drawn.b})")
   }
 }

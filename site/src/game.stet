@@ -8,7 +8,7 @@ import ./rules/notebook { Notebook }
 import ./rules/ride { Ride }
 import ./rules/round { Round }
 import ./rules/run { Run, architects_tea, level_release }
-import ./rules/thread { Thread }
+import ./rules/thread { threads_in }
 import ./rules/ticks { Ticks }
 import ./rules/vector { Vector }
 import ./sound
@@ -35,10 +35,9 @@ pub var shows_answer = false
 var known_draft = @bench.ramp
 
 // The surprise is kept until the player has had a try of their own.
-pub live may_see_answer = not @attempts.is_empty()
+pub live may_see_answer = not @threads.is_empty()
 
-live attempts = @notebook.attempts()
-pub live threads = @attempts.map(attempt => Thread.of(@model, attempt))
+pub live threads = threads_in(@notebook, @model)
 pub live planks = @model.planks(@bench.ramp)
 pub live ride = Ride.down(@model, @bench.ramp)
 pub live friend = Ride.of_friend(@model)

@@ -25,7 +25,7 @@ view Spool(thread: Thread) {
       on.blur={@picked = none}
       on.click={game.apply(:replace(thread.ramp))}
     >
-      <span class="bead" style.background-color="hsl({hue_of(thread.number)} 60% 36%)"></span>
+      <span class="bead" style.background-color="hsl({hue_of(thread.color)} 60% 36%)"></span>
       "No. {thread.number}: "
       if thread.ride_time() is some(ticks) { {time_text(ticks)} } else { "spilled" }
       if game.notebook.best?.ramp == thread.ramp { " ★" }

@@ -1,4 +1,5 @@
 // Old attempts, as threads with beads on them.
+import ../rules/palette { Color }
 import ../rules/thread { Thread, beads_along }
 import ../rules/vector { Vector }
 import ./brush { Brush }
@@ -10,9 +11,13 @@ const trailing = "#d1302a"
 // These keep clear of the wood, the brass and the friend's teal.
 const hues = [0, 277, 212, 328, 110, 243]
 
-pub fn hue_of(number: Size) -> Int { hues[number % hues.size] }
+pub fn hue_of(color: Color) -> Int { hues[color] }
 
-fn color_of(thread: Thread) -> Text { "hsl({hue_of(thread.number)} 60% 36%)" }
+claim every one: Color {
+  every other: Color { one == other or hue_of(one) != hue_of(other) }
+}
+
+fn color_of(thread: Thread) -> Text { "hsl({hue_of(thread.color)} 60% 36%)" }
 
 pub fn draw_thread(brush: Brush, thread: Thread) {
   color = color_of(thread)

@@ -2,6 +2,7 @@
 // run can always be worked out again.
 import json { Json }
 
+import ./palette { Color, color_count }
 import ./ramp { Ramp }
 import ./run { Run }
 import ./ticks { Ticks }
@@ -40,6 +41,8 @@ pub fn Notebook.attempts(self) -> List<Attempt> {
   if not @recent.any(it => it.ramp == best.ramp) { kept.insert(0, best) }
   kept
 }
+
+pub fn Notebook.color_of(self, ramp: Ramp) -> Color { @number_for(ramp) % color_count }
 
 pub fn Notebook.record(edit self, ramp: Ramp, run: Run) {
   spec is_record = run.verdict == :together and run.release > (old @best_tea() else -1)

@@ -1,3 +1,5 @@
+import random
+
 fn dip(depth: Int) -> Ramp { Ramp.through(none, [(500, depth)]) }
 
 fn meeting(release: Ticks) -> Run { Run { release, ticks: 600, verdict: :together } }
@@ -40,6 +42,19 @@ test "the last four ramps are kept, and the best, and a ramp that's ridden again
   notebook.record(dip(100), meeting(200))
   for depth in [102, 103, 104, 105, 106, 104, 104] { notebook.record(dip(depth), miss(300)) }
   expect notebook.attempts().map(it => it.number) == [1, 3, 5, 6, 4]
+}
+
+test "threads all differ in color, and keep it through every try and reload" (seed: u64) {
+  var rng = random.new(seed), notebook = Notebook()
+  for _ in 0..30 {
+    before = Map.of(notebook.attempts(), it => (it.ramp, notebook.color_of(it.ramp)))
+    run = if rng.below(4) == 0 { meeting(rng.below(200)) } else { miss(300) }
+    notebook.record(dip(100 + rng.below(9)), run)
+    notebook = json.decode<Notebook>(json.encode(notebook))
+    after = Map.of(notebook.attempts(), it => (it.ramp, notebook.color_of(it.ramp)))
+    expect Set.of(after.values()).size == notebook.attempts().size
+    expect after.all((ramp, color) => not before.has(ramp) or before[ramp] == color)
+  }
 }
 
 expect cups(none, 200) == 0 and cups(0, 200) == 1 and cups(159, 200) == 1

@@ -1,6 +1,7 @@
 // The path of an old attempt, with a bead for each half second after it was let go.
 import ./model { Model }
-import ./notebook { Attempt }
+import ./notebook { Attempt, Notebook }
+import ./palette { Color }
 import ./ramp { Ramp }
 import ./ride { Ride }
 import ./run { Run }
@@ -10,9 +11,9 @@ import ./vector { Vector }
 pub const ticks_per_bead = 50
 
 // The path has a point for every tick.
-pub data Thread { key number: Size, ramp: Ramp, run: Run, path: List<Vector> }
+pub data Thread { key number: Size, ramp: Ramp, color: Color, run: Run, path: List<Vector> }
 
-pub fn Thread.of(model: Model, attempt: Attempt) -> Thread {
+pub fn Thread.of(model: Model, attempt: Attempt, color: Color) -> Thread {
   // A thread shows the very run that its ramp and release gave, and stops where that did.
   claim result.run == Run.of(model, Ride.down(model, attempt.ramp), attempt.release)
   claim result.path.size == result.run.ticks + 1
@@ -26,7 +27,14 @@ pub fn Thread.of(model: Model, attempt: Attempt) -> Thread {
   ride = Ride.down(model, attempt.ramp)
   run = Run.of(model, ride, attempt.release)
   path = ride.path()[..run.ticks + 1]
-  Thread { number: attempt.number, ramp: attempt.ramp, run, path }
+  Thread { number: attempt.number, ramp: attempt.ramp, color, run, path }
+}
+
+pub fn threads_in(notebook: Notebook, model: Model) -> List<Thread> {
+  // No two threads on show have the same color.
+  claim result.all_distinct(it => it.color)
+
+  notebook.attempts().map(it => Thread.of(model, it, notebook.color_of(it.ramp)))
 }
 
 // This is none if the sledge didn't get to the finish.

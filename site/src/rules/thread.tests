@@ -2,7 +2,7 @@ import ./model { Door }
 import ./samples { slope, swoop }
 
 fn thread(number: Size, ramp: Ramp) -> Thread {
-  Thread.of(slope, Attempt { number, ramp, release: 77 })
+  Thread.of(slope, Attempt { number, ramp, release: 77 }, 0)
 }
 
 test "on the straight strip, the beads spread out as the squares do" {
@@ -25,6 +25,6 @@ test "a thread ends at a door that caught its own release" {
   door = Door { hub: Vector(50.0, 39.0), radius: 8.0, degrees_a_second: 45.0 }
   (release, end) = each((20, 100.0), (220, 50.0))
   attempt = Attempt { number: 1, ramp: Ramp.straight(), release }
-  path = Thread.of(Model { ..slope, doors: [door] }, attempt).path
+  path = Thread.of(Model { ..slope, doors: [door] }, attempt, 0).path
   expect path[path.size - 1].x.is_near(end, 8.0)
 }

@@ -1,4 +1,5 @@
 // The state of play, and all that can be done to it.
+import json
 import storage
 
 import ./rules/bench { Bench, Tool }
@@ -19,7 +20,7 @@ const longest_frame = 250
 // The architect's score on each model, which is worked out as the page is built.
 pub const pars: List<Ticks> = models.all.map(architects_tea)
 
-live notebooks = storage.slot("notebooks", Map<Text, Notebook>())
+live notebooks = storage.slot("notebooks", Map<Text, Notebook>(), from_text: read_notebooks)
 live last_opened = storage.slot("model", "")
 
 pub var model_index = models.all.find_where(it => it.id == @last_opened.value) else 0
@@ -53,6 +54,15 @@ pub live forecast = Run.of(@model, @ride, level_release(@model, @ride) else like
 // A ramp that doesn't finish has no perfect release, so the architect's stands in for it.
 fn likely_release() -> Ticks {
   if @ride.mishap is none { 0 } else { @par }
+}
+
+fn read_notebooks(saved: Str) -> Map<Text, Notebook>? {
+  var all = try json.try_decode<Map<Text, Notebook>>(saved)
+  for which in models.all {
+    if edit all.get(which.id) is some(found) { found.bring_up_to_date() }
+  }
+
+  all
 }
 
 pub fn notebook_of(which: Model) -> Notebook { @notebooks.value.get(which.id) else Notebook() }

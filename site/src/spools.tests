@@ -198,3 +198,22 @@ test "the seventh ramp doesn't share the color of a first that's still the best"
     expect color.contains("rgb({drawn.r}, {drawn.g}, {drawn.b})")
   }
 }
+
+test "an old save keeps its colors, apart from one of two that were the same" {
+  tab = open_game()
+  tab.store(
+    :local,
+    "notebooks",
+    """
+      \{"open-slope": \{"best": \{"number": 1, "ramp": \{"aim": 80}, "release": 208}, "recent": [
+        \{"number": 7, "ramp": \{"aim": 30}, "release": 0},
+        \{"number": 6, "ramp": \{"aim": 40}, "release": 0}]}}
+      """,
+  )
+  tab.reload()
+  expect listed_colors(tab) == [
+    ("No. 1: 5.92 s ★", "background-color: rgb(105, 37, 147);"),
+    ("No. 6: 6.58 s", "background-color: rgb(147, 37, 37);"),
+    ("No. 7: 7.10 s", "background-color: rgb(37, 88, 147);"),
+  ]
+}

@@ -2,7 +2,7 @@
 // run can always be worked out again.
 import json { Json }
 
-import ./palette { Color, color_count }
+import ./palette { Color, Palette }
 import ./ramp { Ramp }
 import ./run { Run }
 import ./ticks { Ticks }
@@ -17,8 +17,13 @@ pub type Notebook {
   pub draft: Ramp = Ramp.straight(),
   pub readonly recent: List<Attempt> = [],
   pub readonly best: Attempt? = none,
+  palette: Palette = Palette(),
 }
   claim @recent.size <= max_recent
+  // allow(slow-guard): there are at most four.
+  claim every i, attempt in @recent {
+    every j in 0..i { @recent[j].ramp != attempt.ramp }
+  }
 
 pub Notebook is Json
 
@@ -28,6 +33,8 @@ pub fn Notebook.best_tea(self) -> Ticks? { @best?.release }
 
 // One attempt for each ramp, oldest first. The best one's ramp is there however old it is.
 pub fn Notebook.attempts(self) -> List<Attempt> {
+  claim result.all_distinct(it => it.ramp)
+
   // The best ramp shows the run that earned the score, and no other.
   claim if @best is some(best) {
     result.has(best) and every attempt in result { attempt.ramp != best.ramp or attempt == best }
@@ -42,7 +49,12 @@ pub fn Notebook.attempts(self) -> List<Attempt> {
   kept
 }
 
-pub fn Notebook.color_of(self, ramp: Ramp) -> Color { @number_for(ramp) % color_count }
+pub fn Notebook.color_of(self, ramp: Ramp) -> Color {
+  @palette.color_of(ramp) else panic("that ramp has no thread")
+}
+
+// An old save has no colors.
+pub fn Notebook.bring_up_to_date(edit self) { @palette.share_out(@attempts()) }
 
 pub fn Notebook.record(edit self, ramp: Ramp, run: Run) {
   spec is_record = run.verdict == :together and run.release > (old @best_tea() else -1)
@@ -62,6 +74,11 @@ pub fn Notebook.record(edit self, ramp: Ramp, run: Run) {
     other.ramp == ramp or @recent.has(other) or (i == 0 and needs_room)
   }
 
+  // A thread keeps its color for as long as it's on show.
+  claim every shown in @attempts() {
+    if (old @palette).color_of(shown.ramp) is some(color) { @palette.color_of(shown.ramp) == color }
+  }
+
   attempt = Attempt { number: @number_for(ramp), ramp, release: run.release }
   if run.tea() is some(tea) and tea > (@best_tea() else -1) { @best = attempt }
 
@@ -69,6 +86,7 @@ pub fn Notebook.record(edit self, ramp: Ramp, run: Run) {
   @recent.retain(it => it.ramp != ramp)
   if @recent.size == max_recent { _ = @recent.remove(0) }
   @recent.push(attempt)
+  @palette.share_out(@attempts())
 }
 
 fn Notebook.number_for(self, ramp: Ramp) -> Size {

@@ -1,6 +1,11 @@
 import test_tabs { TestColor, css, role, wait }
 
-import ./player { bend_swoop, color_at, headline, linger, open_game, pull, strip_label }
+import ./player {
+  bend_swoop, color_at, headline, linger, linger_exactly, open_game, open_with_answer, pull,
+  strip_label,
+}
+import ./rules/model { Model }
+import ./rules/ramp { Ramp }
 
 with test_tabs
 
@@ -12,9 +17,25 @@ test "a swoop buys two seconds of tea" {
   wait(5600ms)
   expect headline(tab) == "After her!"
   wait(400ms)
-  expect headline(tab) == "Together, after 2.20 s of tea"
-  expect tab.has_text(css(".caption"), "Your ride took 5.84 s.")
+  expect headline(tab) == "Together, after 2.16 s of tea"
+  expect tab.has_text(css(".caption"), "Your ride took 5.84 s. You were 0.04 s behind her")
   expect tab.texts(role(:timer)) == ["2.20 s"]
+}
+
+test "the verdict only speaks of lateness if there was some" {
+  set_time_limit(120s)
+  tab = open_with_answer(Model { ..models.all[0], answer: Ramp.through(90, []) })
+  for (time, tea, lateness) in [
+    (2s, "2.00 s", ""),
+    (2060ms, "2.06 s", ""),
+    (2260ms, "2.06 s", " You were 0.20 s behind her, which comes off your tea."),
+  ] {
+    linger_exactly(tab, time)
+    wait(6200ms)
+    expect headline(tab) == "Together, after {tea} of tea"
+    expect tab.texts(css(".caption p")) == ["Your ride took 5.94 s.{lateness}"]
+    expect tab.texts(css(".tea small")) == ["best {tea}"]
+  }
 }
 
 test "a miss says by how much, and the next try starts at once" {

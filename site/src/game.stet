@@ -59,7 +59,7 @@ fn likely_release() -> Ticks {
 fn read_notebooks(saved: Str) -> Map<Text, Notebook>? {
   var all = try json.try_decode<Map<Text, Notebook>>(saved)
   for which in models.all {
-    if edit all.get(which.id) is some(found) { found.bring_up_to_date() }
+    if edit all.get(which.id) is some(found) { found.bring_up_to_date(which) }
   }
 
   all

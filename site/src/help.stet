@@ -45,7 +45,7 @@ view Instructions() {
     <p>
       <strong>"Linger. "</strong>
       "Send your friend off, and let go when you dare. Finish within a fifth of a second of her, "
-      "and all the time that you lingered is your score."
+      "and your tea is the time that you lingered, less any that you finished behind her."
     </p>
     <p>
       <strong>"Learn. "</strong>

@@ -149,12 +149,14 @@ test "a later spill on the best ramp leaves its thread whole" {
   tab = open_with_answer(Model { ..models.all[6], answer: Ramp.through(66, []) })
   linger(tab, 3200ms)
   wait(6600ms)
-  expect headline(tab).starts_with("Together")
+  expect headline(tab) == "Together, after 3.18 s of tea"
+  expect tab.has_text(css(".caption"), "0.02 s behind her")
   linger(tab, 3600ms)
   wait(5s)
   expect headline(tab) == "Caught by the door"
   for _ in 0..2 {
     expect listed(tab) == ["Her ride 9.48 s", "No. 1: 6.30 s ★"] and has_thread_at_finish(tab)
+    expect tab.texts(css(".tea small")) == ["best 3.18 s"]
     tab.reload()
   }
 }
@@ -216,4 +218,26 @@ test "an old save keeps its colors, apart from one of two that were the same" {
     ("No. 6: 6.58 s", "background-color: rgb(147, 37, 37);"),
     ("No. 7: 7.10 s", "background-color: rgb(37, 88, 147);"),
   ]
+}
+
+test "an old save's star moves to the ride that now has the most tea, and stays there" {
+  set_time_limit(120s)
+  late = `{"number":1,"ramp":{"aim":90,"pins":[]},"release":226}`
+  level = "\{\"number\":2,\"ramp\":{json.encode(models.all[0].answer)},\"release\":216}"
+  saved = "\{\"draft\":\{\"aim\":77},\"recent\":[{late},{level}],\"best\":{late}}"
+  tab = open_game()
+  tab.store(:local, "notebooks", "\{\"open-slope\":{saved}}")
+  tab.reload()
+  expect listed(tab) == ["Her ride 8.00 s", "No. 1: 5.94 s", "No. 2: 5.84 s ★"]
+  expect tab.texts(css(".tea small")) == ["best 2.16 s"] and strip_label(tab).contains("77°")
+  for x in [30.0, 31.0, 32.0, 33.0] {
+    tab.click("Straighten")
+    pull(tab, (50.0, 30.0), (x, 53.0))
+    linger(tab, 0s)
+    wait(400ms)
+  }
+
+  tab.reload()
+  expect listed(tab)[1..] == ["No. 2: 5.84 s ★"] + [3, 4, 5, 6].map(it => "No. {it}: spilled")
+  expect tab.texts(css(".tea small")) == ["best 2.16 s"]
 }

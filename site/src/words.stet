@@ -35,7 +35,14 @@ pub fn answer_caption(model: Model) -> Caption {
 fn verdict_caption(run: Run) -> Caption {
   ride = "Your ride took {time_text(run.ticks)}."
   match run.verdict {
-    :together => Caption("Together, after {time_text(run.release)} of tea", ride)
+    :together => {
+      headline = "Together, after {time_text(run.tea() else panic("a meeting has tea"))} of tea"
+      if run.behind == 0 { return Caption(headline, ride) }
+      Caption(
+        headline,
+        "{ride} You were {time_text(run.behind)} behind her, which comes off your tea.",
+      )
+    }
     :early(by) => Caption("{time_text(by)} early", "{ride} There was time for more tea.")
     :late(by) => Caption("{time_text(by)} late", "{ride} Leave sooner, or bend a faster curve.")
     :stopped(mishap) => mishap_caption(mishap)

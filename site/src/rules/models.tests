@@ -29,7 +29,9 @@ test "every model has a meeting, for every release within the leeway" {
   ride = Ride.down(model, model.answer)
   level = level_release(model, ride) else panic("the answer doesn't finish")
   expect level > 200
-  for release in level - 20..=level + 20 { expect Run.of(model, ride, release).tea() == release }
+  for release in level - 20..=level + 20 {
+    expect Run.of(model, ride, release).tea() == min(release, level)
+  }
 }
 
 test "each architect's ride keeps within 10 cm and half a tick of the smooth curve's" {

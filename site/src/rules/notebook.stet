@@ -1,17 +1,23 @@
-// What's kept about one model. An attempt is only its ramp and its release, since the rest of the
-// run can always be worked out again.
+// What's kept about one model. A run can be worked out again from its ramp and its release, but its
+// tea is kept too, so that the shelf needn't ride every model to count its cups.
 import json { Json }
 
+import ./model { Model }
 import ./palette { Color, Palette }
 import ./ramp { Ramp }
+import ./ride { Ride }
 import ./run { Run }
 import ./ticks { Ticks }
 
 const max_recent = 4
 
 // The number belongs to the ramp, and stays the same when that's ridden again.
-pub data Attempt { number: Size, ramp: Ramp, release: Ticks }
+pub data Attempt { number: Size, ramp: Ramp, release: Ticks, tea: Ticks? = none }
 pub Attempt is Json
+
+fn Attempt.scored_on(self, model: Model) -> Attempt {
+  Attempt { ..self, tea: Run.of(model, Ride.down(model, @ramp), @release).tea() }
+}
 
 pub type Notebook {
   pub draft: Ramp = Ramp.straight(),
@@ -29,7 +35,7 @@ pub Notebook is Json
 
 pub fn Notebook.new() -> Notebook { Notebook {} }
 
-pub fn Notebook.best_tea(self) -> Ticks? { @best?.release }
+pub fn Notebook.best_tea(self) -> Ticks? { @best?.tea }
 
 // One attempt for each ramp, oldest first. The best one's ramp is there however old it is.
 pub fn Notebook.attempts(self) -> List<Attempt> {
@@ -53,12 +59,26 @@ pub fn Notebook.color_of(self, ramp: Ramp) -> Color {
   @palette.color_of(ramp) else panic("that ramp has no thread")
 }
 
-// An old save has no colors.
-pub fn Notebook.bring_up_to_date(edit self) { @palette.share_out(@attempts()) }
+// An old save has no colors and no tea, and its best is from when lateness counted.
+pub fn Notebook.bring_up_to_date(edit self, model: Model) {
+  if @best is some(best) and best.tea is none { @score_again(model, best.scored_on(model)) }
+  @palette.share_out(@attempts())
+}
+
+fn Notebook.score_again(edit self, model: Model, old_best: Attempt) {
+  @recent = @recent.map(it => it.scored_on(model))
+  @best = none
+  for attempt in [old_best] + @recent { @keep_if_best(attempt) }
+}
+
+fn Notebook.keep_if_best(edit self, attempt: Attempt) {
+  if attempt.tea is some(tea) and tea > (@best_tea() else -1) { @best = attempt }
+}
 
 pub fn Notebook.record(edit self, ramp: Ramp, run: Run) {
-  spec is_record = run.verdict == :together and run.release > (old @best_tea() else -1)
-  claim if is_record { @best_tea() == run.release and @best?.ramp == ramp }
+  spec is_record = run.tea() is some(tea) and tea > (old @best_tea() else -1)
+  claim if is_record { @best_tea() == run.tea() }
+  claim if is_record { @best?.ramp == ramp and @best?.release == run.release }
   claim if not is_record { @best == old @best }
 
   // No try, however bad, costs the player their score.
@@ -79,8 +99,8 @@ pub fn Notebook.record(edit self, ramp: Ramp, run: Run) {
     if (old @palette).color_of(shown.ramp) is some(color) { @palette.color_of(shown.ramp) == color }
   }
 
-  attempt = Attempt { number: @number_for(ramp), ramp, release: run.release }
-  if run.tea() is some(tea) and tea > (@best_tea() else -1) { @best = attempt }
+  attempt = Attempt { number: @number_for(ramp), ramp, release: run.release, tea: run.tea() }
+  @keep_if_best(attempt)
 
   // Practicing the timing on one ramp mustn't crowd out the others.
   @recent.retain(it => it.ramp != ramp)

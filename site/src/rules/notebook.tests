@@ -1,5 +1,7 @@
 import random
 
+import ./models
+
 fn dip(depth: Int) -> Ramp { Ramp.through(none, [(500, depth)]) }
 
 fn meeting(release: Ticks) -> Run { Run { release, ticks: 600, verdict: :together } }
@@ -16,7 +18,7 @@ test "only a longer tea that ends in a meeting is a new best" {
 test "a meeting with no tea is still a score, and a tie leaves the best with the first ramp" {
   var notebook = Notebook()
   for depth in [100, 101] { notebook.record(dip(depth), meeting(0)) }
-  expect notebook.best == Attempt { number: 1, ramp: dip(100), release: 0 }
+  expect notebook.best == Attempt { number: 1, ramp: dip(100), release: 0, tea: 0 }
 }
 
 test "a ramp's attempt has its latest release, except while it has the best" {
@@ -55,6 +57,49 @@ test "threads all differ in color, and keep it through every try and reload" (se
     expect Set.of(after.values()).size == notebook.attempts().size
     expect after.all((ramp, color) => not before.has(ramp) or before[ramp] == color)
   }
+}
+
+const open_slope = models.all[0]
+const knob_alone = Ramp.through(90, [])
+const one_pin = Ramp.through(85, [(300, 60)])
+
+fn Notebook.ride(edit self, ramp: Ramp, release: Ticks) {
+  @record(ramp, Run.of(open_slope, Ride.down(open_slope, ramp), release))
+}
+
+test "the best goes by the tea, and not by the release" {
+  var notebook = Notebook()
+  for release in [210, 211, 231] { notebook.ride(one_pin, release) }
+  expect notebook.best == Attempt { number: 1, ramp: one_pin, release: 211, tea: 211 }
+  notebook.ride(open_slope.answer, 216)
+  expect notebook.best?.number == 2 and notebook.best_tea() == 216
+}
+
+// An attempt as it was saved when lateness counted.
+data OldAttempt { number: Size, ramp: Ramp, release: Ticks }
+OldAttempt is Json
+
+fn OldAttempt.new(number: Size, ramp: Ramp, release: Ticks) -> OldAttempt {
+  OldAttempt { number, ramp, release }
+}
+
+fn opened(best: OldAttempt, recent: List<OldAttempt>) -> Notebook {
+  saved = "\{\"best\":{json.encode(best)},\"recent\":{json.encode(recent)}}"
+  var notebook = json.decode<Notebook>(saved)
+  notebook.bring_up_to_date(open_slope)
+  notebook
+}
+
+test "an old save's best is scored again, and keeps the star on a tie" {
+  notebook = opened(OldAttempt(1, one_pin, 231), [OldAttempt(1, one_pin, 211)])
+  expect notebook.best?.release == 231 and notebook.best_tea() == 211
+}
+
+test "the ride that takes an old save's star keeps it after a miss on the same ramp" {
+  late = OldAttempt(1, knob_alone, 226)
+  var notebook = opened(late, [late, OldAttempt(2, open_slope.answer, 216)])
+  notebook.ride(open_slope.answer, 0)
+  expect notebook.best_tea() == 216 and notebook.attempts().map(it => it.release) == [226, 216]
 }
 
 expect cups(none, 200) == 0 and cups(0, 200) == 1 and cups(159, 200) == 1

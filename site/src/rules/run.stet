@@ -10,7 +10,8 @@ pub const leeway = 20
 pub type Verdict = together | early(by: Int) | late(by: Int) | stopped(Mishap)
 
 // The release counts from the friend's push, and the ticks from the release to the end of the ride.
-pub data Run { release: Ticks, ticks: Ticks, verdict: Verdict }
+// In a meeting, the player may still be a few ticks behind her.
+pub data Run { release: Ticks, ticks: Ticks, verdict: Verdict, behind: Ticks = 0 }
 
 // Since this uses nothing, the compiler keeps it from reading a clock or a random number.
 pub fn Run.of(model: Model, ride: Ride, release: Ticks) -> Run uses nothing {
@@ -36,18 +37,29 @@ pub fn Run.of(model: Model, ride: Ride, release: Ticks) -> Run uses nothing {
   claim if result.verdict is :early(by) { by == -lateness and by > 20 }
   claim if result.verdict is :stopped(_) { ride.mishap is not none or not is_clear }
 
+  // A meeting's tea is the time lingered, less any time behind her, and never below zero.
+  claim if result.verdict == :together {
+    result.behind == max(lateness, 0) and result.tea() == max(release - max(lateness, 0), 0)
+  }
+
+  // No run earns more tea than was lingered, or than its ride saved on hers.
+  spec saved = max(Ride.of_friend(model).ticks() - ride.ticks(), 0)
+  claim if result.tea() is some(tea) { tea <= release and tea <= saved }
+
   for tick in 0..ride.poses.size {
     if hits_door(model, ride, release, tick) {
       return Run { release, ticks: tick, verdict: :stopped(:hit_door) }
     }
   }
 
+  late_by = release + ride.ticks() - Ride.of_friend(model).ticks()
   verdict: Verdict = match ride.mishap {
     some(mishap) => :stopped(mishap)
-    none => judge(release + ride.ticks() - Ride.of_friend(model).ticks())
+    none => judge(late_by)
   }
 
-  Run { release, ticks: ride.ticks(), verdict }
+  behind = if verdict == :together { max(late_by, 0) } else { 0 }
+  Run { release, ticks: ride.ticks(), verdict, behind }
 }
 
 // The claims use this and not hits_door, so that a slip in one can't change both.
@@ -67,12 +79,11 @@ fn judge(lateness: Int) -> Verdict {
   if lateness < -leeway { :early(-lateness) } else { :together }
 }
 
-// The score: all the time that was spent lingering, but only if it ended in a meeting.
+// The score, which only a meeting has. Lateness doesn't count toward it.
 pub fn Run.tea(self) -> Ticks? {
   claim (result is none) == (@verdict != :together)
-  claim if result is some(tea) { tea == @release }
 
-  if @verdict == :together { @release } else { none }
+  if @verdict == :together { max(@release - @behind, 0) } else { none }
 }
 
 // The release that brings the sledges in exactly level. There's none for a ride that doesn't
@@ -88,7 +99,7 @@ pub fn level_release(model: Model, ride: Ride) -> Ticks? {
 
 pub data Releases { first: Ticks, last: Ticks }
 
-// When to let go. If a door splits the meetings in two, these are the later, which earn more tea.
+// When to let go. If a door splits the meetings in two, these are the later, which earn the most.
 pub fn meeting_releases(model: Model, ride: Ride) -> Releases? {
   // Every release that's offered makes the meeting.
   claim if result is some(found) {
@@ -97,7 +108,7 @@ pub fn meeting_releases(model: Model, ride: Ride) -> Releases? {
     }
   }
 
-  // No meeting with more tea is kept from the player, and nor is one just before the first.
+  // No later meeting is kept from the player, and nor is one just before the first.
   claim every release: Ticks {
     if Run.of(model, ride, release) returns Run { verdict: :together, .. } {
       result is some(found) and release <= found.last and release != found.first - 1

@@ -12,8 +12,28 @@ test "the sledges are together for a fifth of a second either way" {
   expect level_release(slope, ride) == level
   expect Run.of(slope, ride, level - 21).verdict == :early(21)
   expect Run.of(slope, ride, level - 20).tea() == level - 20
-  expect Run.of(slope, ride, level + 20).tea() == level + 20
+  expect Run.of(slope, ride, level + 20).tea() == level
   expect Run.of(slope, ride, level + 21).verdict == :late(21)
+}
+
+fn run_on_open_slope(ramp: Ramp, release: Ticks) -> Run {
+  Run.of(models.all[0], Ride.down(models.all[0], ramp), release)
+}
+
+test "lateness earns no tea" {
+  knob_alone = Ramp.through(90, [])
+  for (release, tea) in [(200, 200), (206, 206), (226, 206)] {
+    expect run_on_open_slope(knob_alone, release).tea() == tea
+  }
+
+  missed = run_on_open_slope(knob_alone, 227)
+  expect missed.verdict == :late(21) and missed.tea() is none
+}
+
+test "a ride that saves nothing on hers can meet her, but has no tea" {
+  expect run_on_open_slope(Ramp.straight(), 20).tea() == 0
+  slower = run_on_open_slope(Ramp.through(19, []), each(0, 10))
+  expect slower.ticks == 809 and slower.tea() == 0
 }
 
 test "a sledge that doesn't finish earns no tea, whenever it leaves" (release: Ticks) {

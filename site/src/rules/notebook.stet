@@ -23,6 +23,8 @@ pub type Notebook {
   pub draft: Ramp = Ramp.straight(),
   pub readonly recent: List<Attempt> = [],
   pub readonly best: Attempt? = none,
+  // An old save's best that lost its star on opening. It may not be among the recent.
+  former_best: Attempt? = none,
   palette: Palette = Palette(),
 }
   claim @recent.size <= max_recent
@@ -48,10 +50,15 @@ pub fn Notebook.attempts(self) -> List<Attempt> {
 
   // The other ramps show their latest.
   claim every attempt in @recent { attempt.ramp == @best?.ramp or result.has(attempt) }
+  claim if @former_best is some(former) { result.any(it => it.ramp == former.ramp) }
 
-  best = @best else return @recent
-  var kept = @recent.map(it => if it.ramp == best.ramp { best } else { it })
-  if not @recent.any(it => it.ramp == best.ramp) { kept.insert(0, best) }
+  var kept = @recent.map(it => if @best is some(best) and it.ramp == best.ramp { best } else { it })
+  for older in [@best, @former_best] {
+    if older is some(attempt) and not kept.any(it => it.ramp == attempt.ramp) {
+      kept.insert(0, attempt)
+    }
+  }
+
   kept
 }
 
@@ -61,18 +68,28 @@ pub fn Notebook.color_of(self, ramp: Ramp) -> Color {
 
 // An old save has no colors and no tea, and its best is from when lateness counted.
 pub fn Notebook.bring_up_to_date(edit self, model: Model) {
+  claim @draft == old @draft
+  claim if old @best_tea() is not none { @best == old @best and @recent == old @recent }
+
   if @best is some(best) and best.tea is none { @score_again(model, best.scored_on(model)) }
   @palette.share_out(@attempts())
 }
 
 fn Notebook.score_again(edit self, model: Model, old_best: Attempt) {
-  @recent = @recent.map(it => it.scored_on(model))
-  @best = none
-  for attempt in [old_best] + @recent { @keep_if_best(attempt) }
-}
+  // Every ride is still there.
+  claim @recent == (old @recent).map(it => it.scored_on(model))
+  claim @best == old_best or @former_best == old_best
 
-fn Notebook.keep_if_best(edit self, attempt: Attempt) {
-  if attempt.tea is some(tea) and tea > (@best_tea() else -1) { @best = attempt }
+  // The best is whichever of them has the most tea, and on a tie the old best stays.
+  claim if @best is some(best) { best == old_best or @recent.has(best) }
+  claim every attempt in @recent { (attempt.tea else -1) <= (@best_tea() else -1) }
+  claim if old_best.tea is some(tea) { @best == old_best or (@best_tea() else -1) > tea }
+
+  scored = @recent.map(it => it.scored_on(model))
+  meetings = ([old_best] + scored).filter(it => it.tea is not none)
+  @best = meetings.max_by(it => it.tea else -1)
+  if @best != old_best { @former_best = old_best }
+  @recent = scored
 }
 
 pub fn Notebook.record(edit self, ramp: Ramp, run: Run) {
@@ -88,7 +105,7 @@ pub fn Notebook.record(edit self, ramp: Ramp, run: Run) {
   claim @recent.last() is some(latest) and latest.ramp == ramp and latest.release == run.release
   claim @draft == old @draft
 
-  // The only other ramp that can be lost is the oldest of four, to make room for a new one.
+  // The only other recent ramp that can be lost is the oldest of four, to make room for a new one.
   spec needs_room = old @recent.size == 4 and every other in old @recent { other.ramp != ramp }
   claim every i, other in old @recent {
     other.ramp == ramp or @recent.has(other) or (i == 0 and needs_room)
@@ -100,7 +117,10 @@ pub fn Notebook.record(edit self, ramp: Ramp, run: Run) {
   }
 
   attempt = Attempt { number: @number_for(ramp), ramp, release: run.release, tea: run.tea() }
-  @keep_if_best(attempt)
+  if run.tea() is some(tea) and tea > (@best_tea() else -1) { @best = attempt }
+
+  // A former best is older than any recent ramp, so it's the first to make way for another.
+  if not @recent.any(it => it.ramp == ramp) { @former_best = none }
 
   // Practicing the timing on one ramp mustn't crowd out the others.
   @recent.retain(it => it.ramp != ramp)

@@ -102,5 +102,21 @@ test "the ride that takes an old save's star keeps it after a miss on the same r
   expect notebook.best_tea() == 216 and notebook.attempts().map(it => it.release) == [226, 216]
 }
 
+test "an old best that loses its star keeps its thread, until a fifth ramp is ridden" {
+  level = OldAttempt(3, open_slope.answer, 216)
+  misses = [4, 6, 7].map(it => OldAttempt(it, dip(100 + it), 0))
+  var notebook = opened(OldAttempt(1, knob_alone, 226), [level] + misses)
+  expect notebook.best?.number == 3
+  notebook.ride(dip(104), 0)
+  notebook = json.decode<Notebook>(json.encode(notebook))
+  notebook.bring_up_to_date(open_slope)
+  expect notebook.attempts().map(it => it.number) == [1, 3, 6, 7, 4]
+  expect notebook.attempts().map(it => notebook.color_of(it.ramp)) == [1, 3, 0, 2, 4]
+
+  (ramp, number) = each((dip(108), 8), (knob_alone, 1))
+  notebook.ride(ramp, 0)
+  expect notebook.attempts().map(it => it.number) == [3, 6, 7, 4, number]
+}
+
 expect cups(none, 200) == 0 and cups(0, 200) == 1 and cups(159, 200) == 1
 expect cups(160, 200) == 2 and cups(199, 200) == 2 and cups(200, 200) == 3

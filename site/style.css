@@ -174,6 +174,7 @@ main > footer { display: grid; gap: 0.4rem; padding: 0 1.5rem 0.75rem; }
   .shelf [role="tab"] { padding-inline: 0.1rem; }
   .caption { inset: 1rem 1rem auto; font-size: 1rem; }
   .controls .row { flex: 1 1 100%; justify-content: space-between; }
+  .mark { --cup: 0.7rem; }
   .tools button { padding-inline: 0.3rem; gap: 0.25rem; font-size: 0.8rem; }
 }
 

@@ -1,6 +1,6 @@
 // The gauge fills with tea while the player lingers, and shows when to let go.
 import ./game
-import ./rules/notebook { two_cup_mark }
+import ./rules/notebook { three_cup_mark, two_cup_mark }
 import ./rules/ride { Ride }
 import ./rules/run { Releases, meeting_releases }
 import ./rules/thread { Thread }
@@ -55,7 +55,7 @@ pub view Gauge() {
       </div>
     }
     <Mark cups={2} ticks={two_cup_mark(game.par)}/>
-    <Mark cups={3} ticks={game.par}/>
+    <Mark cups={3} ticks={three_cup_mark(game.par)}/>
   </div>
 }
 

@@ -1,6 +1,6 @@
 import test_tabs { BrowserTab, css, wait }
 
-import ./player { bend_swoop, headline, linger, open_game, open_with_answer }
+import ./player { bend_swoop, cups_earned, headline, linger, open_game, open_with_answer }
 import ./rules/model { Model }
 import ./rules/models
 import ./rules/ramp { Ramp }
@@ -14,13 +14,11 @@ fn covers(tab: BrowserTab, part: Str, from: F64, to: F64, seconds: F64 = 3.16) -
   ((box.x - whole.x) * scale).is_near(from, 0.01) and (box.width * scale).is_near(to - from, 0.01)
 }
 
-fn cups_earned(tab: BrowserTab) -> Text { tab.name_of(css("[aria-selected=true] .cups")) }
-
 test "the gauge shows when to let go, once the ramp has been ridden" {
   set_time_limit(120s)
   tab = open_game()
   bend_swoop(tab)
-  expect tab.texts(css(".mark")) == ["1.72 s", "2.16 s"] and tab.count(css(".band")) == 0
+  expect tab.texts(css(".mark")) == ["1.72 s", "2.11 s"] and tab.count(css(".band")) == 0
   linger(tab, 1s)
   wait(6s)
   expect covers(tab, ".poured", 0.0, 1.0) and covers(tab, ".band", 1.96, 2.36)
@@ -39,6 +37,30 @@ test "a meeting sets the best score, earns cups and leads on to the next model" 
   expect cups_earned(tab) == "2 cups" and tab.texts(css(".tea small")) == ["best 2.00 s"]
   tab.click("On to The High Terrace →")
   expect headline(tab) == "The High Terrace" and cups_earned(tab) == "0 cups"
+}
+
+test "a meeting with no tea earns no cup" {
+  set_time_limit(120s)
+  tab = open_game()
+  linger(tab, 200ms)
+  wait(8200ms)
+  expect headline(tab) == "Together, after 0.00 s of tea" and cups_earned(tab) == "0 cups"
+}
+
+test "the help gives the same marks as the gauge" {
+  tab = open_game()
+  tab.click("How to play")
+  expect tab.has_text(css(".help"), "Here the marks are at 1.72 s and 2.11 s.")
+}
+
+// They're closest on the first model.
+test "the marks don't run into each other" {
+  tab = open_game()
+  for (width, height) in [(360, 700), (390, 844), (844, 390), (1088, 700), (1280, 800)] {
+    tab.resize(width, height)
+    marks = tab.bounding_boxes(css(".mark"))
+    expect not marks[0].overlaps(marks[1])
+  }
 }
 
 // These two ramps come in level after 3.18 s and 3.22 s of tea.

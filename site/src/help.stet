@@ -5,6 +5,8 @@ import widgets/shortcuts
 
 import ./game
 import ./keys
+import ./rules/notebook { three_cup_mark, two_cup_mark }
+import ./rules/ticks { time_text }
 
 var is_open = false
 
@@ -46,6 +48,12 @@ view Instructions() {
       <strong>"Linger. "</strong>
       "Send your friend off, and let go when you dare. Finish within a fifth of a second of her, "
       "and your tea is the time that you lingered, less any that you finished behind her."
+    </p>
+    <p>
+      <strong>"Cups. "</strong>
+      "Any tea earns one cup. Two take four fifths of the architect's score, and three take "
+      "0.05 s less than that score. Here the marks are at {time_text(two_cup_mark(game.par))} and "
+      "{time_text(three_cup_mark(game.par))}."
     </p>
     <p>
       <strong>"Learn. "</strong>

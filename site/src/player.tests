@@ -55,6 +55,8 @@ pub fn strip_label(tab: BrowserTab) -> Text { tab.name_of(css("#scene")) }
 
 pub fn headline(tab: BrowserTab) -> Text { tab.texts(css(".caption h2"))[0] }
 
+pub fn cups_earned(tab: BrowserTab) -> Text { tab.name_of(css("[aria-selected=true] .cups")) }
+
 // Bends the first model's strip to within a hair of the cycloid, which takes 5.84 s to her 8.00.
 pub fn bend_swoop(tab: BrowserTab) {
   pull(tab, (50.0, 30.0), (50.0, 12.0))

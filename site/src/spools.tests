@@ -2,8 +2,8 @@ import json
 import test_tabs { BrowserTab, TestColor, css, wait }
 
 import ./player {
-  bend_swoop, color_at, headline, linger, linger_exactly, open_game, open_model, open_with_answer,
-  pull, strip_label,
+  bend_swoop, color_at, cups_earned, headline, linger, linger_exactly, open_game, open_model,
+  open_with_answer, pull, strip_label,
 }
 import ./rules/model { Model }
 import ./rules/models
@@ -156,7 +156,7 @@ test "a later spill on the best ramp leaves its thread whole" {
   expect headline(tab) == "Caught by the door"
   for _ in 0..2 {
     expect listed(tab) == ["Her ride 9.48 s", "No. 1: 6.30 s ★"] and has_thread_at_finish(tab)
-    expect tab.texts(css(".tea small")) == ["best 3.18 s"]
+    expect tab.texts(css(".tea small")) == ["best 3.18 s"] and cups_earned(tab) == "2 cups"
     tab.reload()
   }
 }
@@ -230,6 +230,7 @@ test "an old save's star moves to the ride that now has the most tea, and stays 
   tab.reload()
   expect listed(tab) == ["Her ride 8.00 s", "No. 1: 5.94 s", "No. 2: 5.84 s ★"]
   expect tab.texts(css(".tea small")) == ["best 2.16 s"] and strip_label(tab).contains("77°")
+  expect cups_earned(tab) == "3 cups"
   for x in [30.0, 31.0, 32.0, 33.0] {
     tab.click("Straighten")
     pull(tab, (50.0, 30.0), (x, 53.0))

@@ -136,14 +136,19 @@ fn Notebook.number_for(self, ramp: Ramp) -> Size {
 
 pub fn two_cup_mark(architects_tea: Ticks) -> Int { architects_tea * 4 / 5 }
 
-// Any meeting earns a cup, and matching the architect earns three.
+// This leaves room for tracing the architect's line by hand.
+pub fn three_cup_mark(architects_tea: Ticks) -> Int { architects_tea - 5 }
+
+// Any tea earns a cup, and coming within 0.05 s of the architect earns three.
 pub fn cups(tea: Ticks?, architects_tea: Ticks) -> Int {
-  claim (result == 0) == (tea is none)
-  claim (result == 3) == (tea is some(ticks) and ticks >= architects_tea)
-  claim (result == 1) == (tea is some(ticks) and ticks < architects_tea * 4 / 5)
+  spec ticks = tea else 0
+  claim (result == 0) == (ticks == 0)
+  claim (result == 3) == (ticks > 0 and ticks >= architects_tea - 5)
+  claim (result == 1) == (0 < ticks < min(architects_tea * 4 / 5, architects_tea - 5))
   claim 0 <= result <= 3
 
-  lingered = tea else return 0
-  if lingered >= architects_tea { return 3 }
-  if lingered >= two_cup_mark(architects_tea) { 2 } else { 1 }
+  earned = tea else return 0
+  if earned == 0 { return 0 }
+  if earned >= three_cup_mark(architects_tea) { return 3 }
+  if earned >= two_cup_mark(architects_tea) { 2 } else { 1 }
 }

@@ -1,9 +1,10 @@
-import test_tabs { css, wait }
+import test_tabs { BrowserTab, css, wait }
 
 import ./player {
-  bend_swoop, color_at, has_wood_at, headline, linger, open_game, pixel_of, point_at, pull,
-  strip_label,
+  bend_swoop, color_at, has_wood_at, headline, linger, open_game, open_with_answer, pixel_of,
+  point_at, pull, strip_label,
 }
+import ./rules/models
 
 with test_tabs
 
@@ -80,4 +81,31 @@ test "a double click frees the handle that's under it, and does nothing anywhere
   }
 
   expect strip_label(tab).ends_with("0 pins")
+}
+
+fn is_well_in_view(tab: BrowserTab, place: (F64, F64)) -> Bool {
+  (pixel, box) = (pixel_of(tab, place), tab.bounding_box(css("#scene")))
+  10.0 < pixel.x < box.width - 10.0 and 10.0 < pixel.y < box.height - 10.0
+}
+
+test "on an upright phone, a meeting ends with both sledges and the bunting in view" {
+  set_time_limit(120s)
+  tab = open_with_answer(models.all[7])
+  tab.resize(390, 844, pixel_ratio: 3.0)
+  linger(tab, 3800ms)
+  wait(10s)
+  expect headline(tab).starts_with("Together") and tab.has_text(css(".caption"), "took 6.41 s.")
+
+  // These are the red coat and the teal one. A sledge reaches 3.2 m ahead of its coat.
+  for (x, y, red) in [(108.2, 30.0, 207), (110.8, 31.95, 23)] {
+    expect color_at(tab, (x, y)).r == red and is_well_in_view(tab, (x + 3.2, y))
+  }
+
+  for post in [(104.48, 37.0), (117.28, 37.0)] {
+    expect is_well_in_view(tab, post) and color_at(tab, post, canvas: "#backdrop").b < 120
+  }
+
+  start = (0.0, 48.0)
+  knob = (1.58, 35.1)
+  expect is_well_in_view(tab, start) and is_well_in_view(tab, knob) and color_at(tab, knob).r == 200
 }

@@ -40,3 +40,17 @@ test "the model sits low in a tall canvas, and y points up" {
   expect camera.to_pixels(Vector(54.0, 26.0)) == Vector(730.0, 560.0)
   expect camera.to_meters(Vector(730.0, 560.0)) == Vector(54.0, 26.0)
 }
+
+// A sledge on the roof reaches back to -2 m, and the terrace's far corner is drawn at 118 m. The
+// highest pin is at 54 m. Each of those has 2 m to spare here.
+test "all from the start to the end of the terrace is in view, at any size" (
+  wider: u8,
+  taller: u8,
+) {
+  camera = Camera { width: 100.0 + 10.0 * F64(wider), height: 100.0 + 10.0 * F64(taller) }
+  for corner in [Vector(-4.0, -2.0), Vector(120.0, 56.0)] {
+    pixel = camera.to_pixels(corner)
+    expect 0.0 < pixel.x < camera.width and 0.0 < pixel.y < camera.height
+    expect camera.to_meters(pixel).distance_to(corner) < 1e-9
+  }
+}

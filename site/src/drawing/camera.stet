@@ -2,17 +2,24 @@
 import ../rules/vector { Vector }
 
 // What has to be in view, in meters. A phone leaves out the ends of the baseboard.
-const middle = Vector(53.0, 24.0)
+const full_middle = Vector(53.0, 24.0)
+const narrow_middle = Vector(57.0, 24.0)
 const full_width = 144.0
-const narrow_width = 122.0
+const narrow_width = 130.0
 const full_height = 68.0
 const narrow_pixels = 700.0
 
 // The size is in CSS pixels.
 pub data Camera { width: F64, height: F64 }
 
+fn Camera.is_narrow(self) -> Bool { @width < narrow_pixels }
+
+fn Camera.middle(self) -> Vector {
+  if @is_narrow() { narrow_middle } else { full_middle }
+}
+
 pub fn Camera.pixels_a_meter(self) -> F64 {
-  across = if @width < narrow_pixels { narrow_width } else { full_width }
+  across = if @is_narrow() { narrow_width } else { full_width }
   max(min(@width / across, @height / full_height), 0.1)
 }
 
@@ -23,11 +30,11 @@ fn Camera.middle_pixel(self) -> Vector {
 }
 
 pub fn Camera.to_pixels(self, point: Vector) -> Vector {
-  @middle_pixel() + flipped(point - middle) * @pixels_a_meter()
+  @middle_pixel() + flipped(point - @middle()) * @pixels_a_meter()
 }
 
 pub fn Camera.to_meters(self, pixel: Vector) -> Vector {
-  middle + flipped(pixel - @middle_pixel()) / @pixels_a_meter()
+  @middle() + flipped(pixel - @middle_pixel()) / @pixels_a_meter()
 }
 
 fn flipped(offset: Vector) -> Vector { Vector(offset.x, -offset.y) }

@@ -1,6 +1,7 @@
 import test_tabs { BrowserTab, role, wait }
 
 import ./player { color_at, has_wood_at, headline, linger, open_game, open_model }
+import ./rules/model { Block }
 import ./rules/models
 
 with test_tabs
@@ -82,4 +83,21 @@ test "every wall, door and gap is drawn where the rules have it" {
       }
     }
   }
+}
+
+// A pier is pale, warm card, from just above the baseboard to just below its block.
+fn has_pier_each_side(tab: BrowserTab, block: Block) -> Bool {
+  [-1.0, 1.0].all(side => {
+    columns = List.filled_by(14, i => (block.left + block.right) / 2.0 + side * F64(i))
+    columns.any(x => [2.0, block.bottom / 2.0, block.bottom - 3.0].all(y => {
+      color = color_at(tab, (x, y), canvas: "#backdrop")
+      color.r > color.g + 2 and color.b > 180
+    }))
+  })
+}
+
+test "something holds up the building over The Revolving Door" {
+  tab = open_game()
+  open_model(tab, 7)
+  expect has_pier_each_side(tab, models.all[6].blocks[1])
 }

@@ -101,3 +101,13 @@ test "something holds up the building over The Revolving Door" {
   open_model(tab, 7)
   expect has_pier_each_side(tab, models.all[6].blocks[1])
 }
+
+test "every block that's off the ground stands on two piers" {
+  set_time_limit(120s)
+  tab = open_game()
+  for index, model in models.all {
+    open_model(tab, index + 1)
+    hanging = model.blocks.filter(it => it.bottom > 0.0 and not has_pier_each_side(tab, it))
+    expect hanging == []
+  }
+}

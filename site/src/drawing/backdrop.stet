@@ -9,7 +9,7 @@ import ./brush { Brush, outline, rectangle }
 import ./buildings { draw_box, draw_gable, draw_tree, draw_windows }
 import ./camera { behind }
 import ./colors
-import ./obstacles { draw_arch_under, draw_block, draw_drum, draw_water }
+import ./obstacles { draw_block, draw_drum, draw_support, draw_water }
 import ./ramps { draw_friend_ramp }
 
 const baseboard = Block { left: -14.0, right: 116.0, bottom: -4.5, top: 0.0, material: :cork }
@@ -41,12 +41,12 @@ pub fn draw(brush: Brush, model: Model) {
 }
 
 fn draw_obstacles(brush: Brush, model: Model) {
-  for door in model.doors { draw_drum(brush, door) }
   for block in model.blocks {
-    rests_on_drum = model.doors.any(door => block.left < door.hub.x < block.right)
-    if block.bottom > 0.0 and not rests_on_drum { draw_arch_under(brush, block) }
-    draw_block(brush, block)
+    if block.bottom > 0.0 { draw_support(brush, block, model.doors) }
   }
+
+  for door in model.doors { draw_drum(brush, door) }
+  for block in model.blocks { draw_block(brush, block) }
 }
 
 fn draw_building(brush: Brush, block: Block) {

@@ -8,6 +8,8 @@ import ./camera { behind }
 import ./colors
 
 const wall_depth = 4.0
+const slim_pier = 1.2
+const wide_pier = 2.0
 
 pub fn draw_block(brush: Brush, block: Block) {
   draw_box(brush, block, 0.0, wall_depth)
@@ -15,9 +17,25 @@ pub fn draw_block(brush: Brush, block: Block) {
   brush.border(front_of(block), colors.ink, 1.2 * brush.pixel)
 }
 
-// A block in the air stands on an arch behind the lane.
-pub fn draw_arch_under(brush: Brush, block: Block) {
-  radius = (block.right - block.left) / 2.0 - 1.2
+// A block in the air stands on an arch behind the lane. Over a door, that spans the whole drum, so
+// that no pier seems to stand in the doorway.
+pub fn draw_support(brush: Brush, block: Block, doors: [Door]) {
+  if doors.first_where(it => block.left < it.hub.x < block.right) is some(door) {
+    // Its depth carries the arch to the right, so this starts as far to the left.
+    middle = behind(door.hub, -wall_depth).x
+    reach = door.radius + wide_pier
+    draw_arch_under(
+      brush,
+      Block { ..block, left: middle - reach, right: middle + reach },
+      wide_pier,
+    )
+  } else {
+    draw_arch_under(brush, block, slim_pier)
+  }
+}
+
+fn draw_arch_under(brush: Brush, block: Block, pier_width: F64) {
+  radius = (block.right - block.left) / 2.0 - pier_width
   center = Vector((block.left + block.right) / 2.0, block.bottom - radius - 1.8)
   curve = List.filled_by(19, i => center + Vector.at_angle(F64(i * 10).to_radians()) * radius)
   piers = outline([

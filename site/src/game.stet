@@ -48,6 +48,11 @@ pub live friend = Ride.of_friend(@model)
 tested claim if @round.run() is some(shown) { shown == Run.of(@model, @ride, shown.release) }
 tested claim @round.stage == :bending or not @bench.is_dragging()
 
+// The best score is the tea of the run that the starred thread shows.
+tested claim if @notebook.best is some(best) {
+  @threads.any(it => it.ramp == best.ramp and it.run.tea() == @notebook.best_tea())
+}
+
 // The run that this ramp would give with perfect timing.
 pub live forecast = Run.of(@model, @ride, level_release(@model, @ride) else likely_release())
 

@@ -111,6 +111,7 @@ main > footer { display: grid; gap: 0.4rem; padding: 0 1.5rem 0.75rem; }
 .spools li { display: flex; align-items: center; gap: 0.4rem; margin: 0; }
 .spools .hers { margin-right: 0.6rem; }
 .bead { flex: none; width: 12px; height: 12px; border-radius: 50%; background: var(--friend); }
+button .bead { box-shadow: 0 0 0 1px rgb(51 48 43 / 0.6); }
 
 /* The tea gauge */
 

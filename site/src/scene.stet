@@ -52,10 +52,7 @@ fn draw_study(brush: Brush) {
   latest = game.threads.last() else return
   picked = game.threads[..game.threads.size - 1].find_where(it => spools.picked == it.number)
   rival: Thread? = if picked is some(i) { game.threads[i] } else { rival_of(game.threads) }
-  brush.faded(0.45, () => {
-    for thread in game.threads { draw_thread(brush, thread) }
-  })
-
+  for thread in game.threads { draw_thread(brush, thread) }
   if rival is some(other) {
     draw_ties(brush, latest.path, other.path, Vector {})
     draw_numbered_thread(brush, other)

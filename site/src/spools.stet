@@ -1,5 +1,5 @@
 // The list of threads. Pointing at one picks it out, and pressing it bends the strip to match.
-import ./drawing/threads { hue_of }
+import ./drawing/threads { yarn_of }
 import ./game
 import ./rules/thread { Thread }
 import ./rules/ticks { time_text }
@@ -25,7 +25,7 @@ view Spool(thread: Thread) {
       on.blur={@picked = none}
       on.click={game.apply(:replace(thread.ramp))}
     >
-      <span class="bead" style.background-color="hsl({hue_of(thread.color)} 60% 36%)"></span>
+      <span class="bead" style.background-color={yarn_of(thread.color).color}></span>
       "No. {thread.number}: "
       if thread.ride_time() is some(ticks) { {time_text(ticks)} } else { "spilled" }
       if game.notebook.best?.ramp == thread.ramp { " ★" }

@@ -1,6 +1,8 @@
+import colors
 import json
 import test_tabs { BrowserTab, TestColor, css, wait }
 
+import ./drawing/threads { yarn_of }
 import ./player {
   bend_swoop, color_at, cups_earned, headline, linger, linger_exactly, open_game, open_model,
   open_with_answer, pull, strip_label,
@@ -15,8 +17,7 @@ import ./rules/thread { beads_along }
 
 with test_tabs
 
-// This is hsl(277 60% 36%).
-const first_thread = TestColor { r: 105, g: 37, b: 147, a: 255 }
+const first_thread = TestColor { r: 224, g: 17, b: 157, a: 255 }
 
 fn listed(tab: BrowserTab) -> List<Text> { tab.texts(css(".spools li")) }
 
@@ -201,7 +202,7 @@ test "the seventh ramp doesn't share the color of a first that's still the best"
   }
 }
 
-test "an old save keeps its colors, apart from one of two that were the same" {
+test "an old save's colors go by their numbers, apart from one of two that would be the same" {
   tab = open_game()
   tab.store(
     :local,
@@ -214,9 +215,9 @@ test "an old save keeps its colors, apart from one of two that were the same" {
   )
   tab.reload()
   expect listed_colors(tab) == [
-    ("No. 1: 5.92 s ★", "background-color: rgb(105, 37, 147);"),
-    ("No. 6: 6.58 s", "background-color: rgb(147, 37, 37);"),
-    ("No. 7: 7.10 s", "background-color: rgb(37, 88, 147);"),
+    ("No. 1: 5.92 s ★", "background-color: rgb(224, 17, 157);"),
+    ("No. 6: 6.58 s", "background-color: rgb(23, 23, 28);"),
+    ("No. 7: 7.10 s", "background-color: rgb(26, 63, 224);"),
   ]
 }
 
@@ -241,4 +242,20 @@ test "an old save's star moves to the ride that now has the most tea, and stays 
   tab.reload()
   expect listed(tab)[1..] == ["No. 2: 5.84 s ★"] + [3, 4, 5, 6].map(it => "No. {it}: spilled")
   expect tab.texts(css(".tea small")) == ["best 2.16 s"]
+}
+
+// The strip is straight, so the thread lies along its edge. There's no bead from 89 to 100 m.
+test "a thread of any color shows along the strip's edge, between its beads" {
+  set_time_limit(120s)
+  tab = open_game()
+  for number in 1..=6 {
+    attempt = "\{\"number\":{number},\"ramp\":\{},\"release\":0}"
+    tab.store(:local, "notebooks", "\{\"open-slope\":\{\"recent\":[{attempt}]}}")
+    wait(200ms)
+    yarn = colors.parse(yarn_of(number % 6).color) else panic("it isn't a color")
+    seen = List.filled_by(8, i => 92.0 + F64(i) / 5.0).map(x => color_at(tab, (x, 48.0 - 0.36 * x)))
+    expect seen.any(it => {
+      (it.r - yarn.red()).abs() + (it.g - yarn.green()).abs() + (it.b - yarn.blue()).abs() < 40
+    })
+  }
 }

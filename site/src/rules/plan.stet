@@ -6,6 +6,8 @@ import json { Json }
 import ./model { Block, Door, Gap, Material, Model }
 import ./vector { Vector }
 
+part pieces
+
 pub const lowest_roof = 60
 pub const highest_roof = 96
 pub const lowest_terrace = 10

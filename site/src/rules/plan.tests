@@ -1,7 +1,7 @@
 import ./models
 import ./ride { Ride }
 import ./run { Run }
-import ./samples { Bending }
+import ./samples { Bending, Building }
 import ./ticks { Ticks }
 
 test "a copy of each model is within the limits, and has just the same heights and pieces" {
@@ -59,5 +59,112 @@ test "a plan is read just when it keeps to the limits" {
     ("166", "167"), ("76", "77"), ("76", "23"), ("24", "9"), ("30", "31"), ("30", "4"),
   ] {
     expect not can_be_read(doors: door.replace(good, bad))
+  }
+}
+
+test "the roof and the terrace stop at their limits, and 10 m from each other" {
+  var plan = Plan.of(models.all[0])
+  for (part, up, roof, terrace) in [
+    (Part.roof, 99, 48.0, 12.0),
+    (Part.terrace, -99, 48.0, 5.0),
+    (Part.roof, -99, 30.0, 5.0),
+    (Part.terrace, 99, 30.0, 20.0),
+    (Part.roof, 21, 40.5, 20.0),
+    (Part.terrace, 10, 40.5, 25.0),
+    (Part.roof, -99, 35.0, 25.0),
+  ] {
+    plan.shift(part, :whole, 7, up)
+    expect plan.model().roof == roof and plan.model().terrace == terrace
+  }
+}
+
+// The Courtyard's gatehouse is from 24 to 38 m across, and from 14 to 33 m up.
+test "a wall stops at the edges of the board, and at 2 m each way" {
+  for (side, by, edges) in [
+    (Side.whole, 3, (25.5, 39.5, 15.5, 34.5)),
+    (Side.whole, 999, (81.0, 95.0, 31.0, 50.0)),
+    (Side.whole, -999, (5.0, 19.0, 0.0, 19.0)),
+    (Side.left, -999, (5.0, 38.0, 14.0, 33.0)),
+    (Side.left, 999, (36.0, 38.0, 14.0, 33.0)),
+    (Side.right, -999, (24.0, 26.0, 14.0, 33.0)),
+    (Side.right, 999, (24.0, 95.0, 14.0, 33.0)),
+    (Side.bottom, -999, (24.0, 38.0, 0.0, 33.0)),
+    (Side.bottom, 999, (24.0, 38.0, 31.0, 33.0)),
+    (Side.top, -999, (24.0, 38.0, 14.0, 16.0)),
+    (Side.top, 999, (24.0, 38.0, 14.0, 50.0)),
+  ] {
+    var plan = Plan.of(models.all[2])
+    plan.shift(:wall(0), side, by, by)
+    block = plan.model().blocks[0]
+    expect (block.left, block.right, block.bottom, block.top) == edges
+  }
+}
+
+// The Wharves' gaps are from 24 to 38 m and from 66 to 84 m.
+test "a gap stops at the edges, 4 m from the other, and at 4 m and 30 m wide" {
+  for (index, side, by, left, right) in [
+    (0, Side.whole, -999, 5.0, 19.0),
+    (0, Side.whole, 999, 48.0, 62.0),
+    (1, Side.whole, -999, 42.0, 60.0),
+    (1, Side.whole, 999, 77.0, 95.0),
+    (0, Side.left, -999, 8.0, 38.0),
+    (0, Side.left, 999, 34.0, 38.0),
+    (0, Side.right, 999, 24.0, 54.0),
+    (1, Side.right, 999, 66.0, 95.0),
+    (1, Side.right, -999, 66.0, 70.0),
+  ] {
+    var plan = Plan.of(models.all[5])
+    plan.shift(:gap(index), side, by, by)
+    expect plan.model().gaps[index] == Gap { left, right }
+  }
+}
+
+test "a door stops with its whole drum on the board, and within its sizes and speeds" {
+  var plan = Plan.of(models.all[6])
+  for (side, by, x, y, radius) in [
+    (Side.right, 999, 56.0, 14.0, 12.0),
+    (Side.whole, 999, 83.0, 38.0, 12.0),
+    (Side.left, 999, 83.0, 38.0, 5.0),
+    (Side.whole, -999, 10.0, 5.0, 5.0),
+    (Side.whole, 3, 11.5, 6.5, 5.0),
+    (Side.top, 999, 11.5, 6.5, 6.5),
+  ] {
+    plan.shift(:door(0), side, by, by)
+    expect plan.model().doors[0] == Door { hub: Vector(x, y), radius, degrees_a_second: 17.0 }
+  }
+
+  for (speed, is_clockwise, rate) in [(0, false, 5.0), (99, true, -30.0)] {
+    plan.set_turning(0, speed, is_clockwise)
+    expect plan.model().doors[0].degrees_a_second == rate
+  }
+}
+
+test "any plan can be filled up to six walls, two gaps and two doors" (building: Building) {
+  var plan = building.plan()
+  for kind in Kind.all {
+    while plan.add(kind) is some(part) { expect plan.parts().has(part) }
+  }
+
+  expect (plan.walls.size, plan.gaps.size, plan.doors.size) == (6, 2, 2)
+  expect json.try_decode<Plan>(json.encode(plan)) == plan
+}
+
+test "removing a piece leaves the others" {
+  var plan = Plan.of(models.all[7])
+  for part in [Part.roof, Part.wall(1), Part.gap(0), Part.door(0)] { plan.remove(part) }
+  hotel = models.all[7]
+  expect plan.model().blocks == [0, 2, 3].map(it => hotel.blocks[it])
+  expect plan.model().gaps == [] and plan.model().doors == hotel.doors[1..]
+}
+
+test "on any plan, any ride is honest and hers takes under 15 s" (
+  building: Building,
+  bending: Bending,
+) {
+  model = building.plan().model()
+  expect Ride.of_friend(model).ticks() <= 1435
+  for pose in Ride.down(model, bending.ramp()).poses {
+    expect pose.center().x.is_finite() and pose.center().y.is_finite()
+    expect pose.speed.powi(2) / 2.0 + 9.81 * pose.at.y <= 9.81 * model.roof + 1e-6
   }
 }

@@ -1,5 +1,7 @@
 // Helpers that the tests of the rules share.
 import ./model { Model }
+import ./models
+import ./plan { Kind, Plan, Side }
 import ./ramp { Aim, Pin, Ramp }
 
 // The straight ramp is 105.62 m long, so Galileo has the friend down it in 8.18 s.
@@ -14,4 +16,23 @@ pub fn Bending.ramp(self) -> Ramp {
   var bent = Ramp.through(@aim, [])
   for (x, y) in @places { _ = bent.add_pin(Pin.nearest(Int(x) * 4, Int(y) * 9 / 4)) }
   bent
+}
+
+// Any of the models, after any work in the workshop.
+pub data Building { original: u8, steps: List<Step> }
+pub type Step = add(Kind) | remove(u8) | shift(u8, Side, i8, i8) | turn(i8, Bool)
+
+pub fn Building.plan(self) -> Plan {
+  var built = Plan.of(models.all[Int(@original) % models.all.size])
+  for step in @steps {
+    parts = built.parts()
+    match step {
+      :add(kind) => _ = built.add(kind)
+      :remove(which) => built.remove(parts[Int(which) % parts.size])
+      :shift(which, side, across, up) => built.shift(parts[Int(which) % parts.size], side, across, up)
+      :turn(speed, is_clockwise) => if built.doors.size > 0 { built.set_turning(0, speed, is_clockwise) }
+    }
+  }
+
+  built
 }

@@ -25,7 +25,7 @@ pub fn caption_for(model: Model, stage: Stage) -> Caption {
 
 pub fn answer_caption(model: Model) -> Caption {
   ride = time_text(Ride.down(model, model.answer).ticks())
-  if model.is_open_slope() {
+  if model.is_answered_by_cycloid() {
     return Caption("The cycloid", "A rolling wheel draws the fastest way down there is: {ride}.")
   }
 

@@ -11,7 +11,7 @@ const blue = "#2456b0"
 const pause = 1.5
 
 pub fn draw_answer(brush: Brush, model: Model, seconds: F64) {
-  if model.is_open_slope() {
+  if model.is_answered_by_cycloid() {
     draw_cycloid(brush, Cycloid.between(model.start(), model.finish()), seconds)
     return
   }

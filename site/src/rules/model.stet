@@ -28,6 +28,7 @@ pub data Model {
   doors: List<Door> = [],
   // The architect's own ramp, which shows that a meeting can be made, and sets the mark to aim for.
   answer: Ramp = Ramp.straight(),
+  is_from_workshop: Bool = false,
 }
 
 pub fn Model.start(self) -> Vector { Vector(0.0, @roof) }
@@ -36,6 +37,9 @@ pub fn Model.finish(self) -> Vector { Vector(span, @terrace) }
 pub fn Model.is_open_slope(self) -> Bool {
   @blocks.is_empty() and @gaps.is_empty() and @doors.is_empty()
 }
+
+// In the workshop, the architect's line is whichever ramp signed the model, even on an open slope.
+pub fn Model.is_answered_by_cycloid(self) -> Bool { @is_open_slope() and not @is_from_workshop }
 
 // The wood that's left of a ramp once the gaps have been sawn out.
 pub fn Model.planks(self, ramp: Ramp) -> List<Plank> {

@@ -1,5 +1,6 @@
 // Helpers that the tests of the rules share.
-import ./model { Model }
+import ./design { Design, Signed, Signing }
+import ./model { Block, Model }
 import ./models
 import ./plan { Kind, Plan, Side }
 import ./ramp { Aim, Pin, Ramp }
@@ -35,4 +36,17 @@ pub fn Building.plan(self) -> Plan {
   }
 
   built
+}
+
+// The roof is at 45 m and the terrace at 15 m, and there's a cork wall from 50 to 56 m across.
+pub fn garden_wall(height: Int = 16) -> Design {
+  wall = Block { left: 50.0, right: 56.0, top: F64(height), material: :cork }
+  Design.of(Model { ..slope, title: "Garden Wall", roof: 45.0, terrace: 15.0, blocks: [wall] })
+}
+
+pub fn aimed(degrees: Aim) -> Ramp { Ramp.through(degrees, []) }
+
+pub fn signed_garden_wall() -> Signed {
+  Signed.of(Signing { design: garden_wall(), ramp: aimed(50), release: 210 })
+    else panic("it earns 2.10 s")
 }

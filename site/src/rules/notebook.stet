@@ -39,9 +39,23 @@ pub fn Notebook.new() -> Notebook { Notebook {} }
 
 pub fn Notebook.best_tea(self) -> Ticks? { @best?.tea }
 
+spec fn Notebook.has(self, attempt: Attempt) -> Bool {
+  @recent.has(attempt) or @best == attempt or @former_best == attempt
+}
+
+// Every tea that's written down is what its ramp and release earn on this model.
+pub spec fn Notebook.is_scored_on(self, model: Model) -> Bool {
+  every attempt: Attempt {
+    if @has(attempt) {
+      attempt.tea == Run.of(model, Ride.down(model, attempt.ramp), attempt.release).tea()
+    }
+  }
+}
+
 // One attempt for each ramp, oldest first. The best one's ramp is there however old it is.
 pub fn Notebook.attempts(self) -> List<Attempt> {
   claim result.all_distinct(it => it.ramp)
+  claim every attempt in result { @has(attempt) }
 
   // The best ramp shows the run that earned the score, and no other.
   claim if @best is some(best) {
@@ -104,6 +118,13 @@ pub fn Notebook.record(edit self, ramp: Ramp, run: Run) {
   // The try is kept as it was made, and the strip on the bench is left alone.
   claim @recent.last() is some(latest) and latest.ramp == ramp and latest.release == run.release
   claim @draft == old @draft
+
+  // Nothing else is written down.
+  claim every it: Attempt {
+    if @has(it) and not (old self).has(it) {
+      it.ramp == ramp and it.release == run.release and it.tea == run.tea()
+    }
+  }
 
   // The only other recent ramp that can be lost is the oldest of four, to make room for a new one.
   spec needs_room = old @recent.size == 4 and every other in old @recent { other.ramp != ramp }

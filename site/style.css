@@ -41,6 +41,10 @@ h1 em { color: var(--friend); }
 .shelf [role="tab"] { height: auto; padding: 0.15rem 0.45rem 0.3rem; }
 .model { display: grid; justify-items: center; font: 1.05rem / 1.2 var(--font-heading); }
 
+.shelves { display: flex; align-items: stretch; gap: 0.4rem; }
+.workshop-door { height: auto; }
+.workshop-door[aria-current="true"] { background: #e6dcc6; }
+
 .cups, .cups span { display: flex; }
 .cups svg { width: var(--cup, 0.8rem); height: var(--cup, 0.8rem); color: #aaa190; }
 .cups .earned svg { color: #7d4516; fill: #d99a4e; }
@@ -49,6 +53,18 @@ h1 em { color: var(--friend); }
 .help header { margin-bottom: 1rem; }
 .help h2 { margin: 0; font: 1.7rem var(--font-heading); }
 .help .columns { --gap: 2rem; }
+
+/* The list of models in the workshop */
+
+.workshop { width: 36rem; max-width: calc(100vw - 1.5rem); background: var(--paper); }
+.workshop h2 { margin: 0; font: 1.7rem var(--font-heading); }
+.workshop h3 { margin: 1.2rem 0 0.4rem; font: 1.2rem var(--font-heading); }
+.workshop .list li { gap: 0.25rem; padding-block: 0.2rem; }
+.workshop .list .cups { margin-right: 0.4rem; --cup: 1rem; }
+.workshop .title { flex: 1; min-width: 0; min-height: 2.25rem; text-align: left; overflow-wrap: anywhere; }
+.workshop .title[aria-current="true"] { font-weight: 700; }
+.originals { display: grid; grid-template-columns: repeat(auto-fill, minmax(9rem, 1fr)); gap: 0.4rem; }
+.toasts { --toasts-inset: 4rem 1rem auto auto; }
 
 /* The model, and the caption that hangs over it */
 
@@ -153,15 +169,9 @@ button .bead { box-shadow: 0 0 0 1px rgb(51 48 43 / 0.6); }
 .band.current { border: 2px solid; background: rgb(23 112 124 / 0.18); color: var(--friend); }
 .band span { position: absolute; bottom: calc(100% + 0.2rem); left: 50%; translate: -50%; }
 
-.mark {
-  position: absolute;
-  top: 100%;
-  display: flex;
-  gap: 0.25rem;
-  padding: 0.4rem 0 0 0.2rem;
-  border-left: 1px solid;
-  color: var(--faint-ink);
-}
+.marks { position: absolute; inset: 100% 0 auto; display: flex; color: var(--faint-ink); }
+.notch { position: absolute; height: 0.4rem; border-left: 1px solid; }
+.mark { display: flex; flex: none; gap: 0.25rem; padding: 0.4rem 0 0 0.25rem; }
 
 @media (width < 68rem) {
   .mark-time { display: none; }
@@ -171,7 +181,9 @@ button .bead { box-shadow: 0 0 0 1px rgb(51 48 43 / 0.6); }
 @media (width < 52rem) and (orientation: portrait) {
   main > header, main > footer { padding-inline: 0.75rem; }
   h1 { font-size: 1.25rem; }
-  .shelf { order: 1; width: 100%; justify-content: space-between; --cup: 0.7rem; }
+  .shelves { order: 1; width: 100%; gap: 0.15rem; }
+  .shelf { flex: 1; gap: 0; justify-content: space-between; --cup: min(2.7vw, 0.7rem); }
+  .workshop-door { flex-direction: column; gap: 0.1rem; padding: 0.1rem; font-size: 0.6rem; }
   .shelf [role="tab"] { padding-inline: 0.1rem; }
   .caption { inset: 1rem 1rem auto; font-size: 1rem; }
   .controls .row { flex: 1 1 100%; justify-content: space-between; }
@@ -185,6 +197,7 @@ button .bead { box-shadow: 0 0 0 1px rgb(51 48 43 / 0.6); }
   main > header { flex-wrap: nowrap; padding-block: 0; }
   h1 { font-size: 1rem; }
   .shelf { --cup: 0.6rem; }
+  .shelf [role="tab"] { padding-inline: 0.25rem; }
   .controls:first-child { order: 1; }
   .caption { inset: 0.2rem 0.75rem auto 35%; text-align: right; }
 }

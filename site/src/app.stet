@@ -1,4 +1,6 @@
+import widgets/dialog
 import widgets/tabs
+import widgets/toasts
 import widgets/tooltips
 
 import ./controls { Controls }
@@ -12,6 +14,7 @@ import ./shelf { Shelf }
 import ./sound { SoundSwitch }
 import ./stage { Stage }
 import ./words { answer_caption, caption_for }
+import ./workshop_list { WorkshopDoor }
 
 // No handler or task can score a run unless a round has just played it to its end.
 claim before Notebook.record(run: scored) { Round.advance returned some(scored) }
@@ -20,7 +23,7 @@ view Page() {
   <main class="light" on.keydown={keys.press(event)}>
     <header>
       <h1>"Leave Last, " <em>"Arrive Together"</em></h1>
-      <Shelf/>
+      <div class="shelves"><Shelf/><WorkshopDoor/></div>
       <div class="extras"><SoundSwitch/><Help/></div>
     </header>
     <tabs.Panel id="models" class="studio">
@@ -29,6 +32,8 @@ view Page() {
     </tabs.Panel>
     <footer><Controls/></footer>
     <tooltips.Tooltips/>
+    <toasts.ToastList/>
+    <dialog.ConfirmDialog/>
   </main>
 }
 
@@ -41,10 +46,10 @@ view Caption() {
   <div class="caption" role="status">
     <h2>{@caption.headline}</h2>
     <p>{@caption.detail}</p>
-    if game.round.has_met() and models.all.get(game.model_index + 1) is some(next) {
-      <button class="small" on.click={game.open(game.model_index + 1)}>
-        "On to {next.title} →"
-      </button>
+    if game.round.has_met()
+        and game.place is :shelf(index)
+        and models.all.get(index + 1) is some(next) {
+      <button class="small" on.click={game.open(:shelf(index + 1))}>"On to {next.title} →"</button>
     }
   </div>
 }

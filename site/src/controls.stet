@@ -60,13 +60,15 @@ view Tools() {
     >
       <Icon name={icons.ruler}/>"Straighten"
     </button>
-    <button
-      class="ghost"
-      aria-pressed={game.shows_answer}
-      disabled={@is_busy or not game.may_see_answer}
-      on.click={game.toggle_answer()}
-    >
-      <Icon name={icons.drafting_compass}/>"Architect's line"
-    </button>
+    if game.par is not none {
+      <button
+        class="ghost"
+        aria-pressed={game.shows_answer}
+        disabled={@is_busy or not game.may_see_answer}
+        on.click={game.toggle_answer()}
+      >
+        <Icon name={icons.drafting_compass}/>"Architect's line"
+      </button>
+    }
   </div>
 }

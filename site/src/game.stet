@@ -3,6 +3,8 @@ import json
 import storage
 
 import ./rules/bench { Bench, Tool }
+import ./rules/design { Design }
+import ./rules/kept { Kept }
 import ./rules/model { Model }
 import ./rules/models
 import ./rules/notebook { Notebook }
@@ -12,6 +14,7 @@ import ./rules/run { Run, architects_tea, level_release }
 import ./rules/thread { threads_in }
 import ./rules/ticks { Ticks }
 import ./rules/vector { Vector }
+import ./rules/workshop { Full, Workshop }
 import ./sound
 
 // A hidden tab gets no frames, so a long gap counts as a short one, and the round waits.
@@ -21,12 +24,33 @@ const longest_frame = 250
 pub const pars: List<Ticks> = models.all.map(architects_tea)
 
 live notebooks = storage.slot("notebooks", Map<Text, Notebook>(), from_text: read_notebooks)
+live workshop = storage.slot("workshop", Workshop(), on.outside_change: catch_up())
 live last_opened = storage.slot("model", "")
 
-pub var model_index = models.all.find_where(it => it.id == @last_opened.value) else 0
-pub live model = models.all[@model_index]
-pub live par = pars[@model_index]
-pub live notebook = notebook_of(@model)
+// Where a model is kept.
+pub type Place = shelf(index: Int) | workshop(number: Int)
+
+fn Place.id(self) -> Text {
+  match self {
+    :shelf(index) => models.all[index].id
+    :workshop(number) => "workshop-{number}"
+  }
+}
+
+pub live kept_models = @workshop.value.models
+pub var place = last_place()
+
+// This is none on the shelf.
+pub live kept: Kept? = if @place is :workshop(number) { @kept_models.get(number) } else { none }
+
+// The first model stands in for one that another tab has just deleted.
+live shelf_index = if @place is :shelf(index) { index } else { 0 }
+
+pub live model = @kept?.model() else models.all[@shelf_index]
+pub live notebook = @kept?.notebook else notebook_of(@model)
+
+// An unsigned model has no architect, and so no score to aim for.
+pub live par: Ticks? = if @kept is some(kept) { kept.architects_tea() } else { pars[@shelf_index] }
 
 pub var bench = Bench(@model, @notebook.draft)
 pub var round = Round()
@@ -36,7 +60,7 @@ pub var shows_answer = false
 var known_draft = @bench.ramp
 
 // The surprise is kept until the player has had a try of their own.
-pub live may_see_answer = not @threads.is_empty()
+pub live may_see_answer = @par is not none and not @threads.is_empty()
 
 pub live threads = threads_in(@notebook, @model)
 pub live planks = @model.planks(@bench.ramp)
@@ -58,7 +82,7 @@ pub live forecast = Run.of(@model, @ride, level_release(@model, @ride) else like
 
 // A ramp that doesn't finish has no perfect release, so the architect's stands in for it.
 fn likely_release() -> Ticks {
-  if @ride.mishap is none { 0 } else { @par }
+  if @ride.mishap is none { 0 } else { @par else 0 }
 }
 
 fn read_notebooks(saved: Str) -> Map<Text, Notebook>? {
@@ -72,15 +96,39 @@ fn read_notebooks(saved: Str) -> Map<Text, Notebook>? {
 
 pub fn notebook_of(which: Model) -> Notebook { @notebooks.value.get(which.id) else Notebook() }
 
-pub fn open(index: Int) {
-  if index == @model_index { return }
+fn last_place() -> Place {
+  places = List.filled_by(models.all.size, index => Place.shelf(index))
+    + @kept_models.keys().map(number => Place.workshop(number))
+  places.first_where(it => it.id() == @last_opened.value) else :shelf(0)
+}
+
+pub fn open(chosen: Place) {
+  if chosen == @place { return }
   drop()
+  show(chosen)
+  @last_opened.set(chosen.id())
+}
+
+fn show(chosen: Place) {
   back_to_roof()
-  @model_index = index
+  @place = chosen
   @shows_answer = false
   @bench = Bench(@model, @notebook.draft)
   @known_draft = @bench.ramp
-  @last_opened.set(@model.id)
+}
+
+// The model that's on show may have been deleted.
+fn catch_up() {
+  if @place is :workshop(_) and @kept is none { show(:shelf(0)) }
+}
+
+pub fn open_copy_of(design: Design) fails Full {
+  open(:workshop(@workshop.change(it => it.add(:unsigned(design)))))
+}
+
+pub fn delete(number: Int) {
+  @workshop.change(it => it.remove(number))
+  catch_up()
 }
 
 task keep_time {
@@ -98,14 +146,20 @@ task keep_time {
 fn record(ended: Run) {
   sound.announce(ended.verdict)
   (id, ramp) = (@model.id, @bench.ramp)
-  @notebooks.change(all => all.get_or_insert(id, Notebook()).record(ramp, ended))
+  match @place {
+    :shelf(_) => @notebooks.change(all => all.get_or_insert(id, Notebook()).record(ramp, ended))
+    :workshop(number) => @workshop.change(it => it.record(number, ramp, ended))
+  }
 }
 
 fn save_draft() {
   (id, ramp) = (@model.id, @bench.ramp)
   if ramp == @known_draft { return }
   @known_draft = ramp
-  @notebooks.change(all => all.get_or_insert(id, Notebook()).draft = ramp)
+  match @place {
+    :shelf(_) => @notebooks.change(all => all.get_or_insert(id, Notebook()).draft = ramp)
+    :workshop(number) => @workshop.change(it => it.bend(number, ramp))
+  }
 }
 
 // The one button: it sends her off, and then lets go.

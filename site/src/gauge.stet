@@ -1,15 +1,16 @@
 // The gauge fills with tea while the player lingers, and shows when to let go.
 import ./game
+import ./rules/cycloid { Cycloid }
 import ./rules/notebook { three_cup_mark, two_cup_mark }
 import ./rules/ride { Ride }
 import ./rules/run { Releases, meeting_releases }
 import ./rules/thread { Thread }
-import ./rules/ticks { ticks_per_second, time_text }
+import ./rules/ticks { ticks_in, ticks_per_second, time_text }
 import ./shelf { Cups }
 
 data Band { label: Text, releases: Releases, is_current: Bool }
 
-live full = game.par + ticks_per_second
+live full = most_tea() + ticks_per_second
 live band = known_band()
 
 // These are live values of their own, so that a drag doesn't work the releases out again.
@@ -17,6 +18,12 @@ live ridden = game.threads.first_where(thread => thread.ramp == game.bench.ramp)
 live last_finished = game.threads.last_where(thread => thread.ride_time() is not none)
 live current_releases = releases_for(@ridden)
 live last_releases = releases_for(@last_finished)
+
+// A score from the workshop may be beaten by any amount, but nothing beats the cycloid.
+fn most_tea() -> Int {
+  if game.place is :shelf(index) { return game.pars[index] }
+  game.friend.ticks() - ticks_in(Cycloid.between(game.model.start(), game.model.finish()).seconds())
+}
 
 fn releases_for(thread: Thread?) -> Releases? {
   meeting_releases(game.model, Ride.down(game.model, try thread?.ramp))
@@ -54,14 +61,27 @@ pub view Gauge() {
         <span>{band.label}</span>
       </div>
     }
-    <Mark cups={2} ticks={two_cup_mark(game.par)}/>
-    <Mark cups={3} ticks={three_cup_mark(game.par)}/>
+    if game.par is some(par) {
+      <Marks two={two_cup_mark(par)} three={three_cup_mark(par)}/>
+    }
   </div>
 }
 
-view Mark(cups: Int, ticks: Int) {
-  <div class="mark" style.left="{percent(ticks)}%">
-    <Cups earned={cups} shown={cups}/>
-    <span class="mark-time">{time_text(ticks)}</span>
+// Where the marks are close, the second label moves along to make room for the first.
+view Marks(two: Int, three: Int) {
+  (first, second) = (percent(two), percent(three))
+
+  <div class="marks">
+    <div class="notch" style.left="{first}%"></div>
+    <div class="notch" style.left="{second}%"></div>
+    <div class="mark" style.margin-left="{first}%" style.min-width="{second - first}%">
+      <MarkLabel cups={2} ticks={two}/>
+    </div>
+    <div class="mark"><MarkLabel cups={3} ticks={three}/></div>
   </div>
+}
+
+view MarkLabel(cups: Int, ticks: Int) {
+  <Cups earned={cups} shown={cups}/>
+  <span class="mark-time">{time_text(ticks)}</span>
 }

@@ -52,8 +52,12 @@ view Instructions() {
     <p>
       <strong>"Cups. "</strong>
       "Any tea earns one cup. Two take four fifths of the architect's score, and three take "
-      "0.05 s less than that score. Here the marks are at {time_text(two_cup_mark(game.par))} and "
-      "{time_text(three_cup_mark(game.par))}."
+      "0.05 s less than that score. "
+      if game.par is some(par) {
+        "Here the marks are at {time_text(two_cup_mark(par))} and {time_text(three_cup_mark(par))}."
+      } else {
+        "This model has no cups until it's signed."
+      }
     </p>
     <p>
       <strong>"Learn. "</strong>

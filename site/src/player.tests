@@ -1,11 +1,13 @@
 // Steps that the page tests share. Places are in the model's meters.
 import json
-import test_tabs { BrowserTab, TestColor, css, open_tab, role, wait }
+import test_tabs { BrowserTab, TestColor, becomes_true, css, open_tab, role, wait }
 
 import ./drawing/camera { Camera }
+import ./rules/kept { Work }
 import ./rules/model { Model }
 import ./rules/ticks { time_text }
 import ./rules/vector { Vector }
+import ./rules/workshop { Workshop }
 
 pub fn open_game() -> BrowserTab {
   tab = open_tab("/")
@@ -87,4 +89,62 @@ pub fn linger_exactly(tab: BrowserTab, time: Duration) {
 pub fn open_model(tab: BrowserTab, number: Int) {
   tab.click(css("[role=tab]:nth-of-type({number})"))
   wait(200ms)
+}
+
+// Opens the game on the last of these models, which are kept in the workshop.
+pub fn open_with_kept(works: [Work]) -> BrowserTab {
+  var kept = Workshop()
+  for work in works { _ = kept.add(work) }
+  tab = open_game()
+  tab.store(:local, "workshop", json.encode(kept))
+  tab.store(:local, "model", "\"workshop-{works.size}\"")
+  tab.reload()
+  wait(200ms)
+  tab
+}
+
+pub fn copy_model(tab: BrowserTab, title: Str) {
+  tab.click("Workshop")
+  tab.click(css(".originals button", text: title))
+  wait(200ms)
+}
+
+// Each title in the workshop, with its cups or "unsigned".
+pub fn kept_models(tab: BrowserTab) -> List<Text> {
+  tab.click("Workshop")
+  var rows = tab.texts(css(".workshop .title"))
+  for i in 0..rows.size {
+    row = ".workshop li:nth-child({i + 1})"
+    is_signed = tab.count(css("{row} .cups")) > 0
+    standing = if is_signed {
+      tab.name_of(css("{row} .cups"))
+    } else {
+      tab.texts(css("{row} .badge"))[0]
+    }
+
+    rows[i] += ": {standing}"
+  }
+
+  tab.click("Close")
+  rows
+}
+
+pub fn listed(tab: BrowserTab) -> List<Text> { tab.texts(css(".spools li")) }
+pub fn best(tab: BrowserTab) -> Text { tab.texts(css(".tea small"))[0] }
+
+// Aims a strip that has no pins, with the keys.
+pub fn aim(tab: BrowserTab, degrees: Int) {
+  tab.press("n")
+  now = strip_label(tab).strip_prefix("Your strip, aimed ")?.cut_text("°").0.to_int()
+  turn = degrees - (now else panic("it isn't aimed"))
+  key = if turn > 0 { "down" } else { "up" }
+  for _ in 0..turn.abs() / 10 { tab.press("shift+{key}") }
+  for _ in 0..turn.abs() % 10 { tab.press(key) }
+}
+
+// Rides to the verdict, on a strip that takes under 8.2 s.
+pub fn ride_at(tab: BrowserTab, degrees: Int, tea: Duration) {
+  aim(tab, degrees)
+  linger_exactly(tab, tea)
+  expect becomes_true(9s, () => headline(tab) != "After her!")
 }

@@ -67,7 +67,7 @@ fn draw_notes(brush: Brush, seconds: F64) {
   if game.shows_answer { draw_answer(brush, game.model, seconds) }
   draw_offcuts(brush, game.model, game.bench.ramp)
   draw_forecast(brush, game.model, game.ride, game.forecast)
-  if game.model_index == 0 and game.bench.ramp == Ramp.straight() {
+  if game.place == :shelf(0) and game.bench.ramp == Ramp.straight() {
     draw_first_hints(brush, game.model, game.bench.place(:knob))
   }
 }

@@ -12,8 +12,8 @@ pub view Shelf() {
     class="shelf"
     aria-label="Models"
     items={List.filled_by(models.all.size, index => index)}
-    selected={game.model_index}
-    on.select={game.open(value)}
+    selected={if game.place is :shelf(index) { index } else { -1 }}
+    on.select={game.open(:shelf(value))}
   >
     view label(index) {
       model = models.all[index]

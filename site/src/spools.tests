@@ -4,8 +4,8 @@ import test_tabs { BrowserTab, TestColor, css, wait }
 
 import ./drawing/threads { yarn_of }
 import ./player {
-  bend_swoop, color_at, cups_earned, headline, linger, linger_exactly, open_game, open_model,
-  open_with_answer, pull, strip_label,
+  bend_swoop, color_at, cups_earned, headline, linger, linger_exactly, listed, open_game,
+  open_model, open_with_answer, pull, strip_label,
 }
 import ./rules/model { Model }
 import ./rules/models
@@ -18,8 +18,6 @@ import ./rules/thread { beads_along }
 with test_tabs
 
 const first_thread = TestColor { r: 224, g: 17, b: 157, a: 255 }
-
-fn listed(tab: BrowserTab) -> List<Text> { tab.texts(css(".spools li")) }
 
 test "old attempts stay as beaded threads, outlast a reload, and can be bent again" {
   set_time_limit(120s)

@@ -6,6 +6,7 @@ import ./drawing/brush { Brush, camera_of }
 import ./drawing/camera { Camera }
 import ./game
 import ./keys
+import ./rules/model { Model }
 import ./rules/vector { Vector }
 import ./scene
 
@@ -68,8 +69,8 @@ fn keep_backdrop_painted(canvas: HTMLCanvasElement) {
   }
 }
 
-fn backdrop_inputs(canvas: HTMLCanvasElement) -> (Text, Camera, F64) {
-  (game.model.id, camera_of(canvas), window.device_pixel_ratio)
+fn backdrop_inputs(canvas: HTMLCanvasElement) -> (Model, Camera, F64) {
+  (game.model, camera_of(canvas), window.device_pixel_ratio)
 }
 
 fn keep_scene_painted(canvas: HTMLCanvasElement) {

@@ -60,3 +60,5 @@ fn mishap_caption(mishap: Mishap) -> Caption {
     :hit_door => Caption("Caught by the door", "Come at it another way, or at another moment.")
   }
 }
+
+pub const workshop_is_full = "The workshop holds twelve models, so delete one to make room."

@@ -6,7 +6,7 @@ import ./plan { Plan }
 import ./ramp { Ramp }
 import ./ride { Ride }
 import ./run { Run }
-import ./ticks { Ticks }
+import ./ticks { Ticks, time_text }
 
 pub const longest_title = 30
 pub const signing_tea = 50
@@ -19,7 +19,12 @@ pub Design is Json
 pub fn Design.of(model: Model) -> Design { Design { title: model.title, plan: Plan.of(model) } }
 
 pub fn Design.model(self) -> Model {
-  Model { ..@plan.model(), title: @title, is_from_workshop: true }
+  Model {
+    ..@plan.model(),
+    title: @title,
+    brief: "Build it, ride it, and sign it with your best run.",
+    is_from_workshop: true,
+  }
 }
 
 // A ramp and a release that are offered as a design's signing run. They may not earn enough.
@@ -50,4 +55,7 @@ pub Signed is StandIn {
   fn from_stand_in(take signing: Signing) -> Signed? { Signed.of(signing) }
 }
 
-pub fn Signed.model(self) -> Model { Model { ..@signing.design.model(), answer: @signing.ramp } }
+pub fn Signed.model(self) -> Model {
+  brief = "Its architect signed it with {time_text(@score)} of tea."
+  Model { ..@signing.design.model(), brief, answer: @signing.ramp }
+}

@@ -30,8 +30,11 @@ pub fn Building.plan(self) -> Plan {
     match step {
       :add(kind) => _ = built.add(kind)
       :remove(which) => built.remove(parts[Int(which) % parts.size])
-      :shift(which, side, across, up) => built.shift(parts[Int(which) % parts.size], side, across, up)
-      :turn(speed, is_clockwise) => if built.doors.size > 0 { built.set_turning(0, speed, is_clockwise) }
+      :shift(which, side, across, up) =>
+        built.shift(parts[Int(which) % parts.size], side, across, up)
+      :turn(speed, is_clockwise) => if built.doors.size > 0 {
+        built.set_turning(0, speed, is_clockwise)
+      }
     }
   }
 

@@ -1,7 +1,8 @@
 import test_tabs { BrowserTab, role, wait }
 
-import ./player { color_at, has_wood_at, headline, linger, open_game, open_model }
-import ./rules/model { Block }
+import ./player { color_at, has_wood_at, headline, linger, open_game, open_model, open_with_kept }
+import ./rules/design { Design }
+import ./rules/model { Block, Model }
 import ./rules/models
 
 with test_tabs
@@ -110,4 +111,24 @@ test "every block that's off the ground stands on two piers" {
     hanging = model.blocks.filter(it => it.bottom > 0.0 and not has_pier_each_side(tab, it))
     expect hanging == []
   }
+}
+
+fn open_with_blocks(blocks: List<Block>) -> BrowserTab {
+  open_with_kept([:unsigned(Design.of(Model { ..models.all[0], blocks }))])
+}
+
+test "the arch under a low, wide wall stays above the baseboard" {
+  tab = open_with_blocks([Block { left: 40.0, right: 90.0, bottom: 3.0, top: 8.0 }])
+  expect color_at(tab, (42.2, 2.0), canvas: "#backdrop").b > 180
+  for x in [42.2, 43.0, 90.0, 91.0] {
+    for y in [0.0, -3.0] { expect color_at(tab, (x, y), canvas: "#backdrop").b < 160 }
+  }
+}
+
+test "a wall that's built over another doesn't hide its outline" {
+  small = Block { left: 50.0, right: 56.0, top: 10.0 }
+  tab = open_with_blocks([small, Block { left: 40.0, right: 70.0, top: 20.0 }])
+  expect has_ink_at(tab, 50.0, 1.0)
+    and has_ink_at(tab, 56.0, 1.0)
+    and not has_ink_at(tab, 53.0, 1.0)
 }

@@ -9,7 +9,7 @@ import ./brush { Brush, outline, rectangle }
 import ./buildings { draw_box, draw_gable, draw_tree, draw_windows }
 import ./camera { behind }
 import ./colors
-import ./obstacles { draw_block, draw_drum, draw_support, draw_water }
+import ./obstacles { draw_blocks, draw_drum, draw_support, draw_water }
 import ./ramps { draw_friend_ramp }
 
 const baseboard = Block { left: -14.0, right: 116.0, bottom: -4.5, top: 0.0, material: :cork }
@@ -46,7 +46,7 @@ fn draw_obstacles(brush: Brush, model: Model) {
   }
 
   for door in model.doors { draw_drum(brush, door) }
-  for block in model.blocks { draw_block(brush, block) }
+  draw_blocks(brush, model.blocks)
 }
 
 fn draw_building(brush: Brush, block: Block) {
@@ -84,10 +84,13 @@ fn draw_sunlight(brush: Brush) {
 
 fn band(bottom: F64, top: F64) -> List<Vector> { rectangle(-far_away, bottom, far_away, top) }
 
+// A long title has a longer label.
 fn draw_label(brush: Brush, model: Model) {
-  brush.placed(behind(Vector(8.0, -2.25), board_front), 0.0, () => {
-    brush.shadowed(0.2, () => brush.fill(rectangle(-12.0, -1.3, 12.0, 1.3), colors.card))
-    brush.write("{model.title}  ·  1 : 200", Vector {}, colors.ink, size: 1.6 / brush.pixel)
+  (text, size) = ("{model.title}  ·  1 : 200", 1.6 / brush.pixel)
+  half = max(12.0, brush.width_of(text, size) / 2.0 + 1.0)
+  brush.placed(behind(Vector(half - 4.0, -2.25), board_front), 0.0, () => {
+    brush.shadowed(0.2, () => brush.fill(rectangle(-half, -1.3, half, 1.3), colors.card))
+    brush.write(text, Vector {}, colors.ink, size: size)
   })
 }
 

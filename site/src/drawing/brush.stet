@@ -106,12 +106,22 @@ pub fn Brush.write(self, text: Str, center: Vector, color: Str, size: F64 = 14.0
   @pen.save()
   @pen.translate(center.x, center.y)
   @pen.scale(@pixel, -@pixel)
-  @pen.font = "italic {size}px 'Iowan Old Style', Palatino, Georgia, 'Liberation Serif', serif"
+  @pen.font = font_of(size)
   @pen.text_align = :center
   @pen.text_baseline = :middle
   @pen.fill_style = color
   @pen.fill_text(text, 0, 0)
   @pen.restore()
+}
+
+// How many meters wide `write` would make this text.
+pub fn Brush.width_of(self, text: Str, size: F64) -> F64 {
+  @pen.font = font_of(size)
+  @pen.measure_text(text).width * @pixel
+}
+
+fn font_of(size: F64) -> Text {
+  "italic {size}px 'Iowan Old Style', Palatino, Georgia, 'Liberation Serif', serif"
 }
 
 // Draws with the origin moved to a point, and the axes turned by an angle.

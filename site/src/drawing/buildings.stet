@@ -42,16 +42,31 @@ pub fn silhouette_of(block: Block, near: F64, far: F64) -> List<Vector> {
 
 // Draws a block that stands between two depths.
 pub fn draw_box(brush: Brush, block: Block, near: F64, far: F64) {
+  draw_sides(brush, block, near, far)
+  draw_front(brush, block, near)
+  draw_edge(brush, block, near, far)
+}
+
+pub fn draw_edge(brush: Brush, block: Block, near: F64, far: F64) {
+  brush.border(silhouette_of(block, near, far), "rgb(90 75 55 / 0.18)", brush.pixel)
+}
+
+pub fn draw_sides(brush: Brush, block: Block, near: F64, far: F64) {
   (front, back) = (front_of(block, depth: near), front_of(block, depth: far))
   tones = tones_of(block.material)
-  silhouette = silhouette_of(block, near, far)
-  brush.shadowed(1.6, () => brush.fill(silhouette, tones.top))
+  brush.shadowed(1.6, () => brush.fill(silhouette_of(block, near, far), tones.top))
   brush.shade([front[1], back[1], back[2], front[2]], tones.side_foot, tones.side)
+  if block.material == :cork {
+    speckle(brush, front[3], front[2] - front[3], back[3] - front[3])
+  }
+}
+
+pub fn draw_front(brush: Brush, block: Block, depth: F64) {
+  front = front_of(block, depth: depth)
+  tones = tones_of(block.material)
   brush.shade(front, tones.front_foot, tones.front)
-  brush.border(silhouette, "rgb(90 75 55 / 0.18)", brush.pixel)
   if block.material == :cork {
     speckle(brush, front[0], front[1] - front[0], front[3] - front[0])
-    speckle(brush, front[3], front[2] - front[3], back[3] - front[3])
   }
 }
 

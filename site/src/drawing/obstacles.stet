@@ -3,7 +3,7 @@
 import ../rules/model { Block, Door, Gap }
 import ../rules/vector { Vector }
 import ./brush { Brush, outline, rectangle }
-import ./buildings { draw_box, draw_windows, front_of, silhouette_of }
+import ./buildings { draw_edge, draw_front, draw_sides, draw_windows, front_of, silhouette_of }
 import ./camera { behind }
 import ./colors
 
@@ -11,16 +11,25 @@ const wall_depth = 4.0
 const slim_pier = 1.2
 const wide_pier = 2.0
 
-pub fn draw_block(brush: Brush, block: Block) {
-  draw_box(brush, block, 0.0, wall_depth)
-  if block.material == :card { draw_windows(brush, block, 0.0) }
-  brush.border(front_of(block), colors.ink, 1.2 * brush.pixel)
+// Blocks may overlap, and no side may hide a front, nor any front an outline.
+pub fn draw_blocks(brush: Brush, blocks: [Block]) {
+  for block in blocks {
+    draw_sides(brush, block, 0.0, wall_depth)
+    draw_edge(brush, block, 0.0, wall_depth)
+  }
+
+  for block in blocks {
+    draw_front(brush, block, 0.0)
+    if block.material == :card { draw_windows(brush, block, 0.0) }
+  }
+
+  for block in blocks { brush.border(front_of(block), colors.ink, 1.2 * brush.pixel) }
 }
 
 // A block in the air stands on an arch behind the lane. Over a door, that spans the whole drum, so
 // that no pier seems to stand in the doorway.
 pub fn draw_support(brush: Brush, block: Block, doors: [Door]) {
-  if doors.first_where(it => block.left < it.hub.x < block.right) is some(door) {
+  if doors.first_where(it => is_over(block, it)) is some(door) {
     // Its depth carries the arch to the right, so this starts as far to the left.
     middle = behind(door.hub, -wall_depth).x
     reach = door.radius + wide_pier
@@ -34,10 +43,24 @@ pub fn draw_support(brush: Brush, block: Block, doors: [Door]) {
   }
 }
 
+// A block that's wider than the drum needs no wider arch than its own.
+fn is_over(block: Block, door: Door) -> Bool {
+  door.hub.x - door.radius <= block.left < door.hub.x < block.right <= door.hub.x + door.radius
+    and door.hub.y < block.bottom
+}
+
+// The arch is round if there's room, and flatter under a block that's low and wide.
 fn draw_arch_under(brush: Brush, block: Block, pier_width: F64) {
-  radius = (block.right - block.left) / 2.0 - pier_width
-  center = Vector((block.left + block.right) / 2.0, block.bottom - radius - 1.8)
-  curve = List.filled_by(19, i => center + Vector.at_angle(F64(i * 10).to_radians()) * radius)
+  width = block.right - block.left
+  radius = width / 2.0 - min(pier_width, width / 4.0)
+  crown = block.bottom - min(1.8, block.bottom / 2.0)
+  rise = min(radius, 0.75 * crown)
+  center = Vector((block.left + block.right) / 2.0, crown - rise)
+  curve = List.filled_by(19, i => {
+    way = Vector.at_angle(F64(i * 10).to_radians())
+    center + Vector(way.x * radius, way.y * rise)
+  })
+
   piers = outline([
     (center.x - radius, 0.0),
     (block.left, 0.0),
@@ -64,6 +87,7 @@ pub fn draw_water(brush: Brush, gap: Gap, near: F64, far: F64) {
     brush.line([ripple, ripple + Vector(2.4, 0.0)], "rgb(255 255 255 / 0.55)", 0.13)
   }
 
+  if gap.right - gap.left < 7.0 { return }
   brush.placed(behind((left + right) / 2.0, 9.0), 0.0, () => draw_paper_boat(brush))
 }
 

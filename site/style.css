@@ -84,8 +84,10 @@ h1 em { color: var(--friend); }
   pointer-events: none;
 }
 
-.caption h2 { margin: 0; font-size: 1.7em; font-weight: 400; line-height: 1.15; }
+.caption h2 { margin: 0; overflow-wrap: anywhere; font-size: 1.7em; font-weight: 400; line-height: 1.15; }
 .caption p { margin: 0; font-style: italic; line-height: 1.35; text-wrap: balance; }
+.caption.measuring { top: 0.3em; }
+.caption.measuring h2 { font-size: 1.1em; }
 
 .caption button {
   margin-top: 0.4rem;
@@ -128,6 +130,27 @@ main > footer { display: grid; gap: 0.4rem; padding: 0 1.5rem 0.75rem; }
 .spools .hers { margin-right: 0.6rem; }
 .bead { flex: none; width: 12px; height: 12px; border-radius: 50%; background: var(--friend); }
 button .bead { box-shadow: 0 0 0 1px rgb(51 48 43 / 0.6); }
+
+/* Building, signing and sending */
+
+.drafting { align-items: end; gap: 0.3rem 0.75rem; padding-bottom: 0.5rem; }
+.drafting label { gap: 0.1rem; min-width: 0; font-size: 0.75rem; white-space: nowrap; }
+.drafting :is(input:not([type="checkbox"]), select) { width: 100%; min-width: 0; padding-left: 0.4rem; }
+.drafting :is(input, select) { font-size: 1rem; }
+.drafting input { padding-right: 0.2rem; }
+.drafting [role="switch"] { margin-top: 0.5rem; }
+.drafting .tools { margin-left: auto; }
+.names { display: grid; flex: 1 1 16rem; grid-template-columns: minmax(0, 1fr) 6.5rem; gap: 0.4rem; }
+
+.measures {
+  display: grid;
+  flex: 1 1 22rem;
+  grid-template-columns: repeat(4, minmax(0, 1fr)) minmax(0, 1.15fr);
+  align-items: start;
+  gap: 0.4rem;
+}
+
+.kind { text-transform: capitalize; }
 
 /* The tea gauge */
 
@@ -198,6 +221,6 @@ button .bead { box-shadow: 0 0 0 1px rgb(51 48 43 / 0.6); }
   h1 { font-size: 1rem; }
   .shelf { --cup: 0.6rem; }
   .shelf [role="tab"] { padding-inline: 0.25rem; }
-  .controls:first-child { order: 1; }
+  .controls.under { order: 1; }
   .caption { inset: 0.2rem 0.75rem auto 35%; text-align: right; }
 }

@@ -3,6 +3,7 @@ import widgets/tabs
 import widgets/toasts
 import widgets/tooltips
 
+import ./building
 import ./controls { Controls }
 import ./game
 import ./help { Help }
@@ -13,7 +14,7 @@ import ./rules/round { Round }
 import ./shelf { Shelf }
 import ./sound { SoundSwitch }
 import ./stage { Stage }
-import ./words { answer_caption, caption_for }
+import ./words { answer_caption, building_caption, caption_for }
 import ./workshop_list { WorkshopDoor }
 
 // No handler or task can score a run unless a round has just played it to its end.
@@ -39,11 +40,12 @@ view Page() {
 
 view Caption() {
   live caption = match game.round.stage {
+    :bending if building.board is some(board) => building_caption(board.design, board.chosen)
     :bending if game.shows_answer => answer_caption(game.model)
     else => caption_for(game.model, game.round.stage)
   }
 
-  <div class="caption" role="status">
+  <div class="caption" class.measuring={building.board is not none} role="status">
     <h2>{@caption.headline}</h2>
     <p>{@caption.detail}</p>
     if game.round.has_met()

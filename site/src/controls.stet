@@ -1,11 +1,14 @@
 // The bar under the model.
 import icons { Icon }
 
+import ./building
+import ./drafting_panel { DraftingPanel }
 import ./game
 import ./gauge { Gauge }
 import ./rules/ramp { Ramp }
 import ./rules/round { Stage }
 import ./spools { Spools }
+import ./workshop_bar { WorkshopBar }
 
 table go_label(stage: Stage) -> Str {
   :bending   => "Send her off"
@@ -15,7 +18,12 @@ table go_label(stage: Stage) -> Str {
 }
 
 pub view Controls() {
-  <div class="controls"><Spools/><Tools/></div>
+  if game.kept is some(kept) { <WorkshopBar kept={kept}/> }
+  if building.board is some(board) {
+    <DraftingPanel board={board}/>
+  } else {
+    <div class="controls under"><Spools/><Tools/></div>
+  }
   <div class="controls">
     <Gauge/>
     <div class="row play">

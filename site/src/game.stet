@@ -2,6 +2,7 @@
 import json
 import storage
 
+import ./building
 import ./rules/bench { Bench, Tool }
 import ./rules/design { Design }
 import ./rules/kept { Kept }
@@ -70,6 +71,7 @@ pub live friend = Ride.of_friend(@model)
 // The run that's shown and scored is always that of the strip on the bench, which nobody is
 // holding.
 tested claim if @round.run() is some(shown) { shown == Run.of(@model, @ride, shown.release) }
+tested claim @bench.model == @model
 tested claim @round.stage == :bending or not @bench.is_dragging()
 
 // The best score is the tea of the run that the starred thread shows.
@@ -111,15 +113,26 @@ pub fn open(chosen: Place) {
 
 fn show(chosen: Place) {
   back_to_roof()
+  building.put_away()
   @place = chosen
   @shows_answer = false
   @bench = Bench(@model, @notebook.draft)
   @known_draft = @bench.ramp
 }
 
-// The model that's on show may have been deleted.
+// The model that's on show may have been changed, signed or deleted, here or in another tab.
 fn catch_up() {
   if @place is :workshop(_) and @kept is none { show(:shelf(0)) }
+  building.follow(@kept?.unsigned())
+  if @bench.model == @model { return }
+  back_to_roof()
+  @bench.model = @model
+}
+
+pub fn redesign(design: Design) {
+  :workshop(number) = @place else return
+  if @kept?.design() != design { @workshop.change(it => it.redesign(number, design)) }
+  catch_up()
 }
 
 pub fn open_copy_of(design: Design) fails Full {
@@ -172,6 +185,7 @@ pub fn go() {
     :riding(_) => {}
     else => {
       drop()
+      building.stop()
       @round = Round.pushed_off()
       sound.push_off()
     }

@@ -1,11 +1,13 @@
 // The keyboard. One list feeds both the keys and the help sheet.
 import widgets/shortcuts { Command }
 
+import ./building
 import ./game
 import ./help
 import ./rules/bench { Tool }
+import ./rules/drafting { Change }
 
-pub type Action = go | back | use(Tool) | answer | help
+pub type Action = go | back | use(Tool) | answer | help | build | change(Change)
 
 pub const commands: List<Command<Action>> = [
   Command { id: Action.go, label: "Send her off, and then let go", keys: "space" },
@@ -19,10 +21,29 @@ pub const commands: List<Command<Action>> = [
   Command { id: Action.help, label: "How to play", keys: "?" },
 ]
 
+const build = Command { id: Action.build, label: "Build, or go back to bending", keys: "b" }
+
+pub const building_commands: List<Command<Action>> = [
+  build,
+  Command { id: Action.change(:add(:wall)), label: "Add a wall", keys: "w" },
+  Command { id: Action.change(:add(:gap)), label: "Add a gap", keys: "g" },
+  Command { id: Action.change(:add(:door)), label: "Add a door", keys: "d" },
+  Command { id: Action.change(:choose_next), label: "Choose the next part", keys: "n" },
+  Command { id: Action.change(:remove), label: "Remove the piece", keys: "backspace" },
+  Command { id: Action.change(:undo), label: "Undo", keys: "mod+z" },
+  Command { id: Action.change(:redo), label: "Redo", keys: "mod+shift+z" },
+]
+
+// While the player is building, no key bends the strip.
+fn commands_now() -> List<Command<Action>> {
+  if building.board is none { return commands + [build] }
+  building_commands + commands.filter(it => it.id is not :use(_))
+}
+
 var listener = shortcuts.Listener()
 
 pub fn press(event: KeyEvent) {
-  chosen = @listener.press(event, commands) else return
+  chosen = @listener.press(event, commands_now()) else return
 
   // A space bar that's held a little too long mustn't let go as well.
   if event.repeat { return }
@@ -35,19 +56,32 @@ pub fn press(event: KeyEvent) {
     }
     :answer => game.toggle_answer()
     :help => help.open()
+    :build => if building.board is none { building.start() } else { building.stop() }
+    :change(change) => {
+      building.apply(change)
+      Window.focus("scene")
+    }
   }
 }
 
 // The arrows are only heard on the model itself, since the row of tabs has its own use for them.
 pub fn nudge(event: KeyEvent) {
-  if event.alt or event.ctrl or event.meta or game.bench.chosen is none { return }
+  if event.alt or event.ctrl or event.meta { return }
   step: i8 = if event.shift { 10 } else { 1 }
-  match event.key {
-    "ArrowLeft" => game.apply(:nudge(-step, 0))
-    "ArrowRight" => game.apply(:nudge(step, 0))
-    "ArrowUp" => game.apply(:nudge(0, step))
-    "ArrowDown" => game.apply(:nudge(0, -step))
+  (across, up): (i8, i8) = match event.key {
+    "ArrowLeft" => (-step, 0)
+    "ArrowRight" => (step, 0)
+    "ArrowUp" => (0, step)
+    "ArrowDown" => (0, -step)
     else => return
+  }
+
+  if building.board is not none {
+    building.apply(:shift(:whole, across, up))
+  } else if game.bench.chosen is not none {
+    game.apply(:nudge(across, up))
+  } else {
+    return
   }
 
   event.prevent_default()

@@ -148,3 +148,10 @@ pub fn ride_at(tab: BrowserTab, degrees: Int, tea: Duration) {
   linger_exactly(tab, tea)
   expect becomes_true(9s, () => headline(tab) != "After her!")
 }
+
+pub fn caption(tab: BrowserTab) -> Text { tab.texts(css(".caption p"))[0] }
+
+pub fn enter(tab: BrowserTab, field: Str, text: Str) {
+  tab.type(field, text)
+  tab.press("enter")
+}

@@ -1,5 +1,7 @@
 // What the page says at each stage of a round.
+import ./rules/design { Design }
 import ./rules/model { Model }
+import ./rules/plan { Part, meters_in }
 import ./rules/ride { Mishap, Ride }
 import ./rules/round { Stage }
 import ./rules/run { Run }
@@ -62,3 +64,39 @@ fn mishap_caption(mishap: Mishap) -> Caption {
 }
 
 pub const workshop_is_full = "The workshop holds twelve models, so delete one to make room."
+
+pub fn name_of(part: Part) -> Text {
+  match part {
+    :roof => "Roof"
+    :terrace => "Terrace"
+    :wall(i) => "Wall {i + 1}"
+    :gap(i) => "Gap {i + 1}"
+    :door(i) => "Door {i + 1}"
+  }
+}
+
+pub fn length_text(halves: Int) -> Text { meters_in(halves).to_fixed(halves % 2) }
+
+fn span_text(from: Int, to: Int) -> Text { "{length_text(from)} to {length_text(to)} m" }
+
+pub fn building_caption(design: Design, part: Part) -> Caption {
+  plan = design.plan
+  details = match part {
+    :roof => "{length_text(plan.roof)} m high"
+    :terrace => "{length_text(plan.terrace)} m high"
+    :wall(i) => {
+      wall = plan.walls[i]
+      (across, up) = (span_text(wall.left, wall.right), span_text(wall.bottom, wall.top))
+      "{wall.material.name}, {across} across and {up} up"
+    }
+    :gap(i) => "{span_text(plan.gaps[i].left, plan.gaps[i].right)} across"
+    :door(i) => {
+      door = plan.doors[i]
+      way = if door.is_clockwise { "clockwise" } else { "counterclockwise" }
+      "{length_text(door.x)} m across, {length_text(door.y)} m up, "
+        + "radius {length_text(door.radius)} m, {door.speed}°/s {way}"
+    }
+  }
+
+  Caption(design.title, "{name_of(part)}: {details}")
+}

@@ -3,6 +3,7 @@ import icons { Icon }
 import widgets/dialog
 import widgets/toasts
 
+import ./building
 import ./game
 import ./rules/design { Design }
 import ./rules/kept { Kept }
@@ -28,6 +29,7 @@ pub fn make_copy(design: Design) {
   }
 
   @is_open = false
+  building.start()
 }
 
 action ask_to_delete(number: Int, title: Text) {

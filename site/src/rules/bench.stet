@@ -15,7 +15,7 @@ pub type Handle = knob | pin(Int)
 data Grip { before: Ramp, offset: Vector }
 
 pub type Bench {
-  model: Model,
+  pub model: Model,
   pub readonly ramp: Ramp,
   pub readonly chosen: Handle? = none,
   grip: Grip? = none,

@@ -45,6 +45,10 @@ pub fn Kept.model(self) -> Model {
   }
 }
 
+pub fn Kept.unsigned(self) -> Design? {
+  if @work is :unsigned(design) { design } else { none }
+}
+
 pub fn Kept.signed(self) -> Signed? {
   if @work is :signed(signed) { signed } else { none }
 }

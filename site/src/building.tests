@@ -1,0 +1,176 @@
+import json
+import test_tabs { BrowserTab, css, wait }
+
+import ./player {
+  aim, best, caption, color_at, copy_model, enter, headline, linger, listed, open_game,
+  open_with_kept, ride_at, strip_label,
+}
+import ./rules/samples { garden_wall, signed_garden_wall }
+import ./rules/workshop { Workshop }
+
+with test_tabs
+
+pub fn saved_design(tab: BrowserTab, number: Int = 1) -> Design {
+  json.decode<Workshop>(tab.stored(:local, "workshop") else "").models[number].design()
+}
+
+fn tab_to(tab: BrowserTab, target: Str) {
+  for _ in 0..30 {
+    if tab.is_focused(target) { return }
+    tab.press("tab")
+  }
+
+  panic("Tab never gets to {target}")
+}
+
+fn key_in(tab: BrowserTab, field: Str, text: Str) {
+  tab_to(tab, field)
+  tab.press("ctrl+a")
+  for c in text.chars {
+    tab.press(if c == ' ' { "space" } else { "{c}" })
+  }
+
+  tab.press("enter")
+}
+
+test "Garden Wall can be built by keyboard alone" {
+  set_time_limit(120s)
+  tab = open_game()
+  for target in ["Workshop", css(".originals button", text: "The Open Slope")] {
+    tab_to(tab, target)
+    tab.press("enter")
+  }
+
+  key_in(tab, "Title", "Garden Wall")
+  key_in(tab, "Height, m", "45")
+  tab_to(tab, "Add a wall")
+  tab.press("n")
+  for _ in 0..6 { tab.press("up") }
+  expect caption(tab) == "Terrace: 15 m high"
+  tab.press("w")
+  for key in ["shift+right", "left", "left", "left", "left"] { tab.press(key) }
+  key_in(tab, "Height, m", "16")
+  tab_to(tab, "Made of")
+  tab.press("down")
+  expect headline(tab) == "Garden Wall"
+  expect caption(tab) == "Wall 1: cork, 50 to 56 m across and 0 to 16 m up"
+  expect saved_design(tab) == garden_wall()
+  wait(200ms)
+  expect color_at(tab, (53.0, 15.0), canvas: "#backdrop").b < 140
+  tab_to(tab, "Bend")
+  tab.press("enter")
+  expect listed(tab) == ["Her ride 8.61 s"]
+}
+
+test "a new title clears nothing, and a higher wall clears the threads and keeps the strip" {
+  set_time_limit(120s)
+  tab = open_with_kept([:unsigned(garden_wall())])
+  ride_at(tab, 50, 2100ms)
+  tab.click("Build")
+  for title in ["Orchard Wall", "Garden Wall"] { enter(tab, "Title", title) }
+  tab.type("Part", "Wall 1")
+  enter(tab, "Height, m", "16.1")
+  tab.click("Bend")
+  expect best(tab) == "best 2.10 s" and listed(tab) == ["Her ride 8.61 s", "No. 1: 6.39 s ★"]
+  tab.click("Build")
+  enter(tab, "Height, m", "22")
+  tab.click("Bend")
+  expect best(tab) == "of tea" and listed(tab) == ["Her ride 8.61 s"]
+  expect strip_label(tab) == "Your strip, aimed 50° down, with 0 pins"
+  linger(tab, 0s)
+  wait(6s)
+  expect headline(tab) == "Mind the architecture"
+
+  // Undo is a change like any other.
+  for target in ["Build", "Undo", "Bend"] { tab.click(target) }
+  expect saved_design(tab) == garden_wall() and listed(tab) == ["Her ride 8.61 s"]
+}
+
+test "what's typed stops at the limits, and every step can be undone and done again" {
+  set_time_limit(120s)
+  tab = open_game()
+  copy_model(tab, "The Open Slope")
+  var designs: List<Design> = [saved_design(tab)]
+  for (button, field, text, shown) in [
+    ("", "Height, m", "1e300", ""),
+    ("", "Height, m", "12", "Roof: 30 m high"),
+    ("Add a gap", "Width, m", "99", "Gap 1: 45 to 75 m across"),
+    ("Add a gap", "Left, m", "50", "Gap 2: 31 to 41 m across"),
+    ("Add a wall", "Base, m", "7.4", "Wall 1: card, 47 to 53 m across and 7.5 to 17.5 m up"),
+    (
+      "Add a door",
+      "Speed, °/s",
+      "2.5",
+      "Door 1: 65 m across, 15 m up, radius 8 m, 5°/s counterclockwise",
+    ),
+    ("", "Radius, m", "40", "Door 1: 65 m across, 15 m up, radius 12 m, 5°/s counterclockwise"),
+  ] {
+    if button != "" {
+      tab.click(button)
+      designs.push(saved_design(tab))
+    }
+
+    enter(tab, field, text)
+    if shown == "" { continue }
+    expect caption(tab) == shown
+    designs.push(saved_design(tab))
+  }
+
+  expect tab.value("Radius, m") == "12" and tab.is_disabled("Add a gap")
+  tab.click("Clockwise")
+  expect caption(tab).ends_with("5°/s clockwise")
+  designs.push(saved_design(tab))
+  tab.click("Remove")
+  expect saved_design(tab).plan.doors == [] and tab.is_disabled("Remove")
+  for design in designs.reversed() {
+    tab.click("Undo")
+    expect saved_design(tab) == design
+  }
+
+  expect tab.is_disabled("Undo")
+  tab.press("ctrl+shift+z")
+  expect saved_design(tab) == designs[1]
+}
+
+test "a title that's empty or too long is turned down" {
+  set_time_limit(120s)
+  tab = open_with_kept([:unsigned(garden_wall())])
+  tab.click("Build")
+  enter(tab, "Title", each("", "   ", "x".repeat(31)))
+  expect tab.is_visible("A title has 1 to 30 characters.") and tab.value("Title") == "Garden Wall"
+}
+
+test "nothing can be built during a round, or on a signed model, or on the shelf" {
+  set_time_limit(120s)
+  tab = open_with_kept([:signed(signed_garden_wall()), :unsigned(garden_wall())])
+  saved = tab.stored(:local, "workshop")
+  for key in ["b", "space", "b", "w"] { tab.press(key) }
+  expect headline(tab) == "She's off" and tab.is_disabled("Build") and not tab.is_visible("Title")
+  for target in [css(".workshop li:first-child .title"), ""] {
+    if target == "" {
+      tab.click(css("[role=tab]:first-of-type"))
+    } else {
+      tab.click("Workshop")
+      tab.click(target)
+    }
+
+    for key in ["b", "w"] { tab.press(key) }
+    expect not tab.is_visible("Build") and not tab.is_visible("Title")
+  }
+
+  expect tab.stored(:local, "workshop") == saved
+}
+
+test "a change in another tab calls off a ride, and can't be undone from here" {
+  set_time_limit(120s)
+  rider = open_with_kept([:unsigned(garden_wall())])
+  builder = open_game()
+  for key in ["b", "g", "backspace", "b"] { rider.press(key) }
+  aim(rider, 50)
+  linger(rider, 2200ms)
+  for key in ["b", "n", "n", "shift+up"] { builder.press(key) }
+  wait(7s)
+  expect headline(rider) == "Garden Wall" and listed(rider).size == 1
+  rider.click("Build")
+  expect rider.is_disabled("Undo") and saved_design(rider).plan.walls[0].bottom == 10
+}

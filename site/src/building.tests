@@ -1,11 +1,13 @@
 import json
-import test_tabs { BrowserTab, css, wait }
+import test_tabs { BrowserTab, TestColor, css, wait }
 
 import ./player {
   aim, best, caption, color_at, copy_model, enter, headline, linger, listed, open_game,
-  open_with_kept, ride_at, strip_label,
+  open_with_kept, pixel_of, point_at, pull, ride_at, strip_label,
 }
-import ./rules/samples { garden_wall, signed_garden_wall }
+import ./rules/models
+import ./rules/ride { Ride }
+import ./rules/samples { aimed, garden_wall, signed_garden_wall }
 import ./rules/workshop { Workshop }
 
 with test_tabs
@@ -173,4 +175,124 @@ test "a change in another tab calls off a ride, and can't be undone from here" {
   expect headline(rider) == "Garden Wall" and listed(rider).size == 1
   rider.click("Build")
   expect rider.is_disabled("Undo") and saved_design(rider).plan.walls[0].bottom == 10
+}
+
+// Every control is on the screen, and neither they nor the caption are over the model.
+fn expect_all_in_the_clear(tab: BrowserTab) {
+  stage = tab.bounding_box(css("#scene"))
+  for box in tab.bounding_boxes(css("main button, main input, main select")) {
+    expect box.x >= 0.0 and box.x + box.width <= 390.0 and box.y + box.height <= 844.0
+    expect not box.overlaps(stage)
+  }
+
+  words = tab.bounding_box(css(".caption"))
+  expect words.y + words.height < stage.y + pixel_of(tab, (50.0, 52.0)).y
+}
+
+fn swipe(tab: BrowserTab, from: (F64, F64), to: (F64, F64)) {
+  (start, end) = (pixel_of(tab, from), pixel_of(tab, to))
+  stage = tab.bounding_box(css("#scene"))
+  tab.finger_down(css("#scene"), start.x, start.y)
+  tab.finger_move(css("#scene"), end.x, end.y)
+  expect_all_in_the_clear(tab)
+  expect tab.bounding_box(css("#scene")) == stage
+  tab.finger_up()
+}
+
+test "Garden Wall can be built by dragging on a phone" {
+  set_time_limit(120s)
+  tab = open_game()
+  tab.resize(390, 844, pixel_ratio: 3.0)
+  copy_model(tab, "The Open Slope")
+  enter(tab, "Title", "Garden Wall")
+  tab.tap("Add a wall")
+  swipe(tab, (-4.0, 48.0), (-4.0, 45.0))
+  swipe(tab, (107.0, 12.0), (107.0, 15.0))
+  swipe(tab, (50.0, 5.0), (53.0, 3.0))
+
+  // The wall is too small for the grip to be right on its top.
+  swipe(tab, (53.0, 12.0), (53.0, 18.0))
+  tab.type("Made of", "cork")
+  expect saved_design(tab) == garden_wall()
+  enter(tab, "Title", "W".repeat(30))
+  tab.tap("Add a door")
+  swipe(tab, (65.0, 15.0), (65.0, 60.0))
+  expect caption(tab).starts_with("Door 1: 65 m across, 42 m up")
+}
+
+test "a shaky tap chooses a piece without moving it, but a drag can come back to half a meter" {
+  set_time_limit(120s)
+  tab = open_with_kept([:unsigned(garden_wall())])
+  tab.resize(390, 844)
+  tab.click("Build")
+  at = pixel_of(tab, (53.0, 8.0))
+  for (moves, shown) in [([3.0, -2.0], "50 to 56 m"), ([12.0, 1.5], "50.5 to 56.5 m")] {
+    tab.finger_down(css("#scene"), at.x, at.y)
+    for pixels in moves { tab.finger_move(css("#scene"), at.x + pixels, at.y) }
+    tab.finger_up()
+    expect caption(tab) == "Wall 1: cork, {shown} across and 0 to 16 m up"
+  }
+}
+
+test "with the terrace at 20 m, a drag of the roof stops at 30 m" {
+  set_time_limit(120s)
+  tab = open_game()
+  copy_model(tab, "The Open Slope")
+  pull(tab, (107.0, 12.0), (107.0, 20.0))
+  pull(tab, (-4.0, 48.0), (-4.0, 10.0))
+  expect caption(tab) == "Roof: 30 m high"
+  tab.click("Bend")
+  expect listed(tab) == ["Her ride 14.35 s"]
+}
+
+// The bead is the one at 5.5 s on the 50° ramp.
+fn has_thread(tab: BrowserTab) -> Bool {
+  wait(200ms)
+  bead = Ride.down(garden_wall().model(), aimed(50)).poses[550].at
+  color_at(tab, (bead.x, bead.y)) == TestColor { r: 224, g: 17, b: 157, a: 255 }
+}
+
+test "a drag shows the model as it goes, and costs nothing unless it ends in a change" {
+  set_time_limit(120s)
+  tab = open_with_kept([:unsigned(garden_wall())])
+  ride_at(tab, 50, 2200ms)
+  tab.click("Build")
+  saved = tab.stored(:local, "workshop")
+  for ending in ["escape", "back", "drop"] {
+    expect has_thread(tab)
+      and best(tab) == "best 2.20 s"
+      and tab.stored(:local, "workshop") == saved
+    point_at(tab, (53.0, 8.0))
+    tab.pointer_down()
+    point_at(tab, (23.0, 8.0))
+    expect caption(tab) == "Wall 1: cork, 20 to 26 m across and 0 to 16 m up"
+    expect not has_thread(tab) and best(tab) == "of tea" and tab.value("Left, m") == "20"
+    expect color_at(tab, (23.0, 15.0), canvas: "#backdrop").b < 140
+    if ending == "escape" { tab.press("escape") }
+    if ending == "back" { point_at(tab, (53.1, 8.0)) }
+    tab.pointer_up()
+  }
+
+  expect not has_thread(tab) and saved_design(tab).plan.walls[0].left == 40
+  tab.click("Undo")
+  expect saved_design(tab) == garden_wall() and tab.is_disabled("Undo")
+}
+
+test "sending her off in the middle of a drag leaves the piece where it is" {
+  tab = open_with_kept([:unsigned(garden_wall())])
+  tab.click("Build")
+  point_at(tab, (53.0, 8.0))
+  tab.pointer_down()
+  point_at(tab, (23.0, 8.0))
+  tab.press("space")
+  point_at(tab, (83.0, 8.0))
+  tab.pointer_up()
+  expect headline(tab) == "She's off" and saved_design(tab).plan.walls[0].left == 40
+}
+
+test "random steps in the workshop never make the page panic" {
+  set_time_limit(180s)
+  tab = open_with_kept([:signed(signed_garden_wall()), :unsigned(Design.of(models.all[7]))])
+  tab.click("Build")
+  tab.run_random_steps(40)
 }

@@ -41,8 +41,18 @@ fn Place.id(self) -> Text {
 pub live kept_models = @workshop.value.models
 pub var place = last_place()
 
-// This is none on the shelf.
-pub live kept: Kept? = if @place is :workshop(number) { @kept_models.get(number) } else { none }
+// A copy of building.sketch, which can't be read as the page opens.
+var sketch: Design? = none
+
+// These are none on the shelf.
+live as_saved: Kept? = if @place is :workshop(number) { @kept_models.get(number) } else { none }
+pub live kept = as_sketched()
+
+fn as_sketched() -> Kept? {
+  var shown = copy (try @as_saved)
+  if @sketch is some(design) { shown.redesign(design) }
+  shown
+}
 
 // The first model stands in for one that another tab has just deleted.
 live shelf_index = if @place is :shelf(index) { index } else { 0 }
@@ -114,6 +124,7 @@ pub fn open(chosen: Place) {
 fn show(chosen: Place) {
   back_to_roof()
   building.put_away()
+  @sketch = none
   @place = chosen
   @shows_answer = false
   @bench = Bench(@model, @notebook.draft)
@@ -123,7 +134,8 @@ fn show(chosen: Place) {
 // The model that's on show may have been changed, signed or deleted, here or in another tab.
 fn catch_up() {
   if @place is :workshop(_) and @kept is none { show(:shelf(0)) }
-  building.follow(@kept?.unsigned())
+  building.follow(@as_saved?.unsigned())
+  @sketch = building.sketch
   if @bench.model == @model { return }
   back_to_roof()
   @bench.model = @model
@@ -131,7 +143,7 @@ fn catch_up() {
 
 pub fn redesign(design: Design) {
   :workshop(number) = @place else return
-  if @kept?.design() != design { @workshop.change(it => it.redesign(number, design)) }
+  if @as_saved?.design() != design { @workshop.change(it => it.redesign(number, design)) }
   catch_up()
 }
 
@@ -199,10 +211,21 @@ pub fn grab(point: Vector, reach: F64) {
   if not @round.is_under_way() and @bench.grab(point, reach) { back_to_roof() }
 }
 
-pub fn drag(point: Vector) { @bench.drag(point) }
-pub fn cancel_drag() { @bench.cancel() }
+// What's being dragged is the strip or else, while building, a part of the model.
+pub fn is_dragging() -> Bool { @bench.is_dragging() or @sketch is not none }
+
+pub fn drag(point: Vector) {
+  building.drag(point)
+  @bench.drag(point)
+}
+
+pub fn cancel_drag() {
+  building.cancel_drag()
+  @bench.cancel()
+}
 
 pub fn drop() {
+  building.drop()
   @bench.drop()
   save_draft()
 }

@@ -49,7 +49,7 @@ pub fn press(event: KeyEvent) {
   if event.repeat { return }
   match chosen {
     :go => game.go()
-    :back => if game.bench.is_dragging() { game.cancel_drag() } else { game.back_to_roof() }
+    :back => if game.is_dragging() { game.cancel_drag() } else { game.back_to_roof() }
     :use(tool) => {
       game.apply(tool)
       Window.focus("scene")

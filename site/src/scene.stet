@@ -1,5 +1,7 @@
 // Paints all that moves, from back to front.
+import ./building
 import ./drawing/answer { draw_answer }
+import ./drawing/blueprint { draw_blueprint }
 import ./drawing/brush { Brush }
 import ./drawing/camera { behind }
 import ./drawing/colors
@@ -25,7 +27,7 @@ pub fn draw(brush: Brush, new_pin: Vector?, seconds: F64) {
   for door in game.model.doors { draw_door(brush, door, door_clock()) }
   if game.round.is_under_way() { draw_race(brush) } else { draw_study(brush) }
   if game.round.stage == :bending { draw_notes(brush, seconds) }
-  if game.round.is_under_way() {
+  if game.round.is_under_way() or building.board is not none {
     draw_pressed_pins(brush, game.bench)
   } else {
     draw_handles(brush, game.model.start(), game.bench)
@@ -33,6 +35,7 @@ pub fn draw(brush: Brush, new_pin: Vector?, seconds: F64) {
   }
 
   draw_player(brush, game.model, game.ride, game.round, seconds)
+  if building.board is some(board) { draw_blueprint(brush, game.model, board.chosen) }
 }
 
 // The old threads fade back, and the sledge drops new beads as it goes.

@@ -1,20 +1,23 @@
 // The two canvases that show the model, and the pointer that works on it.
 import browser
 
+import ./building
 import ./drawing/backdrop
 import ./drawing/brush { Brush, camera_of }
 import ./drawing/camera { Camera }
 import ./game
 import ./keys
+import ./rules/grips { Grip, grip_near }
 import ./rules/model { Model }
 import ./rules/vector { Vector }
 import ./scene
+import ./words { name_of }
 
 const mouse_reach_pixels = 18.0
 const finger_reach_pixels = 24.0
 
-// Where a pointer is in the model, and how far from there it can grab, both in meters.
-data Hand { at: Vector, reach: F64 }
+// Where a pointer is in the model, how far from there it can grab, and a pixel, all in meters.
+data Hand { at: Vector, reach: F64, pixel: F64 }
 
 var hovering: Hand? = none
 
@@ -24,12 +27,22 @@ var dragging_id = 0
 // A double click only frees a handle that its own press took hold of.
 var did_press_grab = false
 
-live is_over_handle =
-  @hovering is some(hand) and game.bench.handle_near(hand.at, hand.reach) is not none
+live is_over_handle = @hovering is some(hand) and can_grab_handle(hand)
+
+fn can_grab_handle(hand: Hand) -> Bool {
+  if building.board is not none { return grip_for(hand) is not none }
+  game.bench.handle_near(hand.at, hand.reach) is not none
+}
+
+fn grip_for(hand: Hand) -> Grip? {
+  board = try building.board
+  grip_near(board.design.plan, board.chosen, hand.at, hand.reach, hand.pixel)
+}
 
 live new_pin = spot_for_new_pin()
 
 fn spot_for_new_pin() -> Vector? {
+  if building.board is not none { return none }
   hand = try @hovering
   game.bench.new_pin_near(hand.at, hand.reach)
 }
@@ -37,19 +50,25 @@ fn spot_for_new_pin() -> Vector? {
 fn hand_of(event: PointerEvent) -> Hand {
   view = Camera { width: event.width, height: event.height }
   pixels = if event.touch { finger_reach_pixels } else { mouse_reach_pixels }
-  Hand { at: view.to_meters(Vector(event.x, event.y)), reach: pixels / view.pixels_a_meter() }
+  pixel = 1.0 / view.pixels_a_meter()
+  Hand { at: view.to_meters(Vector(event.x, event.y)), reach: pixels * pixel, pixel }
 }
 
-fn is_dragged_by(event: PointerEvent) -> Bool {
-  game.bench.is_dragging() and event.id == @dragging_id
-}
+fn is_dragged_by(event: PointerEvent) -> Bool { game.is_dragging() and event.id == @dragging_id }
 
 fn press(event: PointerEvent) {
-  if event.button != 0 or (game.bench.is_dragging() and event.id != @dragging_id) { return }
+  if event.button != 0 or (game.is_dragging() and event.id != @dragging_id) { return }
   hand = hand_of(event)
   @hovering = none
   @dragging_id = event.id
-  if game.round.stage == :sipping { game.go() } else { game.grab(hand.at, hand.reach) }
+  if game.round.stage == :sipping {
+    game.go()
+  } else if building.board is none {
+    game.grab(hand.at, hand.reach)
+  } else if grip_for(hand) is some(grip) {
+    building.grab(grip, hand.at, hand.reach / 5.0)
+  }
+
   @did_press_grab = game.bench.is_dragging()
 }
 
@@ -80,6 +99,15 @@ fn keep_scene_painted(canvas: HTMLCanvasElement) {
   }
 }
 
+fn label() -> Text {
+  if building.board is some(board) {
+    return "Your model. The arrow keys move {name_of(board.chosen)}"
+  }
+
+  pins = game.bench.ramp.pins.size.with_noun("pin", "pins")
+  "Your strip, aimed {game.bench.degrees()}° down, with {pins}"
+}
+
 pub view Stage() {
   <div class="stage">
     <canvas
@@ -91,9 +119,9 @@ pub view Stage() {
       id="scene"
       role="application"
       tabindex="0"
-      aria-label="Your strip, aimed {game.bench.degrees()}° down, with {game.bench.ramp.pins.size.with_noun("pin", "pins")}"
+      aria-label={label()}
       class.can-grab={not game.round.is_under_way() and (@is_over_handle or @new_pin is not none)}
-      class.grabbing={game.bench.is_dragging()}
+      class.grabbing={game.is_dragging()}
       on.mount={await keep_scene_painted(element)}
       on.pointerdown={press(event)}
       on.pointermove={move(event)}

@@ -4,8 +4,9 @@ import ../rules/model { Model }
 import ../rules/strip { bend, place_of }
 import ../rules/vector { Vector }
 import ./brush { Brush }
+import ./colors
 
-const blue = "#2456b0"
+const blue = colors.architect
 
 // The wheel rests at the finish for this many seconds before it rolls again.
 const pause = 1.5

@@ -29,12 +29,10 @@ pub fn draw(brush: Brush, model: Model) {
   draw_haze(brush)
   draw_sunlight(brush)
 
-  tower = Block { left: -11.0, right: 0.0, top: model.roof }
-  tea_house = Block { left: span, right: span + 14.0, top: model.terrace }
-  draw_building(brush, tower)
+  draw_building(brush, model.tower())
   draw_friend_ramp(brush, model)
   draw_obstacles(brush, model)
-  draw_building(brush, tea_house)
+  draw_building(brush, model.tea_house())
   draw_finish(brush, model.finish())
   draw_tree(brush, behind(Vector(-10.5, 0.0), -2.5), 7.0)
   draw_tree(brush, behind(Vector(112.5, 0.0), -2.5), 6.0)

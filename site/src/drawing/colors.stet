@@ -8,3 +8,4 @@ pub const wood_edge = "#a26a2e"
 pub const brass = "#c8962f"
 pub const player = "#cf3f2a"
 pub const friend = "#17707c"
+pub const architect = "#2456b0"

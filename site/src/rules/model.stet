@@ -34,6 +34,10 @@ pub data Model {
 pub fn Model.start(self) -> Vector { Vector(0.0, @roof) }
 pub fn Model.finish(self) -> Vector { Vector(span, @terrace) }
 
+// The buildings that the ride starts from and ends on.
+pub fn Model.tower(self) -> Block { Block { left: -11.0, right: 0.0, top: @roof } }
+pub fn Model.tea_house(self) -> Block { Block { left: span, right: span + 14.0, top: @terrace } }
+
 pub fn Model.is_open_slope(self) -> Bool {
   @blocks.is_empty() and @gaps.is_empty() and @doors.is_empty()
 }

@@ -133,6 +133,11 @@ button .bead { box-shadow: 0 0 0 1px rgb(51 48 43 / 0.6); }
 
 /* Building, signing and sending */
 
+.workshop-bar { gap: 0.3rem 0.75rem; }
+.workshop-bar .cups { --cup: 1.1rem; }
+#signing { flex: 1 1 0; margin: 0; text-align: right; font: italic 1rem var(--font-heading); }
+#link { flex: 1 1 8rem; width: auto; min-width: 0; font-size: 1rem; }
+
 .drafting { align-items: end; gap: 0.3rem 0.75rem; padding-bottom: 0.5rem; }
 .drafting label { gap: 0.1rem; min-width: 0; font-size: 0.75rem; white-space: nowrap; }
 .drafting :is(input:not([type="checkbox"]), select) { width: 100%; min-width: 0; padding-left: 0.4rem; }
@@ -211,6 +216,9 @@ button .bead { box-shadow: 0 0 0 1px rgb(51 48 43 / 0.6); }
   .caption { inset: 1rem 1rem auto; font-size: 1rem; }
   .controls .row { flex: 1 1 100%; justify-content: space-between; }
   .mark { --cup: 0.7rem; }
+  .workshop-bar { justify-content: space-between; }
+  #signing { order: 1; flex-basis: 100%; text-align: center; font-size: 0.95rem; }
+  #link { flex-basis: 50%; }
   .tools button { padding-inline: 0.3rem; gap: 0.25rem; font-size: 0.8rem; }
 }
 

@@ -4,7 +4,7 @@ import storage
 
 import ./building
 import ./rules/bench { Bench, Tool }
-import ./rules/design { Design }
+import ./rules/design { Design, Signed }
 import ./rules/kept { Kept }
 import ./rules/model { Model }
 import ./rules/models
@@ -149,6 +149,18 @@ pub fn redesign(design: Design) {
 
 pub fn open_copy_of(design: Design) fails Full {
   open(:workshop(@workshop.change(it => it.add(:unsigned(design)))))
+}
+
+pub fn open_received(signed: Signed) fails Full {
+  open(:workshop(@workshop.change(it => it.receive(signed))))
+}
+
+pub fn sign() {
+  :workshop(number) = @place else return
+  if @round.is_under_way() { return }
+  drop()
+  @workshop.change(it => it.sign(number))
+  catch_up()
 }
 
 pub fn delete(number: Int) {

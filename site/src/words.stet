@@ -1,5 +1,6 @@
 // What the page says at each stage of a round.
 import ./rules/design { Design }
+import ./rules/link { BadLink }
 import ./rules/model { Model }
 import ./rules/plan { Part, meters_in }
 import ./rules/ride { Mishap, Ride }
@@ -64,6 +65,12 @@ fn mishap_caption(mishap: Mishap) -> Caption {
 }
 
 pub const workshop_is_full = "The workshop holds twelve models, so delete one to make room."
+
+pub table refusal_of(bad: BadLink) -> Str {
+  :unreadable     => "That link can't be read, and may have been cut short."
+  :breaks_a_limit => "That link's model breaks the workshop's limits."
+  :unearned       => "That link's signing run doesn't earn 0.50 s of tea on its model."
+}
 
 pub fn name_of(part: Part) -> Text {
   match part {

@@ -52,6 +52,7 @@ h1 em { color: var(--friend); }
 .help { width: 52rem; max-width: calc(100vw - 1.5rem); background: var(--paper); }
 .help header { margin-bottom: 1rem; }
 .help h2 { margin: 0; font: 1.7rem var(--font-heading); }
+.help > h3 { margin: 1.5rem 0 0.75rem; font: 1.4rem var(--font-heading); }
 .help .columns { --gap: 2rem; }
 
 /* The list of models in the workshop */
@@ -216,6 +217,7 @@ button .bead { box-shadow: 0 0 0 1px rgb(51 48 43 / 0.6); }
   .caption { inset: 1rem 1rem auto; font-size: 1rem; }
   .controls .row { flex: 1 1 100%; justify-content: space-between; }
   .mark { --cup: 0.7rem; }
+  .toasts { --toasts-inset: 5.5rem 0.5rem auto auto; }
   .workshop-bar { justify-content: space-between; }
   #signing { order: 1; flex-basis: 100%; text-align: center; font-size: 0.95rem; }
   #link { flex-basis: 50%; }

@@ -108,7 +108,7 @@ test "a round waits while its tab is hidden" {
 }
 
 test "the page fits a phone either way up, with the main button in view" {
-  (width, height) = each((360, 700), (844, 390))
+  (width, height) = each((360, 700), (844, 390), (667, 375))
   tab = open_game()
   tab.resize(width, height)
   button = tab.bounding_box(css("#go"))

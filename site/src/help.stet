@@ -33,6 +33,17 @@ pub view Help() {
           <p class="muted">"The arrow keys nudge what's chosen, and go further with Shift."</p>
         </div>
       </div>
+      <h3>"The workshop"</h3>
+      <div class="columns">
+        <WorkshopInstructions/>
+        <div>
+          <shortcuts.Sheet commands={keys.building_commands}/>
+          <p class="muted">
+            "While you build, the arrow keys move the chosen part half a meter, or 5 m with Shift. "
+            "Tab to its fields to resize it."
+          </p>
+        </div>
+      </div>
     </dialog.Dialog>
   }
 }
@@ -64,6 +75,31 @@ view Instructions() {
       "Each ride leaves a thread, with a bead for every half second. Your latest beads are tied to "
       "those of your fastest other ride, or to hers: green where you were further on, and red "
       "where you weren't."
+    </p>
+  </div>
+}
+
+view WorkshopInstructions() {
+  <div>
+    <p>
+      <strong>"Build. "</strong>
+      "Open the workshop, at the end of the shelf, and copy any model. It keeps up to twelve. Drag "
+      "the roof, the terrace or a piece to move it, and a white grip to resize it, or type the "
+      "measurements. There's room for six walls, two gaps and two doors, inside the dashed line."
+    </p>
+    <p>
+      <strong>"Try. "</strong>
+      "Press Bend to work on the strip, and ride whenever you like. Changing a height or a piece "
+      "clears the model's threads and best, and Undo doesn't bring them back."
+    </p>
+    <p>
+      <strong>"Sign. "</strong>
+      "With a best of at least 0.50 s, you can sign it. That run becomes the architect's line and "
+      "score. A signed model never changes, so copy it to alter it."
+    </p>
+    <p>
+      <strong>"Send. "</strong>
+      "A signed model has a link. Whoever opens it gets the model in their own workshop."
     </p>
   </div>
 }

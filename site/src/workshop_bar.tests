@@ -92,3 +92,15 @@ test "on a signed open slope, the architect's line is the ramp that signed it" {
   line = bend(model.start(), aimed(60), model.finish())[200..216]
   expect line.map(it => color_at(tab, (it.to.x, it.to.y))).any(it => it.r < 90 and it.b > 150)
 }
+
+test "the help tells of the workshop, and gives no marks for an unsigned model" {
+  tab = open_with_kept([:unsigned(garden_wall())])
+  for key in ["b", "?"] { tab.press(key) }
+  for words in [
+    "This model has no cups until it's signed.",
+    "Add a wall",
+    "A signed model has a link.",
+  ] {
+    expect tab.has_text(css(".help"), words)
+  }
+}

@@ -80,16 +80,22 @@ fn move(event: PointerEvent) {
   }
 }
 
+// The backdrop is painted again for each half meter of a drag.
+live is_moving = building.board is some(board) and board.design != board.settled()
+
 fn keep_backdrop_painted(canvas: HTMLCanvasElement) {
   loop {
     painted = backdrop_inputs(canvas)
-    if Brush.on_blank(canvas) is some(brush) { backdrop.draw(brush, game.model) }
+    if Brush.on_blank(canvas, is_hurried: @is_moving) is some(brush) {
+      backdrop.draw(brush, game.model)
+    }
+
     while painted == backdrop_inputs(canvas) { _ = await Window.next_frame() }
   }
 }
 
-fn backdrop_inputs(canvas: HTMLCanvasElement) -> (Model, Camera, F64) {
-  (game.model, camera_of(canvas), window.device_pixel_ratio)
+fn backdrop_inputs(canvas: HTMLCanvasElement) -> (Model, Bool, Camera, F64) {
+  (game.model, @is_moving, camera_of(canvas), window.device_pixel_ratio)
 }
 
 fn keep_scene_painted(canvas: HTMLCanvasElement) {

@@ -6,10 +6,15 @@ import ../rules/vector { Vector }
 import ./camera { Camera }
 
 // A pixel is the width of one CSS pixel in meters, for marks that have to stay legible on a phone.
-pub type Brush { pub readonly pen: CanvasRenderingContext2D, pub readonly pixel: F64 }
+// A hurried brush leaves out fine detail.
+pub type Brush {
+  pub readonly pen: CanvasRenderingContext2D,
+  pub readonly pixel: F64,
+  pub readonly is_hurried: Bool,
+}
 
 // Wipes the canvas, and matches it to its size on the screen.
-pub fn Brush.on_blank(canvas: HTMLCanvasElement) -> Brush? {
+pub fn Brush.on_blank(canvas: HTMLCanvasElement, is_hurried: Bool = false) -> Brush? {
   pen = try canvas.get_context("2d")
   view = camera_of(canvas)
   ratio = window.device_pixel_ratio
@@ -25,7 +30,7 @@ pub fn Brush.on_blank(canvas: HTMLCanvasElement) -> Brush? {
   pen.set_transform(scale, 0, 0, -scale, origin.x, origin.y)
   pen.line_cap = :round
   pen.line_join = :round
-  Brush { pen, pixel: 1.0 / view.pixels_a_meter() }
+  Brush { pen, pixel: 1.0 / view.pixels_a_meter(), is_hurried }
 }
 
 pub fn camera_of(canvas: HTMLCanvasElement) -> Camera {

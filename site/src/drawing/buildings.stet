@@ -10,6 +10,9 @@ import ./colors
 const story_height = 4.5
 const bay_width = 2.8
 
+// This is enough for the baseboard. A wall that's larger has a sparser grain.
+const most_specks = 5000
+
 data Tones { top: Str, front: Str, front_foot: Str, side: Str, side_foot: Str }
 
 fn tones_of(material: Material) -> Tones {
@@ -72,8 +75,9 @@ pub fn draw_front(brush: Brush, block: Block, depth: F64) {
 
 // Scatters cork's grain over the parallelogram that has these two sides.
 fn speckle(brush: Brush, corner: Vector, across: Vector, up: Vector) {
+  if brush.is_hurried { return }
   var grain = random.new(7)
-  for i in 0..(across.x * up.y * 5.0).to_int_clamped() {
+  for i in 0..(across.x * up.y * 5.0).to_int_clamped(0, most_specks) {
     color = if i % 3 == 0 { "rgb(255 230 190 / 0.35)" } else { "rgb(95 55 20 / 0.22)" }
     spot = corner + across * grain.float() + up * grain.float()
     brush.disc(spot, 0.05 + 0.13 * grain.float(), color)

@@ -1,4 +1,5 @@
 import ./models
+import ./ramp { Ramp }
 import ./ride { Ride }
 import ./run { Run }
 import ./samples { Bending, Building }
@@ -166,5 +167,20 @@ test "on any plan, any ride is honest and hers takes under 15 s" (
   for pose in Ride.down(model, bending.ramp()).poses {
     expect pose.center().x.is_finite() and pose.center().y.is_finite()
     expect pose.speed.powi(2) / 2.0 + 9.81 * pose.at.y <= 9.81 * model.roof + 1e-6
+  }
+}
+
+// This strip has 410 planks, so every 10 m one of them ends within a rounding error of a bank.
+test "wherever a gap is, the sledge leaves a straight strip along its slope" {
+  var plan = Plan.of(Model { ..models.all[0], roof: 30.0, terrace: 8.0 })
+  gap = plan.add(:gap) else panic("there's room")
+  plan.shift(gap, :whole, -999, 0)
+  for _ in 0..160 {
+    model = plan.model()
+    slope = (model.finish() - model.start()).unit()
+    expect model.planks(Ramp.straight()).all(it => it.direction().distance_to(slope) < 1e-6)
+    flying = Ride.down(model, Ramp.straight()).poses.first_where(it => it.is_airborne)
+    expect flying is some(pose) and pose.heading.distance_to(slope) < 0.03
+    plan.shift(gap, :whole, 1, 0)
   }
 }

@@ -89,6 +89,11 @@ tested claim if @notebook.best is some(best) {
   @threads.any(it => it.ramp == best.ramp and it.run.tea() == @notebook.best_tea())
 }
 
+// On the model that's shown, the architect's line earns just the score that sets the marks.
+tested claim if @kept?.signed() is some(signed) {
+  Run.of(@model, Ride.down(@model, @model.answer), signed.signing.release).tea() == @par
+}
+
 // The run that this ramp would give with perfect timing.
 pub live forecast = Run.of(@model, @ride, level_release(@model, @ride) else likely_release())
 

@@ -82,7 +82,7 @@ pub fn name_of(part: Part) -> Text {
   }
 }
 
-pub fn length_text(halves: Int) -> Text { meters_in(halves).to_fixed(halves % 2) }
+fn length_text(halves: Int) -> Text { meters_in(halves).to_fixed(halves % 2) }
 
 fn span_text(from: Int, to: Int) -> Text { "{length_text(from)} to {length_text(to)} m" }
 

@@ -1,6 +1,6 @@
 import ./model { Block, Gap }
 import ./models
-import ./samples { Bending, slope, swoop }
+import ./samples { Bending, Building, slope, swoop }
 
 test "the straight strip ties with the friend" {
   expect Ride.of_friend(slope).ticks() == 818
@@ -218,6 +218,13 @@ test "the claims about energy apply to any ride that doesn't fall short" (bendin
     if descend(model.planks(ramp)).ending != :fell_short {
       claim is_in_range(model, ramp)
     }
+  }
+}
+
+test "and to such a ride on any model from the workshop" (building: Building, bending: Bending) {
+  (model, ramp) = (building.plan().model(), bending.ramp())
+  if descend(model.planks(ramp)).ending != :fell_short {
+    claim is_in_range(model, ramp)
   }
 }
 

@@ -64,16 +64,24 @@ spec fn is_clear_of(gaps: [Gap], plank: Plank) -> Bool {
   every gap in gaps { plank.to.x <= gap.left or gap.right <= plank.from.x }
 }
 
-// A piece that's shorter than this is only a rounding error. It could point any way, and would kick
-// the sledge as it left the bank.
-const sliver = 1e-9
-
 // A gap is much wider than a plank, so no plank is left in two pieces.
 fn Gap.saw(self, plank: Plank) -> Plank? {
   if plank.to.x <= @left or plank.from.x >= @right { return plank }
-  if plank.from.x < @left - sliver { return Plank { ..plank, to: plank.point_at(@left) } }
-  if plank.to.x > @right + sliver { return Plank { ..plank, from: plank.point_at(@right) } }
+  if plank.from.x < @left {
+    return unless_sliver(Plank { ..plank, to: plank.point_at(@left) })
+  }
+
+  if plank.to.x > @right {
+    return unless_sliver(Plank { ..plank, from: plank.point_at(@right) })
+  }
+
   none
+}
+
+// A piece this short is only a rounding error. It could point any way, and would kick the sledge as
+// it left the bank.
+fn unless_sliver(piece: Plank) -> Plank? {
+  if piece.to.x - piece.from.x < 1e-9 { none } else { piece }
 }
 
 pub fn Block.distance_to(self, point: Vector) -> F64 {

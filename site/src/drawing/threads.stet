@@ -22,7 +22,7 @@ pub table Yarn | color: Literal | trim: Literal {
 pub fn yarn_of(color: Color) -> Yarn { Yarn.all[color] }
 
 claim every one: Color {
-  every other: Color { one == other or yarn_of(one) != yarn_of(other) }
+  every other: Color { one == other or yarn_of(one).color != yarn_of(other).color }
 }
 
 // A thread often lies right on the strip's edge, and its trim sets it off from that.

@@ -85,7 +85,7 @@ tested claim @bench.model == @model
 tested claim @round.stage == :bending or not @bench.is_dragging()
 
 // The best score is the tea of the run that the starred thread shows.
-tested claim if @notebook.best is some(best) {
+tested claim if @notebook.best() is some(best) {
   @threads.any(it => it.ramp == best.ramp and it.run.tea() == @notebook.best_tea())
 }
 

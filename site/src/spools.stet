@@ -28,7 +28,7 @@ view Spool(thread: Thread) {
       <span class="bead" style.background-color={yarn_of(thread.color).color}></span>
       "No. {thread.number}: "
       if thread.ride_time() is some(ticks) { {time_text(ticks)} } else { "spilled" }
-      if game.notebook.best?.ramp == thread.ramp { " ★" }
+      if game.notebook.best()?.ramp == thread.ramp { " ★" }
     </button>
   </li>
 }

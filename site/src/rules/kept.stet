@@ -75,7 +75,7 @@ pub fn Kept.redesign(edit self, design: Design) {
   claim if @design().plan == old @design().plan {
     @notebook == old @notebook
   } else {
-    @notebook.attempts().is_empty() and @notebook.best is none
+    @notebook.attempts().is_empty() and @notebook.best() is none
   }
 
   :unsigned(before) = @work else return
@@ -98,14 +98,14 @@ pub fn Kept.sign(edit self) {
   // It's signed just when the best is at least 0.50 s, with the best's own ramp and tea.
   claim if old @work is :unsigned(_) and (old self).is_truly_scored() {
     if (@notebook.best_tea() else 0) >= 50 {
-      @architects_tea() == @notebook.best_tea() and @model().answer == @notebook.best?.ramp
+      @architects_tea() == @notebook.best_tea() and @model().answer == @notebook.best()?.ramp
     } else {
       @work == old @work
     }
   }
 
   :unsigned(design) = @work else return
-  best = @notebook.best else return
+  best = @notebook.best() else return
   signing = Signing { design, ramp: best.ramp, release: best.release }
   if Signed.of(signing) is some(signed) { @work = :signed(signed) }
 }

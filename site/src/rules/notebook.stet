@@ -22,7 +22,8 @@ fn Attempt.scored_on(self, model: Model) -> Attempt {
 pub type Notebook {
   pub draft: Ramp = Ramp.straight(),
   pub readonly recent: List<Attempt> = [],
-  pub readonly best: Attempt? = none,
+  // The best as the last ride left it.
+  ridden_best: Attempt? = none,
   // An old save's best that lost its star on opening. It may not be among the recent.
   former_best: Attempt? = none,
   palette: Palette = Palette(),
@@ -33,14 +34,27 @@ pub type Notebook {
     every j in 0..i { @recent[j].ramp != attempt.ramp }
   }
 
-pub Notebook is Json
+pub Notebook is Json { ridden_best as "best" }
 
 pub fn Notebook.new() -> Notebook { Notebook {} }
 
-pub fn Notebook.best_tea(self) -> Ticks? { @best?.tea }
+// The starred run, which is the meeting with the most tea.
+pub fn Notebook.best(self) -> Attempt? {
+  claim if result is some(best) { @has(best) and best.tea is not none }
+  claim every it: Attempt {
+    if @has(it) { (it.tea else -1) <= (result?.tea else -1) }
+  }
+
+  meetings = (@past_bests() + @recent).filter(it => it.tea is not none)
+  meetings.max_by(it => it.tea else -1)
+}
+
+pub fn Notebook.best_tea(self) -> Ticks? { @best()?.tea }
+
+fn Notebook.past_bests(self) -> List<Attempt> { [@ridden_best, @former_best].filter_map(it => it) }
 
 spec fn Notebook.has(self, attempt: Attempt) -> Bool {
-  @recent.has(attempt) or @best == attempt or @former_best == attempt
+  @recent.has(attempt) or @ridden_best == attempt or @former_best == attempt
 }
 
 // Every tea that's written down is what its ramp and release earn on this model.
@@ -58,22 +72,21 @@ pub fn Notebook.attempts(self) -> List<Attempt> {
   claim every attempt in result { @has(attempt) }
 
   // The best ramp shows the run that earned the score, and no other.
-  claim if @best is some(best) {
+  claim if @best() is some(best) {
     result.has(best) and every attempt in result { attempt.ramp != best.ramp or attempt == best }
   }
 
   // The other ramps show their latest.
-  claim every attempt in @recent { attempt.ramp == @best?.ramp or result.has(attempt) }
+  claim every attempt in @recent { attempt.ramp == @best()?.ramp or result.has(attempt) }
   claim if @former_best is some(former) { result.any(it => it.ramp == former.ramp) }
 
-  var kept = @recent.map(it => if @best is some(best) and it.ramp == best.ramp { best } else { it })
-  for older in [@best, @former_best] {
-    if older is some(attempt) and not kept.any(it => it.ramp == attempt.ramp) {
-      kept.insert(0, attempt)
-    }
+  var kept = copy @recent
+  for older in @past_bests() {
+    if not kept.any(it => it.ramp == older.ramp) { kept.insert(0, older) }
   }
 
-  kept
+  best = @best() else return kept
+  kept.map(it => if it.ramp == best.ramp { best } else { it })
 }
 
 pub fn Notebook.color_of(self, ramp: Ramp) -> Color {
@@ -83,34 +96,36 @@ pub fn Notebook.color_of(self, ramp: Ramp) -> Color {
 // An old save has no colors and no tea, and its best is from when lateness counted.
 pub fn Notebook.bring_up_to_date(edit self, model: Model) {
   claim @draft == old @draft
-  claim if old @best_tea() is not none { @best == old @best and @recent == old @recent }
+  claim if old @ridden_best?.tea is not none { @best() == old @best() and @recent == old @recent }
 
-  if @best is some(best) and best.tea is none { @score_again(model, best.scored_on(model)) }
+  if @ridden_best is some(best) and best.tea is none { @score_again(model, best.scored_on(model)) }
   @palette.share_out(@attempts())
 }
 
 fn Notebook.score_again(edit self, model: Model, old_best: Attempt) {
   // Every ride is still there.
   claim @recent == (old @recent).map(it => it.scored_on(model))
-  claim @best == old_best or @former_best == old_best
+  claim @ridden_best == old_best or @former_best == old_best
 
   // The best is whichever of them has the most tea, and on a tie the old best stays.
-  claim if @best is some(best) { best == old_best or @recent.has(best) }
-  claim every attempt in @recent { (attempt.tea else -1) <= (@best_tea() else -1) }
-  claim if old_best.tea is some(tea) { @best == old_best or (@best_tea() else -1) > tea }
+  claim if @ridden_best is some(best) { best == old_best or @recent.has(best) }
+  claim every attempt in @recent { (attempt.tea else -1) <= (@ridden_best?.tea else -1) }
+  claim if old_best.tea is some(tea) {
+    @ridden_best == old_best or (@ridden_best?.tea else -1) > tea
+  }
 
   scored = @recent.map(it => it.scored_on(model))
   meetings = ([old_best] + scored).filter(it => it.tea is not none)
-  @best = meetings.max_by(it => it.tea else -1)
-  if @best != old_best { @former_best = old_best }
+  @ridden_best = meetings.max_by(it => it.tea else -1)
+  if @ridden_best != old_best { @former_best = old_best }
   @recent = scored
 }
 
 pub fn Notebook.record(edit self, ramp: Ramp, run: Run) {
   spec is_record = run.tea() is some(tea) and tea > (old @best_tea() else -1)
   claim if is_record { @best_tea() == run.tea() }
-  claim if is_record { @best?.ramp == ramp and @best?.release == run.release }
-  claim if not is_record { @best == old @best }
+  claim if is_record { @best()?.ramp == ramp and @best()?.release == run.release }
+  claim if not is_record { @best() == old @best() }
 
   // No try, however bad, costs the player their score.
   claim if old @best_tea() is some(before) { @best_tea() is some(after) and after >= before }
@@ -138,7 +153,7 @@ pub fn Notebook.record(edit self, ramp: Ramp, run: Run) {
   }
 
   attempt = Attempt { number: @number_for(ramp), ramp, release: run.release, tea: run.tea() }
-  if run.tea() is some(tea) and tea > (@best_tea() else -1) { @best = attempt }
+  @ridden_best = if (run.tea() else -1) > (@best_tea() else -1) { attempt } else { @best() }
 
   // A former best is older than any recent ramp, so it's the first to make way for another.
   if not @recent.any(it => it.ramp == ramp) { @former_best = none }

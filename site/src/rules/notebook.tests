@@ -18,7 +18,7 @@ test "only a longer tea that ends in a meeting is a new best" {
 test "a meeting with no tea is still a score, and a tie leaves the best with the first ramp" {
   var notebook = Notebook()
   for depth in [100, 101] { notebook.record(dip(depth), meeting(0)) }
-  expect notebook.best == Attempt { number: 1, ramp: dip(100), release: 0, tea: 0 }
+  expect notebook.best() == Attempt { number: 1, ramp: dip(100), release: 0, tea: 0 }
 }
 
 test "a ramp's attempt has its latest release, except while it has the best" {
@@ -70,9 +70,9 @@ fn Notebook.ride(edit self, ramp: Ramp, release: Ticks) {
 test "the best goes by the tea, and not by the release" {
   var notebook = Notebook()
   for release in [210, 211, 231] { notebook.ride(one_pin, release) }
-  expect notebook.best == Attempt { number: 1, ramp: one_pin, release: 211, tea: 211 }
+  expect notebook.best() == Attempt { number: 1, ramp: one_pin, release: 211, tea: 211 }
   notebook.ride(open_slope.answer, 216)
-  expect notebook.best?.number == 2 and notebook.best_tea() == 216
+  expect notebook.best()?.number == 2 and notebook.best_tea() == 216
 }
 
 // An attempt as it was saved when lateness counted.
@@ -92,7 +92,7 @@ fn opened(best: OldAttempt, recent: List<OldAttempt>) -> Notebook {
 
 test "an old save's best is scored again, and keeps the star on a tie" {
   notebook = opened(OldAttempt(1, one_pin, 231), [OldAttempt(1, one_pin, 211)])
-  expect notebook.best?.release == 231 and notebook.best_tea() == 211
+  expect notebook.best()?.release == 231 and notebook.best_tea() == 211
 }
 
 test "the ride that takes an old save's star keeps it after a miss on the same ramp" {
@@ -106,7 +106,7 @@ test "an old best that loses its star keeps its thread, until a fifth ramp is ri
   level = OldAttempt(3, open_slope.answer, 216)
   misses = [4, 6, 7].map(it => OldAttempt(it, dip(100 + it), 0))
   var notebook = opened(OldAttempt(1, knob_alone, 226), [level] + misses)
-  expect notebook.best?.number == 3
+  expect notebook.best()?.number == 3
   notebook.ride(dip(104), 0)
   notebook = json.decode<Notebook>(json.encode(notebook))
   notebook.bring_up_to_date(open_slope)

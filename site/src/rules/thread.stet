@@ -33,7 +33,7 @@ pub fn Thread.of(model: Model, attempt: Attempt, color: Color) -> Thread {
 pub fn threads_in(notebook: Notebook, model: Model) -> List<Thread> {
   // Each attempt has a thread, and the starred one shows the run that earned the score.
   claim result.map(it => it.ramp) == notebook.attempts().map(it => it.ramp)
-  claim if notebook.best is some(best) {
+  claim if notebook.best() is some(best) {
     every thread in result {
       thread.ramp != best.ramp
         or thread.run == Run.of(model, Ride.down(model, best.ramp), best.release)

@@ -64,7 +64,7 @@ test "Garden Wall can be built by keyboard alone" {
   expect listed(tab) == ["Her ride 8.61 s"]
 }
 
-test "a new title clears nothing, and a higher wall clears the threads and keeps the strip" {
+test "a new title changes no score, and a higher wall spills the best run until it's undone" {
   set_time_limit(120s)
   tab = open_with_kept([:unsigned(garden_wall())])
   ride_at(tab, 50, 2100ms)
@@ -77,15 +77,17 @@ test "a new title clears nothing, and a higher wall clears the threads and keeps
   tab.click("Build")
   enter(tab, "Height, m", "22")
   tab.click("Bend")
-  expect best(tab) == "of tea" and listed(tab) == ["Her ride 8.61 s"]
+  expect best(tab) == "of tea" and listed(tab) == ["Her ride 8.61 s", "No. 1: spilled"]
+  expect tab.is_disabled("Sign")
   expect strip_label(tab) == "Your strip, aimed 50° down, with 0 pins"
   linger(tab, 0s)
   wait(6s)
   expect headline(tab) == "Mind the architecture"
 
-  // Undo is a change like any other.
+  // The spill was the ramp's latest ride, but the best run is still there.
   for target in ["Build", "Undo", "Bend"] { tab.click(target) }
-  expect saved_design(tab) == garden_wall() and listed(tab) == ["Her ride 8.61 s"]
+  expect saved_design(tab) == garden_wall() and best(tab) == "best 2.10 s"
+  expect listed(tab) == ["Her ride 8.61 s", "No. 1: 6.39 s ★"]
 }
 
 test "what's typed stops at the limits, and every step can be undone and done again" {
@@ -252,7 +254,7 @@ fn has_thread(tab: BrowserTab) -> Bool {
   color_at(tab, (bead.x, bead.y)) == TestColor { r: 224, g: 17, b: 157, a: 255 }
 }
 
-test "a drag shows the model as it goes, and costs nothing unless it ends in a change" {
+test "a drag shows the model as it goes, and hides the threads until it ends" {
   set_time_limit(120s)
   tab = open_with_kept([:unsigned(garden_wall())])
   ride_at(tab, 50, 2200ms)
@@ -273,7 +275,8 @@ test "a drag shows the model as it goes, and costs nothing unless it ends in a c
     tab.pointer_up()
   }
 
-  expect not has_thread(tab) and saved_design(tab).plan.walls[0].left == 40
+  expect has_thread(tab) and best(tab) == "best 2.20 s"
+  expect saved_design(tab).plan.walls[0].left == 40
   tab.click("Undo")
   expect saved_design(tab) == garden_wall() and tab.is_disabled("Undo")
 }

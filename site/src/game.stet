@@ -48,10 +48,13 @@ var sketch: Design? = none
 live as_saved: Kept? = if @place is :workshop(number) { @kept_models.get(number) } else { none }
 pub live kept = as_sketched()
 
+// Running every ride again would slow a drag, so a sketch is shown without them.
 fn as_sketched() -> Kept? {
-  var shown = copy (try @as_saved)
-  if @sketch is some(design) { shown.redesign(design) }
-  shown
+  if @sketch is some(design) and @as_saved?.unsigned() is some(saved) and design != saved {
+    return Kept(:unsigned(design))
+  }
+
+  @as_saved
 }
 
 // The first model stands in for one that another tab has just deleted.

@@ -89,8 +89,9 @@ view WorkshopInstructions() {
     </p>
     <p>
       <strong>"Try. "</strong>
-      "Press Bend to work on the strip, and ride whenever you like. Changing a height or a piece "
-      "clears the model's threads and best, and Undo doesn't bring them back."
+      "Press Bend to work on the strip, and ride whenever you like. Changing the model keeps "
+      "your threads. Each is run again on the model as it now stands, and the one with the most tea "
+      "is your best. If a change spoils a run, Undo brings it back."
     </p>
     <p>
       <strong>"Sign. "</strong>

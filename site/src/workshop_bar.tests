@@ -99,6 +99,7 @@ test "the help tells of the workshop, and gives no marks for an unsigned model" 
   for words in [
     "This model has no cups until it's signed.",
     "Add a wall",
+    "Changing the model keeps your threads.",
     "A signed model has a link.",
   ] {
     expect tab.has_text(css(".help"), words)

@@ -8,8 +8,8 @@ import ./plan { Kind, Part, Side, halves_in }
 import ./vector { Vector }
 
 // A drag is measured from where it began, so a part that has stopped at a limit comes back with the
-// pointer. Nothing moves until the slack is taken up, so that a shaky tap doesn't clear the
-// threads.
+// pointer. Nothing moves until the slack is taken up, so that a shaky tap doesn't change the
+// model.
 data Drag { before: Design, side: Side, from: Vector, slack: F64 }
 
 pub type Drafting {

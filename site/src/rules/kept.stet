@@ -69,22 +69,12 @@ pub fn Kept.record(edit self, ramp: Ramp, run: Run) {
 pub fn Kept.redesign(edit self, design: Design) {
   claim if old @work is :unsigned(_) { @work == :unsigned(design) } else { self == old self }
 
-  // Changing a height or a piece clears the threads and the best, and keeps the strip. Changing the
-  // title clears nothing.
+  // The strip stays as it was, and a new title changes no score.
   claim @notebook.draft == old @notebook.draft
-  claim if @design().plan == old @design().plan {
-    @notebook == old @notebook
-  } else {
-    @notebook.attempts().is_empty() and @notebook.best() is none
-  }
+  claim if @design().plan == old @design().plan { @notebook == old @notebook }
 
   :unsigned(before) = @work else return
-  if design.plan != before.plan {
-    draft = copy @notebook.draft
-    @notebook = Notebook()
-    @notebook.draft = draft
-  }
-
+  if design.plan != before.plan { @notebook.move_to(design.plan.model()) }
   @work = :unsigned(design)
 }
 

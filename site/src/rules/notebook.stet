@@ -22,8 +22,10 @@ fn Attempt.scored_on(self, model: Model) -> Attempt {
 pub type Notebook {
   pub draft: Ramp = Ramp.straight(),
   pub readonly recent: List<Attempt> = [],
-  // The best as the last ride left it.
+  // The best as the last ride left it. A change to the model may have moved the star since.
   ridden_best: Attempt? = none,
+  // A best that lost its star to a change before the last ride. It may not be among the recent.
+  displaced_best: Attempt? = none,
   // An old save's best that lost its star on opening. It may not be among the recent.
   former_best: Attempt? = none,
   palette: Palette = Palette(),
@@ -51,10 +53,17 @@ pub fn Notebook.best(self) -> Attempt? {
 
 pub fn Notebook.best_tea(self) -> Ticks? { @best()?.tea }
 
-fn Notebook.past_bests(self) -> List<Attempt> { [@ridden_best, @former_best].filter_map(it => it) }
+fn Notebook.past_bests(self) -> List<Attempt> {
+  [@ridden_best, @displaced_best, @former_best].filter_map(it => it)
+}
+
+fn Notebook.is_recent(self, ramp: Ramp) -> Bool { @recent.any(it => it.ramp == ramp) }
 
 spec fn Notebook.has(self, attempt: Attempt) -> Bool {
-  @recent.has(attempt) or @ridden_best == attempt or @former_best == attempt
+  @recent.has(attempt)
+    or @ridden_best == attempt
+    or @displaced_best == attempt
+    or @former_best == attempt
 }
 
 // Every tea that's written down is what its ramp and release earn on this model.
@@ -91,6 +100,17 @@ pub fn Notebook.attempts(self) -> List<Attempt> {
 
 pub fn Notebook.color_of(self, ramp: Ramp) -> Color {
   @palette.color_of(ramp) else panic("that ramp has no thread")
+}
+
+// Runs every ride again on a model that has changed. Only the teas are written afresh, so changing
+// the model back brings back the same best.
+pub fn Notebook.move_to(edit self, model: Model) {
+  claim @is_scored_on(model)
+
+  @recent = @recent.map(it => it.scored_on(model))
+  @ridden_best = @ridden_best?.scored_on(model)
+  @displaced_best = @displaced_best?.scored_on(model)
+  @former_best = @former_best?.scored_on(model)
 }
 
 // An old save has no colors and no tea, and its best is from when lateness counted.
@@ -153,16 +173,29 @@ pub fn Notebook.record(edit self, ramp: Ramp, run: Run) {
   }
 
   attempt = Attempt { number: @number_for(ramp), ramp, release: run.release, tea: run.tea() }
-  @ridden_best = if (run.tea() else -1) > (@best_tea() else -1) { attempt } else { @best() }
+  best = @best()
+  displaced = [@ridden_best, @displaced_best].filter_map(it => it).filter(it => best != it)
+  @ridden_best = if (run.tea() else -1) > (best?.tea else -1) { attempt } else { best }
 
   // A former best is older than any recent ramp, so it's the first to make way for another.
-  if not @recent.any(it => it.ramp == ramp) { @former_best = none }
+  if not @is_recent(ramp) { @former_best = none }
 
   // Practicing the timing on one ramp mustn't crowd out the others.
   @recent.retain(it => it.ramp != ramp)
   if @recent.size == max_recent { _ = @recent.remove(0) }
   @recent.push(attempt)
+  @displaced_best = @one_to_keep(displaced)
   @palette.share_out(@attempts())
+}
+
+// There's one place for a thread beside the recent four. A best that lost its star to a change goes
+// on holding that place, unless the starred ramp needs it.
+fn Notebook.one_to_keep(self, displaced: [Attempt]) -> Attempt? {
+  if @ridden_best is some(best) and not @is_recent(best.ramp) {
+    return displaced.first_where(it => @is_recent(it.ramp))
+  }
+
+  displaced.first_where(it => not @is_recent(it.ramp)) else displaced.first()
 }
 
 fn Notebook.number_for(self, ramp: Ramp) -> Size {

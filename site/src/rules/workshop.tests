@@ -9,7 +9,7 @@ fn Workshop.ride(edit self, number: Int, degrees: Int, release: Ticks) {
   @record(number, aimed(degrees), Run.of(model, Ride.down(model, aimed(degrees)), release))
 }
 
-test "a new title clears nothing, and a higher wall clears all but the strip" {
+test "a new title changes no score, and a higher wall spills the rides that it's in the way of" {
   var workshop = Workshop()
   number = workshop.add(:unsigned(garden_wall()))
   workshop.ride(number, 21, 49)
@@ -22,7 +22,8 @@ test "a new title clears nothing, and a higher wall clears all but the strip" {
   expect workshop.models[number].notebook.best_tea() == 210
   workshop.redesign(number, garden_wall(height: 22))
   kept = workshop.models[number]
-  expect kept.notebook.attempts() == [] and not kept.can_be_signed()
+  expect kept.notebook.attempts().map(it => (it.number, it.tea)) == [(1, 50), (2, none)]
+  expect kept.notebook.best_tea() == 50 and kept.can_be_signed()
   expect Ride.down(kept.model(), kept.notebook.draft).mishap == :hit_wall
   expect kept.notebook.draft == aimed(50)
 }

@@ -1,0 +1,147 @@
+// Changing an unsigned model that has been ridden. On Garden Wall, 50° hits a wall that's 19 m
+// high, 45° one of 20 m, 40° one of 21 m, and every ramp here one of 28 m.
+import json
+
+import ./palette { Color }
+import ./samples { aimed, garden_wall }
+
+fn Kept.ride(edit self, degrees: Int, release: Ticks) {
+  (model, ramp) = (@model(), aimed(degrees))
+  @bend(ramp)
+  @record(ramp, Run.of(model, Ride.down(model, ramp), release))
+}
+
+fn ridden(rides: [(Int, Ticks)]) -> Kept {
+  var kept = Kept(:unsigned(garden_wall()))
+  for (degrees, release) in rides { kept.ride(degrees, release) }
+  kept
+}
+
+fn Kept.threads(self) -> List<(Size, Ramp, Color)> {
+  @notebook.attempts().map(it => (it.number, it.ramp, @notebook.color_of(it.ramp)))
+}
+
+fn Kept.numbers(self) -> List<Size> { @threads().map(it => it.0).sorted() }
+fn Kept.star(self) -> (Size, Ticks?)? { @notebook.best().map(it => (it.number, it.tea)) }
+
+// No. 1 is the best, and is no longer one of the last four.
+const five_rides: List<(Int, Ticks)> = [(50, 210), (40, 180), (30, 120), (24, 80), (35, 100)]
+
+test "the star follows the tea on the changed model, and comes back when the model does" {
+  before = ridden(five_rides)
+  var kept = copy before
+  for (height, star) in [(12, (1, 210)), (19, (2, 180)), (22, (3, 120)), (19, (2, 180))] {
+    kept.redesign(garden_wall(height: height))
+    expect kept.threads() == before.threads() and kept.star() == (star.0, some(star.1))
+  }
+
+  kept.redesign(garden_wall(height: 28))
+  expect kept.threads() == before.threads() and kept.star() is none and not kept.can_be_signed()
+  kept.redesign(garden_wall())
+  expect kept == before
+}
+
+test "a model is signed with the run that's best on it now" {
+  var kept = ridden(five_rides)
+  kept.redesign(garden_wall(height: 19))
+  kept.sign()
+  expect kept.architects_tea() == 180 and kept.model().answer == aimed(40)
+  expect kept.numbers() == [1, 2, 3, 4, 5]
+}
+
+test "a spill becomes the best when a change lets it meet her" {
+  var kept = ridden([(40, 180)])
+  kept.redesign(garden_wall(height: 19))
+  kept.ride(50, 210)
+  expect kept.star() == (1, some(180))
+  kept.redesign(garden_wall())
+  expect kept.star() == (2, some(210))
+}
+
+test "on a tie, the star goes back to the run that had it" {
+  var kept = ridden([(50, 205), (45, 205), (50, 205)])
+  kept.redesign(garden_wall(height: 19))
+  expect kept.star() == (2, some(205))
+  kept.redesign(garden_wall())
+  expect kept.star() == (1, some(205))
+}
+
+test "a best that a change has spilled isn't pushed out in place of the oldest of four" {
+  var kept = ridden(five_rides)
+  kept.redesign(garden_wall(height: each(22, 28)))
+
+  // Neither practice on a recent ramp nor a new best makes any difference.
+  if each(false, true) { kept.ride(35, 0) }
+  kept.ride(33, each(0, 150))
+  expect kept.numbers() == [1, 3, 4, 5, 6]
+  kept.redesign(garden_wall())
+  expect kept.star() == (1, some(210))
+}
+
+test "the starred thread isn't pushed out, and takes the place of the one that lost the star" {
+  var kept = ridden(five_rides)
+  kept.redesign(garden_wall(height: 19))
+  kept.ride(33, 0)
+  expect kept.numbers() == [2, 3, 4, 5, 6] and kept.star() == (2, some(180))
+}
+
+type Deed = ride(ramp: u8, off: i8) | wall(u8) | terrace(i8)
+
+fn Kept.try_ramp(edit self, which: u8, off: i8) {
+  (model, degrees) = (@model(), 22 + 4 * (Int(which) % 9))
+  level = Ride.of_friend(model).ticks() - Ride.down(model, aimed(degrees)).ticks()
+  @ride(degrees, max(level + Int(off) / 4, 0))
+}
+
+// The ride is on a new ramp, which stalls at once, and so is no best on any model.
+fn Kept.after_a_stall(self) -> Kept {
+  var kept = copy self
+  (model, ramp) = (@model(), Ramp.through(none, [(300, 530)]))
+  kept.record(ramp, Run.of(model, Ride.down(model, ramp), 0))
+  kept
+}
+
+fn expect_rides_kept(before: Kept, after: Kept) {
+  expect after.threads() == before.threads() and after.notebook.draft == before.notebook.draft
+  expect json.decode<Kept>(json.encode(after)) == after
+  model = after.model()
+  teas =
+    after.notebook.attempts().map(it => Run.of(model, Ride.down(model, it.ramp), it.release).tea())
+  expect after.notebook.best_tea() == teas.filter_map(it => it).max()
+
+  // The next new ramp pushes out the same thread, unless that one now has the star.
+  (was, now) = (before.after_a_stall(), after.after_a_stall())
+  expect now.numbers().max() == was.numbers().max() and now.numbers().size <= 5
+  if after.star() is some((number, _)) and not was.numbers().has(number) {
+    expect now.numbers().has(number)
+  } else {
+    expect now.numbers() == was.numbers()
+  }
+
+  var undone = copy after
+  undone.redesign(before.design())
+  expect undone == before
+}
+
+test "among any rides, changes keep every thread, and changing back restores everything" (
+  deeds: List<Deed>,
+) {
+  set_time_limit(120s)
+  var kept = ridden(five_rides), as_ridden = copy kept
+  for deed in deeds {
+    var design = kept.design()
+    match deed {
+      :ride(which, off) => {
+        kept.try_ramp(which, off)
+        expect kept.numbers().size <= 5
+        as_ridden = kept
+        continue
+      }
+      :wall(height) => design = garden_wall(height: 16 + Int(height) % 13)
+      :terrace(up) => design.plan.shift(:terrace, :whole, 0, up / 32)
+    }
+
+    kept.redesign(design)
+    expect_rides_kept(as_ridden, kept)
+  }
+}

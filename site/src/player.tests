@@ -132,6 +132,15 @@ pub fn kept_models(tab: BrowserTab) -> List<Text> {
 pub fn listed(tab: BrowserTab) -> List<Text> { tab.texts(css(".spools li")) }
 pub fn best(tab: BrowserTab) -> Text { tab.texts(css(".tea small"))[0] }
 
+// Each thread's name, and the style of the bead beside it.
+pub fn listed_colors(tab: BrowserTab) -> List<(Text, Text)> {
+  names = listed(tab)[1..]
+  List.filled_by(names.size, i => {
+    bead = css(".spools li:nth-of-type({i + 2}) .bead")
+    (names[i], tab.attribute(bead, "style") else panic("it has no color"))
+  })
+}
+
 // Aims a strip that has no pins, with the keys.
 pub fn aim(tab: BrowserTab, degrees: Int) {
   tab.press("n")

@@ -4,8 +4,8 @@ import test_tabs { BrowserTab, TestColor, css, wait }
 
 import ./drawing/threads { yarn_of }
 import ./player {
-  bend_swoop, color_at, cups_earned, headline, linger, linger_exactly, listed, open_game,
-  open_model, open_with_answer, pull, strip_label,
+  bend_swoop, color_at, cups_earned, headline, linger, linger_exactly, listed, listed_colors,
+  open_game, open_model, open_with_answer, pull, strip_label,
 }
 import ./rules/model { Model }
 import ./rules/models
@@ -158,15 +158,6 @@ test "a later spill on the best ramp leaves its thread whole" {
     expect tab.texts(css(".tea small")) == ["best 3.18 s"] and cups_earned(tab) == "2 cups"
     tab.reload()
   }
-}
-
-// Each thread's name, and the style of the bead beside it.
-fn listed_colors(tab: BrowserTab) -> List<(Text, Text)> {
-  names = listed(tab)[1..]
-  List.filled_by(names.size, i => {
-    bead = css(".spools li:nth-of-type({i + 2}) .bead")
-    (names[i], tab.attribute(bead, "style") else panic("it has no color"))
-  })
 }
 
 test "the seventh ramp doesn't share the color of a first that's still the best" {

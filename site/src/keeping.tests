@@ -1,0 +1,209 @@
+// Rides outlast a change to their model, as the page shows them.
+import test_tabs { BrowserTab, css, open_tab, wait }
+
+import ./building { saved_design }
+import ./player {
+  best, caption, color_at, enter, headline, kept_models, listed, listed_colors, open_game, point_at,
+  pull, ride_at, strip_label,
+}
+import ./rules/model { Material }
+import ./rules/ride { Ride }
+import ./rules/samples { aimed, garden_wall }
+import ./rules/thread { beads_along }
+
+with test_tabs
+
+// Garden Wall after 50° at 2.10 s and 40° at 1.80 s, as it was saved when a change cleared them.
+const two_rides = `{"models":[[1,{"work":{"unsigned":{"title":"Garden Wall",`
+  + `"plan":{"roof":90,"terrace":30,`
+  + `"walls":[{"left":100,"right":112,"bottom":0,"top":32,"material":"cork"}],`
+  + `"gaps":[],"doors":[]}}},`
+  + `"notebook":{"draft":{"aim":40,"pins":[]},`
+  + `"recent":[{"number":1,"ramp":{"aim":50,"pins":[]},"release":210,"tea":210},`
+  + `{"number":2,"ramp":{"aim":40,"pins":[]},"release":180,"tea":180}],`
+  + `"best":{"number":1,"ramp":{"aim":50,"pins":[]},"release":210,"tea":210},`
+  + `"palette":{"dyes":[{"ramp":{"aim":50,"pins":[]},"color":1},`
+  + `{"ramp":{"aim":40,"pins":[]},"color":2}]}}}]],"next_number":2}`
+
+fn open_ridden() -> BrowserTab {
+  tab = open_game()
+  tab.store(:local, "workshop", two_rides)
+  tab.store(:local, "model", `"workshop-1"`)
+  tab.reload()
+  wait(200ms)
+  tab
+}
+
+const first = ("No. 1: 6.39 s ★", "background-color: rgb(224, 17, 157);")
+const second = ("No. 2: 6.72 s", "background-color: rgb(26, 63, 224);")
+
+fn expect_both_rides(tab: BrowserTab) {
+  expect listed_colors(tab) == [first, second] and best(tab) == "best 2.10 s"
+}
+
+// Does something to the first wall, and goes back to the list.
+fn with_wall(tab: BrowserTab, step: fn()) {
+  tab.click("Build")
+  tab.type("Part", "Wall 1")
+  step()
+  tab.click("Bend")
+}
+
+fn make_card(tab: BrowserTab) { with_wall(tab, () => tab.type("Made of", "card")) }
+
+fn set_height(tab: BrowserTab, meters: Int) {
+  with_wall(tab, () => enter(tab, "Height, m", "{meters}"))
+}
+
+test "making the wall card leaves the threads, the best and the strip as they were" {
+  set_time_limit(120s)
+  tab = open_ridden()
+  expect_both_rides(tab)
+  make_card(tab)
+  expect saved_design(tab).plan.walls[0].material == Material.card
+  expect_both_rides(tab)
+  expect tab.is_enabled("Sign")
+    and tab.is_visible("Sign it with your 2.10 s, and it never changes.")
+  expect strip_label(tab) == "Your strip, aimed 40° down, with 0 pins"
+  tab.click(first.0)
+  expect strip_label(tab) == "Your strip, aimed 50° down, with 0 pins"
+}
+
+// Each key is pressed while building, and has to change the model.
+fn expect_rides_outlast(tab: BrowserTab, keys: [Str]) {
+  for key in keys {
+    before = saved_design(tab)
+    for it in ["b", key, "b"] { tab.press(it) }
+    expect saved_design(tab) != before
+    expect_both_rides(tab)
+  }
+}
+
+test "the rides outlast each step, Undo and Redo, and a reload, and show in a second tab" {
+  set_time_limit(180s)
+  tab = open_ridden()
+  other = open_game()
+  expect_rides_outlast(tab, ["w"])
+  tab.click("Build")
+  enter(tab, "Left, m", "20")
+  expect caption(tab) == "Wall 2: card, 20 to 26 m across and 0 to 10 m up"
+  tab.click("Bend")
+  expect_both_rides(tab)
+  set_height(tab, 12)
+  expect_both_rides(tab)
+  finished = saved_design(tab)
+  expect_rides_outlast(tab, ["ctrl+z"; 3])
+  expect saved_design(tab) == garden_wall()
+  expect_rides_outlast(tab, ["ctrl+shift+z"; 3])
+  expect saved_design(tab) == finished
+  expect_rides_outlast(tab, ["left"])
+  tab.reload()
+  for it in [tab, other] { expect_both_rides(it) }
+}
+
+// Looks at each thread's bead for 4.5 s.
+fn drawn_threads(tab: BrowserTab) -> Int {
+  wait(200ms)
+  [(50, first.1), (40, second.1)].count(((degrees, style)) => {
+    bead = beads_along(Ride.down(garden_wall().model(), aimed(degrees)).path())[8]
+    drawn = color_at(tab, (bead.x, bead.y))
+    style.contains("rgb({drawn.r}, {drawn.g}, {drawn.b})")
+  })
+}
+
+test "both threads are drawn again when a drag is canceled, and when it's dropped" {
+  set_time_limit(120s)
+  tab = open_ridden()
+  tab.click("Build")
+  tab.type("Part", "Wall 1")
+  for height in [16, 12] {
+    point_at(tab, (53.0, 16.0))
+    tab.pointer_down()
+    point_at(tab, (53.0, 12.0))
+    expect caption(tab).ends_with("0 to 12 m up") and drawn_threads(tab) == 0
+    if height == 16 { tab.press("escape") }
+    tab.pointer_up()
+    expect saved_design(tab) == garden_wall(height: height)
+    expect drawn_threads(tab) == 2 and best(tab) == "best 2.10 s"
+  }
+}
+
+test "a model can be signed and sent after a finishing touch, with no other ride" {
+  set_time_limit(120s)
+  tab = open_ridden()
+  make_card(tab)
+  set_height(tab, 12)
+  tab.click("Sign")
+  expect caption(tab) == "Its architect signed it with 2.10 s of tea."
+  expect tab.texts(css(".mark")) == ["1.68 s", "2.05 s"]
+    and kept_models(tab) == ["Garden Wall: 3 cups"]
+  expect_both_rides(tab)
+
+  fragment = tab.value("Link").cut('#').1 else panic("it has no fragment")
+  tab.close()
+  friend = open_tab("/#{fragment}", browser: "friend")
+  friend.set_frame_rate(5)
+  wait(200ms)
+  wall = saved_design(friend).plan.walls[0]
+  expect wall.material == Material.card and wall.top == 2 * 12
+  expect friend.texts(css(".mark")) == ["1.68 s", "2.05 s"]
+    and listed(friend) == ["Her ride 8.61 s"]
+}
+
+test "after the wall is removed, the sixth ramp pushes out No. 2" {
+  set_time_limit(240s)
+  tab = open_ridden()
+  for (degrees, tea) in [(30, 1200ms), (24, 800ms), (35, 1s)] { ride_at(tab, degrees, tea) }
+  expect headline(tab) == "0.65 s early"
+  with_wall(tab, () => tab.click("Remove"))
+  later: List<Text> = ["No. 3: 7.26 s", "No. 4: 7.74 s", "No. 5: 6.96 s"]
+  expect saved_design(tab).plan.walls == []
+  expect listed(tab)[1..] == ["No. 1: 6.39 s ★", "No. 2: 6.72 s"] + later
+  ride_at(tab, 45, 2s)
+  expect listed(tab)[1..] == ["No. 1: 6.39 s ★"] + later + ["No. 6: 6.53 s"]
+  expect best(tab) == "best 2.10 s"
+}
+
+test "a copy of a changed model starts afresh, and the original keeps its threads" {
+  set_time_limit(120s)
+  tab = open_ridden()
+  make_card(tab)
+  for target in ["Workshop", "Copy Garden Wall", "Bend"] { tab.click(target) }
+  expect strip_label(tab).ends_with("17° down, with 0 pins") and listed(tab) == ["Her ride 8.61 s"]
+  expect best(tab) == "of tea" and tab.is_disabled("Sign")
+  for target in ["Workshop", css(".workshop li:first-child .title")] { tab.click(target) }
+  expect_both_rides(tab)
+}
+
+test "a wall in the best run's way moves the star, in every tab, and the new best signs it" {
+  set_time_limit(120s)
+  tab = open_ridden()
+  other = open_game()
+  set_height(tab, 19)
+  tab.reload()
+  for it in [tab, other] {
+    expect listed_colors(it) == [("No. 1: spilled", first.1), ("No. 2: 6.72 s ★", second.1)]
+    expect best(it) == "best 1.80 s"
+  }
+
+  tab.click("Sign")
+  expect caption(tab) == "Its architect signed it with 1.80 s of tea."
+}
+
+// From 48 m, No. 1 is 0.13 s behind her. From 40 m, she takes 9.31 s, and both rides are early.
+test "a new roof gives the rides new times and teas, and leaves no best if they all miss" {
+  set_time_limit(120s)
+  tab = open_ridden()
+  tab.click("Build")
+  pull(tab, (-4.0, 45.0), (-4.0, 48.0))
+  tab.click("Bend")
+  expect listed(tab) == ["Her ride 8.28 s", "No. 1: 6.31 s ★", "No. 2: 6.64 s"]
+  expect best(tab) == "best 1.97 s"
+  tab.click("Build")
+  enter(tab, "Height, m", "40")
+  tab.click("Bend")
+  expect listed(tab).size == 3 and not tab.has_text(css(".spools"), "★")
+  expect best(tab) == "of tea" and tab.is_disabled("Sign")
+  for target in ["Build", "Undo", "Undo", "Bend"] { tab.click(target) }
+  expect_both_rides(tab)
+}

@@ -19,6 +19,9 @@ pub type Kept { pub readonly work: Work, pub readonly notebook: Notebook }
       // Every thread and score belongs to the model as that now stands.
       and if (old self).is_truly_scored() { @is_truly_scored() }
   }
+  claim every method {
+    if (old @notebook).is_numbered_by_ramp() { @notebook.is_numbered_by_ramp() }
+  }
 
 pub Kept is Json
 
@@ -27,6 +30,7 @@ pub spec fn Kept.is_truly_scored(self) -> Bool { @notebook.is_scored_on(@design(
 pub fn Kept.new(take work: Work) -> Kept {
   claim result.work == work and result.is_truly_scored()
   claim result.notebook.draft == Ramp.straight() and result.notebook.attempts().is_empty()
+  claim result.notebook.is_numbered_by_ramp()
 
   Kept { work, notebook: Notebook() }
 }
@@ -69,12 +73,19 @@ pub fn Kept.record(edit self, ramp: Ramp, run: Run) {
 pub fn Kept.redesign(edit self, design: Design) {
   claim if old @work is :unsigned(_) { @work == :unsigned(design) } else { self == old self }
 
+  // No thread is added or removed, or has its number, color or ramp changed.
+  claim @notebook.has_threads_of(old @notebook)
+
+  // The rides are the same ones, run again.
+  claim @design().plan == old @design().plan
+    or @notebook == (old @notebook).scored_on(design.plan.model())
+
   // The strip stays as it was, and a new title changes no score.
   claim @notebook.draft == old @notebook.draft
   claim if @design().plan == old @design().plan { @notebook == old @notebook }
 
   :unsigned(before) = @work else return
-  if design.plan != before.plan { @notebook.move_to(design.plan.model()) }
+  if design.plan != before.plan { @notebook = @notebook.scored_on(design.plan.model()) }
   @work = :unsigned(design)
 }
 

@@ -16,7 +16,7 @@ pub data Attempt { number: Size, ramp: Ramp, release: Ticks, tea: Ticks? = none 
 pub Attempt is Json
 
 fn Attempt.scored_on(self, model: Model) -> Attempt {
-  Attempt { ..self, tea: Run.of(model, Ride.down(model, @ramp), @release).tea() }
+  Attempt { ..copy self, tea: Run.of(model, Ride.down(model, @ramp), @release).tea() }
 }
 
 pub type Notebook {
@@ -42,6 +42,11 @@ pub fn Notebook.new() -> Notebook { Notebook {} }
 
 // The starred run, which is the meeting with the most tea.
 pub fn Notebook.best(self) -> Attempt? {
+  // On a tie, it stays with the run that had it after the last ride.
+  claim if @ridden_best?.tea is not none and @ridden_best?.tea == result?.tea {
+    result == @ridden_best
+  }
+
   claim if result is some(best) { @has(best) and best.tea is not none }
   claim every it: Attempt {
     if @has(it) { (it.tea else -1) <= (result?.tea else -1) }
@@ -75,6 +80,25 @@ pub spec fn Notebook.is_scored_on(self, model: Model) -> Bool {
   }
 }
 
+// Every ride on a ramp has that ramp's number.
+pub spec fn Notebook.is_numbered_by_ramp(self) -> Bool {
+  every one: Attempt {
+    every other: Attempt {
+      if @has(one) and @has(other) and one.ramp == other.ramp { one.number == other.number }
+    }
+  }
+}
+
+// It has just the other's threads, with the same ramps, colors and numbers.
+pub spec fn Notebook.has_threads_of(self, other: Notebook) -> Bool {
+  (every it in @attempts() { other.attempts().any(was => was.ramp == it.ramp) })
+    and every was in other.attempts() {
+      @palette.color_of(was.ramp) == other.palette.color_of(was.ramp) and any it in @attempts() {
+        it.ramp == was.ramp and if other.is_numbered_by_ramp() { it.number == was.number }
+      }
+    }
+}
+
 // One attempt for each ramp, oldest first. The best one's ramp is there however old it is.
 pub fn Notebook.attempts(self) -> List<Attempt> {
   claim result.all_distinct(it => it.ramp)
@@ -87,30 +111,70 @@ pub fn Notebook.attempts(self) -> List<Attempt> {
 
   // The other ramps show their latest.
   claim every attempt in @recent { attempt.ramp == @best()?.ramp or result.has(attempt) }
-  claim if @former_best is some(former) { result.any(it => it.ramp == former.ramp) }
+
+  // Every ride that's kept has its ramp listed.
+  claim every kept: Attempt {
+    if @has(kept) { result.any(it => it.ramp == kept.ramp) }
+  }
+
+  kept = @one_for_each_ramp()
+  best = @best() else return kept
+  kept.map(it => if it.ramp == best.ramp { best } else { it })
+}
+
+fn Notebook.one_for_each_ramp(self) -> List<Attempt> {
+  claim result.all_distinct(it => it.ramp)
+  claim every attempt in result { @has(attempt) }
+  claim every attempt in @recent { result.has(attempt) }
+  claim every older in @past_bests() { result.any(it => it.ramp == older.ramp) }
 
   var kept = copy @recent
   for older in @past_bests() {
     if not kept.any(it => it.ramp == older.ramp) { kept.insert(0, older) }
   }
 
-  best = @best() else return kept
-  kept.map(it => if it.ramp == best.ramp { best } else { it })
+  kept
 }
 
 pub fn Notebook.color_of(self, ramp: Ramp) -> Color {
   @palette.color_of(ramp) else panic("that ramp has no thread")
 }
 
-// Runs every ride again on a model that has changed. Only the teas are written afresh, so changing
-// the model back brings back the same best.
-pub fn Notebook.move_to(edit self, model: Model) {
-  claim @is_scored_on(model)
+// Runs every ride again, on a model that has changed. Only the teas are written afresh.
+pub fn Notebook.scored_on(self, model: Model) -> Notebook {
+  claim result.is_scored_on(model)
+  claim result.has_threads_of(self) and result.draft == @draft
+  claim if @is_numbered_by_ramp() { result.is_numbered_by_ramp() }
 
-  @recent = @recent.map(it => it.scored_on(model))
-  @ridden_best = @ridden_best?.scored_on(model)
-  @displaced_best = @displaced_best?.scored_on(model)
-  @former_best = @former_best?.scored_on(model)
+  scored = Notebook {
+    ..copy self,
+    recent: @recent.map(it => it.scored_on(model)),
+    ridden_best: @ridden_best?.scored_on(model),
+    displaced_best: @displaced_best?.scored_on(model),
+    former_best: @former_best?.scored_on(model),
+  }
+
+  prove every it: Attempt {
+    if @has(it) { scored.has(it.scored_on(model)) }
+  }
+
+  prove every it: Attempt {
+    if scored.has(it) {
+      any was: Attempt {
+        @has(was) and was.ramp == it.ramp and was.number == it.number
+      }
+    }
+  }
+
+  scored
+}
+
+// No change costs a run, since changing the model back brings back every score and the star.
+pub proof fn changing_back_restores(notebook: Notebook, model: Model, changed: Model) {
+  require notebook.is_scored_on(model)
+  claim if notebook.scored_on(changed) returns away and away.scored_on(model) returns back {
+    back == notebook
+  }
 }
 
 // An old save has no colors and no tea, and its best is from when lateness counted.
@@ -154,6 +218,14 @@ pub fn Notebook.record(edit self, ramp: Ramp, run: Run) {
   claim @recent.last() is some(latest) and latest.ramp == ramp and latest.release == run.release
   claim @draft == old @draft
 
+  // A best that has lost its star to a change isn't pushed out, unless the star needs its place.
+  claim if old @ridden_best is some(displaced) and old @best() != displaced {
+    @attempts().any(it => it.ramp == displaced.ramp)
+      or @best() is some(best) and not @recent.any(it => it.ramp == best.ramp)
+  }
+
+  claim if (old self).is_numbered_by_ramp() { @is_numbered_by_ramp() }
+
   // Nothing else is written down.
   claim every it: Attempt {
     if @has(it) and not (old self).has(it) {
@@ -191,6 +263,13 @@ pub fn Notebook.record(edit self, ramp: Ramp, run: Run) {
 // There's one place for a thread beside the recent four. A best that lost its star to a change goes
 // on holding that place, unless the starred ramp needs it.
 fn Notebook.one_to_keep(self, displaced: [Attempt]) -> Attempt? {
+  claim if result is some(kept) { displaced.has(kept) }
+  claim if displaced.first() is some(first)
+      and not @is_recent(first.ramp)
+      and (@ridden_best is none or @ridden_best is some(best) and @is_recent(best.ramp)) {
+    result == first
+  }
+
   if @ridden_best is some(best) and not @is_recent(best.ramp) {
     return displaced.first_where(it => @is_recent(it.ramp))
   }
@@ -199,6 +278,10 @@ fn Notebook.one_to_keep(self, displaced: [Attempt]) -> Attempt? {
 }
 
 fn Notebook.number_for(self, ramp: Ramp) -> Size {
+  claim every it: Attempt {
+    if @is_numbered_by_ramp() and @has(it) and it.ramp == ramp { result == it.number }
+  }
+
   if @attempts().first_where(it => it.ramp == ramp) is some(same) { return same.number }
   (@attempts().map(it => it.number).max() else 0) + 1
 }

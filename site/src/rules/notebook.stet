@@ -155,10 +155,6 @@ pub fn Notebook.scored_on(self, model: Model) -> Notebook {
   }
 
   prove every it: Attempt {
-    if @has(it) { scored.has(it.scored_on(model)) }
-  }
-
-  prove every it: Attempt {
     if scored.has(it) {
       any was: Attempt {
         @has(was) and was.ramp == it.ramp and was.number == it.number

@@ -45,3 +45,53 @@
 - 22 links: repeated, overflowing, deeply nested, past the limits, and with HTML, emoji and control characters in the title.
 - 150,000 generated models and ramps, through the rules: no panic, no gain in energy, and nothing faster than the cycloid. A search for the fastest ramp on five open slopes didn't beat it either.
 - README.md's other gaps. Among 11,650 finishing rides on the two courtyard models, the deepest unseen brush with a wall was 3 mm. A tea edited by hand to 9.00 s is shown as the best, but signs the model with its true 2.10 s.
+
+## 2027-01-08, a second look, at a301bdd
+
+The code hasn't changed since the review above, so its bugs still stand. This one looked at signing, the pointer, small screens and real old saves. Garden Wall is as above, but with a card wall. Each bug was seen in Chromium, with touch and phone sizes emulated.
+
+### Bugs, worst first
+
+**1. Sign goes ahead, for good, when the title that was just typed is refused.**
+
+- Input: on Garden Wall, ride 50° at 2.10 s. Go to Build, type "The Garden Wall at Number Eleven" (32 characters) in Title, and click or tap Sign without pressing Enter.
+- Right: the title is refused and the model stays unsigned, so that the title can be mended. A signed model never changes, and nobody asked to sign it under the old title.
+- Seen: "A title has 1 to 30 characters." appears, and the model is signed as "Garden Wall". The only way to rename it is a copy, which has no threads and has to be ridden again.
+
+**2. A pin that's clicked and then dragged at once is pulled out when it's dropped.**
+
+- Input: on The Open Slope, click the middle of the strip, which pins it. Press the pin again soon enough to count as a second click, drag it 20 m down, and let go. Clicking an existing pin and then dragging it does the same.
+- Right: the pin stays where it's dropped. The help says that a drag pins the strip and a double click frees it, and this was a drag.
+- Seen: the strip follows the pointer, and on release the pin vanishes and the strip springs straight. Undo brings it back. There's no real mouse here, so the second press and its release were sent with a click count of 2.
+
+**3. With two tabs open, a reload goes to the other tab's model.**
+
+- Input: open Garden Wall. In a second tab, open model 3, or a signed model's link. Go back to the first tab, and reload.
+- Right: Garden Wall, with its threads. The workshop's ticket (de2aec8) says "a reload returns to the one I was on", and README.md makes no exception for two tabs.
+- Seen: the first tab shows The Courtyard, or the link's model. Nothing is lost, but if the two share a title, it looks as if the threads have gone.
+
+**4. The beads can stay tied to a thread that nobody is pointing at, even on other models.**
+
+- Input: on Garden Wall, ride 50°, 40° and 30°. Point at No. 2, press B, move the pointer to the sky, and press B again. Then open The Open Slope, and ride 80°, 30° and 40°.
+- Right: on both models, No. 3 is tied to No. 1. README.md and the help say that the latest beads are tied to "your fastest other ride".
+- Seen: on both it's tied to No. 2, which on The Open Slope is the slowest (7.10 s against 5.92 s). So the green and red compare the wrong rides, until the pointer next passes over the list.
+
+**5. On a small phone held sideways, the red button is off the screen and the title is cut.**
+
+- Input: open the page at 667 by 375 pixels, or at 640 by 360 or 568 by 320.
+- Right: the model, the gauge and "Send her off" are all in view, as they are at 720 by 360 and 844 by 390.
+- Seen: the button begins just below the bottom edge, so the first screen shows no way to start. At 667 by 375, all that can be read of the title is "Last, Arrive". The button is also off the screen at 320 by 568, upright.
+
+### For the owner to decide
+
+- **Should a better ride on a changed model cost the best that Undo would bring back?** README.md says that an old best "may be gone for good", and it takes only one thread and a harmless change. On Garden Wall, ride 50° at 2.10 s. Raise the terrace to 15.5 m, which keeps that best. Ride 50° at 2.45 s, for 2.27 s of tea. Go to Build, and Undo. There's now no best, and the model can't be signed.
+- **Should Sign stop if its own press changes the score?** Ride 50° at 2.10 s and 40° at 1.80 s. Type 19 in the wall's Height, and click Sign, beside "Sign it with your 2.10 s". The height is applied first, No. 1 spills, and the model is signed for good with 1.80 s.
+- **Should Ctrl+Z in a field undo the change to the model?** After typing 19 and Enter, it puts 16 back in the field, but the wall stays at 19 m and the best at 1.80 s until the field is left. After the field's arrow keys, it does nothing. The help gives it as Undo while building.
+
+### What else was tried, with no bug found
+
+- Saves made by playing three earlier builds (76ca053, 8965401 and b000e1b), and a link from the last of them. Each opened with its threads, and the oldest was scored again by today's rule.
+- About 5,000 random steps in two tabs, mixing keys, buttons, rides and unfinished drags, with a mouse and with two fingers. There was no panic and no error in the console.
+- Coming back by the browser's Back button after another tab had built and ridden, storage that's blocked, 122 steps of Undo, and a thirteenth model.
+- Space after clicking seven of the buttons and while it's held, keys inside the dialogs, a double click on Sign, a double tap on a pin, and dragging with a field half typed.
+- The timer against a real clock, the gauge's length against the cycloid on all eight models, and the drawing of overlapping pieces at the limits.

@@ -3,7 +3,7 @@ import test_tabs { BrowserTab, css, open_tab, wait }
 
 import ./building { saved_design }
 import ./player {
-  best, caption, color_at, enter, headline, kept_models, listed, listed_colors, open_game, point_at,
+  best, caption, color_at, enter, headline, kept_models, listed, listed_colors, open_game, open_ridden, point_at,
   pull, ride_at, strip_label,
 }
 import ./rules/model { Material }
@@ -12,27 +12,6 @@ import ./rules/samples { aimed, garden_wall }
 import ./rules/thread { beads_along }
 
 with test_tabs
-
-// Garden Wall after 50° at 2.10 s and 40° at 1.80 s, as it was saved when a change cleared them.
-const two_rides = `{"models":[[1,{"work":{"unsigned":{"title":"Garden Wall",`
-  + `"plan":{"roof":90,"terrace":30,`
-  + `"walls":[{"left":100,"right":112,"bottom":0,"top":32,"material":"cork"}],`
-  + `"gaps":[],"doors":[]}}},`
-  + `"notebook":{"draft":{"aim":40,"pins":[]},`
-  + `"recent":[{"number":1,"ramp":{"aim":50,"pins":[]},"release":210,"tea":210},`
-  + `{"number":2,"ramp":{"aim":40,"pins":[]},"release":180,"tea":180}],`
-  + `"best":{"number":1,"ramp":{"aim":50,"pins":[]},"release":210,"tea":210},`
-  + `"palette":{"dyes":[{"ramp":{"aim":50,"pins":[]},"color":1},`
-  + `{"ramp":{"aim":40,"pins":[]},"color":2}]}}}]],"next_number":2}`
-
-fn open_ridden() -> BrowserTab {
-  tab = open_game()
-  tab.store(:local, "workshop", two_rides)
-  tab.store(:local, "model", `"workshop-1"`)
-  tab.reload()
-  wait(200ms)
-  tab
-}
 
 const first = ("No. 1: 6.39 s ★", "background-color: rgb(224, 17, 157);")
 const second = ("No. 2: 6.72 s", "background-color: rgb(26, 63, 224);")

@@ -103,6 +103,27 @@ pub fn open_with_kept(works: [Work]) -> BrowserTab {
   tab
 }
 
+// Garden Wall after 50° at 2.10 s and 40° at 1.80 s, as it was saved when a change cleared them.
+const two_rides = `{"models":[[1,{"work":{"unsigned":{"title":"Garden Wall",`
+  + `"plan":{"roof":90,"terrace":30,`
+  + `"walls":[{"left":100,"right":112,"bottom":0,"top":32,"material":"cork"}],`
+  + `"gaps":[],"doors":[]}}},`
+  + `"notebook":{"draft":{"aim":40,"pins":[]},`
+  + `"recent":[{"number":1,"ramp":{"aim":50,"pins":[]},"release":210,"tea":210},`
+  + `{"number":2,"ramp":{"aim":40,"pins":[]},"release":180,"tea":180}],`
+  + `"best":{"number":1,"ramp":{"aim":50,"pins":[]},"release":210,"tea":210},`
+  + `"palette":{"dyes":[{"ramp":{"aim":50,"pins":[]},"color":1},`
+  + `{"ramp":{"aim":40,"pins":[]},"color":2}]}}}]],"next_number":2}`
+
+pub fn open_ridden() -> BrowserTab {
+  tab = open_game()
+  tab.store(:local, "workshop", two_rides)
+  tab.store(:local, "model", `"workshop-1"`)
+  tab.reload()
+  wait(200ms)
+  tab
+}
+
 pub fn copy_model(tab: BrowserTab, title: Str) {
   tab.click("Workshop")
   tab.click(css(".originals button", text: title))

@@ -1,10 +1,14 @@
 // Pressing Sign while something is still being typed.
 import json
-import test_tabs { BrowserTab, css }
+import test_tabs { BrowserTab, css, wait }
 
 import ./building { saved_design }
-import ./player { caption, headline, listed, open_ridden }
+import ./player { caption, enter, headline, listed, open_game, open_ridden }
+import ./rules/design { Design }
 import ./rules/kept { Kept }
+import ./rules/models
+import ./rules/ride { Ride }
+import ./rules/run { Run, architects_tea }
 import ./rules/samples { garden_wall }
 import ./rules/workshop { Workshop }
 
@@ -61,4 +65,129 @@ test "a height that changes the tea on offer takes a second press, and any other
   expect caption(tab) == "Its architect signed it with {tea} of tea."
   expect saved_design(tab) == garden_wall(height: height)
   expect not says_unsigned(tab) and tab.is_focused("Copy link")
+}
+
+// Sign may be disabled as the press begins, so this goes by where it is.
+fn press_over_sign(tab: BrowserTab, pointer: Pointer) {
+  (bar, button) = (tab.bounding_box(css(".workshop-bar")), tab.bounding_box("Sign"))
+  (x, y) = (button.x - bar.x + 10.0, button.y - bar.y + 10.0)
+  match pointer {
+    :mouse => {
+      tab.point_at(css(".workshop-bar"), x, y)
+      tab.pointer_down()
+      tab.pointer_up()
+    }
+    :finger => {
+      tab.finger_down(css(".workshop-bar"), x, y)
+      tab.finger_up()
+    }
+  }
+}
+
+// The Grand Hotel has every kind of piece. This is a copy that's been ridden on its own line.
+fn ridden_hotel() -> Workshop {
+  (hotel, design) = (models.all[7], Design.of(models.all[7]))
+  run = Run.of(design.model(), Ride.down(design.model(), hotel.answer), architects_tea(hotel))
+  var workshop = Workshop()
+  number = workshop.add(:unsigned(design))
+  workshop.record(number, hotel.answer, run)
+  workshop
+}
+
+// Whichever of these is typed, Enter shows what it does to the model.
+const entries: List<(Text, Text, Text)> = [
+  ("Roof", "Title", "Ritz"),
+  ("Roof", "Title", " "),
+  ("Roof", "Height, m", "47.5"),
+  ("Terrace", "Height, m", "27.5"),
+  ("Terrace", "Height, m", ""),
+  ("Wall 1", "Left, m", "50"),
+  ("Wall 1", "Width, m", "1"),
+  ("Wall 2", "Base, m", "31.2"),
+  ("Wall 3", "Height, m", "40"),
+  ("Gap 1", "Left, m", "20"),
+  ("Gap 1", "Width, m", ""),
+  ("Door 1", "Across, m", "40"),
+  ("Door 1", "Up, m", "20.1"),
+  ("Door 2", "Radius, m", "5"),
+  ("Door 2", "Speed, °/s", "30"),
+  ("Door 2", "Speed, °/s", ""),
+]
+
+test "whatever is being typed, a press enters it, and signs just if that leaves the offer standing" {
+  set_time_limit(5m)
+  pointer = each(Pointer.all)
+  tab = open_game()
+  tab.store(:local, "model", `"workshop-1"`)
+  start = ridden_hotel()
+  offered = start.models[1].notebook.best_tea()
+  var outcomes = Set<Text>()
+  for (part, field, text) in entries {
+    tab.store(:local, "workshop", json.encode(start))
+    tab.reload()
+    tab.click("Build")
+    tab.type("Part", part)
+    if not text.is_blank() { enter(tab, field, text) }
+    entered = saved_model(tab)
+    if entered != start.models[1] { tab.click("Undo") }
+
+    tab.type(field, text)
+    press_sign(tab, pointer)
+    expect saved_design(tab) == entered.design()
+    is_standing = not text.is_blank() and entered.notebook.best_tea() == offered
+    expect says_unsigned(tab) == not is_standing
+    if not is_standing {
+      expect saved_model(tab) == entered
+      if text.is_blank() { expect not tab.value(field).is_blank() }
+      if entered.can_be_signed() { press_sign(tab, pointer) }
+    }
+
+    expect saved_model(tab).architects_tea() == entered.notebook.best_tea()
+    outcomes.add("{is_standing} {entered.notebook.best_tea() == offered} {entered.can_be_signed()}")
+  }
+
+  // Some were harmless, some were refused, some changed the tea, and some left none.
+  expect outcomes.size == 4
+}
+
+test "a press doesn't sign with tea that only came on offer through it" {
+  set_time_limit(120s)
+  pointer = each(Pointer.all)
+  tab = open_ridden()
+  tab.click("Build")
+  tab.type("Part", "Wall 1")
+  enter(tab, "Height, m", "28")
+  expect tab.is_disabled("Sign")
+  tab.type("Height, m", "16")
+  press_over_sign(tab, pointer)
+  expect saved_model(tab).work == :unsigned(garden_wall()) and says_unsigned(tab)
+  press_over_sign(tab, pointer)
+  expect saved_model(tab).architects_tea() == 210
+}
+
+test "a press doesn't sign with tea that another tab has changed, whether or not this one has heard" {
+  set_time_limit(120s)
+  tab = open_ridden()
+  var workshop = json.decode<Workshop>(tab.stored(:local, "workshop") else "")
+  workshop.redesign(1, garden_wall(height: 19))
+  tab.hover("Sign")
+  tab.pointer_down()
+  tab.store(:local, "workshop", json.encode(workshop), is_heard: each(true, false))
+  wait(200ms)
+  tab.pointer_up()
+  expect saved_model(tab).work == :unsigned(garden_wall(height: 19)) and says_unsigned(tab)
+  tab.press_in("Sign", "enter")
+  expect saved_model(tab).architects_tea() == 180
+}
+
+test "an entry that was settled before the press doesn't hold it up" {
+  set_time_limit(120s)
+  tab = open_ridden()
+  tab.click("Build")
+  tab.type("Part", "Wall 1")
+  tab.hover("Sign")
+  enter(tab, "Height, m", "19")
+  enter(tab, "Title", "x".repeat(31))
+  if each(true, false) { tab.click("Sign") } else { tab.press_in("Sign", "enter") }
+  expect saved_model(tab).architects_tea() == 180
 }

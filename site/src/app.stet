@@ -11,14 +11,19 @@ import ./keys
 import ./rules/models
 import ./rules/notebook { Notebook }
 import ./rules/round { Round }
+import ./rules/workshop { Workshop }
 import ./shelf { Shelf }
 import ./sound { SoundSwitch }
 import ./stage { Stage }
+import ./typing
 import ./words { answer_caption, building_caption, caption_for }
 import ./workshop_list { WorkshopDoor }
 
 // No handler or task can score a run unless a round has just played it to its end.
 claim before Notebook.record(run: scored) { Round.advance returned some(scored) }
+
+// Nor can one sign a model without first entering what's being typed, or if that was refused.
+claim before Workshop.sign { typing.enter returned true }
 
 view Page() {
   <main class="light" on.keydown={keys.press(event)}>

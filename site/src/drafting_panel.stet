@@ -1,21 +1,17 @@
 // The fields and buttons for building. They take the same room whichever part is chosen, so that
 // the model never moves under a pointer.
 import icons { Icon }
-import widgets/toasts
 
 import ./building
 import ./rules/design { Title }
 import ./rules/drafting { Drafting }
 import ./rules/model { Material }
 import ./rules/plan { DoorPlan, GapPlan, Kind, Side, WallPlan, halves_in, meters_in }
+import ./typing
 import ./words { name_of }
 
 fn retitle(typed: Str) {
-  title = Title.of(typed.trim()) else {
-    toasts.show("A title has 1 to 30 characters.", kind: :warning)
-    return
-  }
-
+  title = Title.of(typed.trim()) else return typing.refuse("A title has 1 to 30 characters.")
   building.apply(:retitle(title))
 }
 

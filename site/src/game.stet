@@ -163,11 +163,11 @@ pub fn open_received(signed: Signed) fails Full {
   open(:workshop(@workshop.change(it => it.receive(signed))))
 }
 
-pub fn sign() {
+pub fn sign(offered: Ticks?) {
   :workshop(number) = @place else return
   if @round.is_under_way() { return }
   drop()
-  @workshop.change(it => it.sign(number))
+  @workshop.change(it => it.sign(number, offered))
   catch_up()
 }
 

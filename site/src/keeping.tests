@@ -3,8 +3,8 @@ import test_tabs { BrowserTab, css, open_tab, wait }
 
 import ./building { saved_design }
 import ./player {
-  best, caption, color_at, enter, headline, kept_models, listed, listed_colors, open_game, open_ridden, point_at,
-  pull, ride_at, strip_label,
+  best, caption, color_at, enter, headline, kept_models, listed, listed_colors, open_game,
+  open_ridden, point_at, pull, ride_at, strip_label,
 }
 import ./rules/model { Material }
 import ./rules/ride { Ride }

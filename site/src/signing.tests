@@ -3,7 +3,7 @@ import json
 import test_tabs { BrowserTab, css, wait }
 
 import ./building { saved_design }
-import ./player { caption, enter, headline, listed, open_game, open_ridden }
+import ./player { caption, enter, headline, listed, open_ridden }
 import ./rules/design { Design }
 import ./rules/kept { Kept }
 import ./rules/models
@@ -117,14 +117,12 @@ const entries: List<(Text, Text, Text)> = [
 test "whatever is being typed, a press enters it, and signs just if that leaves the offer standing" {
   set_time_limit(5m)
   pointer = each(Pointer.all)
-  tab = open_game()
-  tab.store(:local, "model", `"workshop-1"`)
+  tab = open_ridden()
   start = ridden_hotel()
   offered = start.models[1].notebook.best_tea()
   var outcomes = Set<Text>()
   for (part, field, text) in entries {
     tab.store(:local, "workshop", json.encode(start))
-    tab.reload()
     tab.click("Build")
     tab.type("Part", part)
     if not text.is_blank() { enter(tab, field, text) }
@@ -139,7 +137,7 @@ test "whatever is being typed, a press enters it, and signs just if that leaves 
     if not is_standing {
       expect saved_model(tab) == entered
       if text.is_blank() { expect not tab.value(field).is_blank() }
-      if entered.can_be_signed() { press_sign(tab, pointer) }
+      if entered.can_be_signed() { press_sign(tab, pointer) } else { tab.click("OK") }
     }
 
     expect saved_model(tab).architects_tea() == entered.notebook.best_tea()

@@ -1,12 +1,14 @@
 // What can be done with the workshop's model that's on show.
 import icons { Icon }
+import widgets/toasts
 
 import ./building
 import ./game
 import ./rules/design { signing_tea }
 import ./rules/kept { Kept }
-import ./rules/ticks { time_text }
+import ./rules/ticks { Ticks, time_text }
 import ./sending { Link }
+import ./typing
 import ./workshop_list { Standing, make_copy }
 
 pub view WorkshopBar(kept: Kept) {
@@ -28,22 +30,42 @@ pub view WorkshopBar(kept: Kept) {
   </div>
 }
 
+action say_unsigned(why: Text) {
+  restart if running
+
+  _ = await toasts.show_with_button("The model wasn't signed, since {why}.", "OK", kind: :warning)
+}
+
+fn sign(offered: Ticks?) {
+  if not await typing.enter() { return say_unsigned("what you typed was refused") }
+  game.sign(offered)
+  if game.kept?.signed() is none { return say_unsigned("the tea on offer has changed") }
+  say_unsigned.stop()
+  Window.focus("copy-link")
+}
+
 view Signing(kept: Kept) {
+  live offer = if kept.can_be_signed() { kept.notebook.best_tea() } else { none }
+
+  // The offer can change between a pointer's press and its click, even from none at all.
+  var offer_at_press: Ticks? = none
+
   <p id="signing">
-    if kept.can_be_signed() and kept.notebook.best_tea() is some(tea) {
+    if @offer is some(tea) {
       "Sign it with your {time_text(tea)}, and it never changes."
     } else {
       "To sign it, meet her with at least {time_text(signing_tea)} of tea."
     }
   </p>
+
+  // A field keeps the focus until the click, so that `sign` learns what becomes of its entry.
   <button
     class="sign"
     aria-describedby="signing"
-    disabled={not kept.can_be_signed() or game.round.is_under_way()}
-    on.click={
-      game.sign()
-      Window.focus("copy-link")
-    }
+    disabled={@offer is none or game.round.is_under_way()}
+    on.pointerdown={@offer_at_press = @offer}
+    on.mousedown={event.prevent_default()}
+    on.click={await sign(if event.click_count == 0 { @offer } else { @offer_at_press })}
   >
     <Icon name={icons.signature}/>"Sign"
   </button>

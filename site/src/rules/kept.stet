@@ -93,12 +93,16 @@ pub fn Kept.can_be_signed(self) -> Bool {
   @work is :unsigned(_) and (@notebook.best_tea() else 0) >= signing_tea
 }
 
-pub fn Kept.sign(edit self) {
+// The model may have changed since the player was offered that tea.
+pub fn Kept.sign(edit self, offered: Ticks?) {
   claim @notebook == old @notebook and @design() == old @design()
 
-  // It's signed just when the best is at least 0.50 s, with the best's own ramp and tea.
+  // Nobody signs with a score that they weren't offered.
+  claim @work == old @work or (offered is not none and @architects_tea() == offered)
+
+  // It's signed just when the best is as offered and at least 0.50 s, with its own ramp and tea.
   claim if old @work is :unsigned(_) and (old self).is_truly_scored() {
-    if (@notebook.best_tea() else 0) >= 50 {
+    if (@notebook.best_tea() else 0) >= 50 and @notebook.best_tea() == offered {
       @architects_tea() == @notebook.best_tea() and @model().answer == @notebook.best()?.ramp
     } else {
       @work == old @work
@@ -108,5 +112,5 @@ pub fn Kept.sign(edit self) {
   :unsigned(design) = @work else return
   best = @notebook.best() else return
   signing = Signing { design, ramp: best.ramp, release: best.release }
-  if Signed.of(signing) is some(signed) { @work = :signed(signed) }
+  if Signed.of(signing) is some(signed) and signed.score == offered { @work = :signed(signed) }
 }

@@ -41,10 +41,12 @@ test "the star follows the tea on the changed model, and comes back when the mod
   expect kept == before
 }
 
-test "a model is signed with the run that's best on it now" {
+test "a model is signed with the run that's best on it now, and only if that was offered" {
   var kept = ridden(five_rides)
   kept.redesign(garden_wall(height: 19))
-  kept.sign()
+  for stale in [some(210), none] { kept.sign(stale) }
+  expect kept.signed() is none
+  kept.sign(180)
   expect kept.architects_tea() == 180 and kept.model().answer == aimed(40)
   expect kept.numbers() == [1, 2, 3, 4, 5]
 }

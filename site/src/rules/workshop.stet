@@ -5,6 +5,7 @@ import ./design { Design, Signed }
 import ./kept { Kept, Work }
 import ./ramp { Ramp }
 import ./run { Run }
+import ./ticks { Ticks }
 
 pub const max_models = 12
 
@@ -99,8 +100,11 @@ pub fn Workshop.redesign(edit self, number: Int, design: Design) {
   if edit @models.get(number) is some(kept) { kept.redesign(design) }
 }
 
-pub fn Workshop.sign(edit self, number: Int) {
+pub fn Workshop.sign(edit self, number: Int, offered: Ticks?) {
   claim differ_only_in(number, old self, self)
+  claim if (old @models).get(number)?.work is some(:unsigned(_)) {
+    if @models.get(number)?.signed() is some(signed) { signed.score == offered }
+  }
 
-  if edit @models.get(number) is some(kept) { kept.sign() }
+  if edit @models.get(number) is some(kept) { kept.sign(offered) }
 }

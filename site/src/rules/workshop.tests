@@ -1,7 +1,6 @@
 import ./models
 import ./ride { Ride }
 import ./samples { aimed, garden_wall, signed_garden_wall }
-import ./ticks { Ticks }
 
 fn Workshop.ride(edit self, number: Int, degrees: Int, release: Ticks) {
   model = @models[number].model()
@@ -13,7 +12,7 @@ test "a new title changes no score, and a higher wall spills the rides that it's
   var workshop = Workshop()
   number = workshop.add(:unsigned(garden_wall()))
   workshop.ride(number, 21, 49)
-  workshop.sign(number)
+  workshop.sign(number, 49)
   expect not workshop.models[number].can_be_signed() and workshop.models[number].signed() is none
   workshop.ride(number, 21, 50)
   expect workshop.models[number].can_be_signed()
@@ -35,9 +34,9 @@ test "the best run signs the model, which then never changes" {
     workshop.ride(number, degrees, release)
   }
 
-  workshop.sign(number)
+  workshop.sign(number, 210)
   workshop.ride(number, 55, 230)
-  workshop.sign(number)
+  workshop.sign(number, 230)
   workshop.redesign(number, garden_wall(height: 22))
   kept = workshop.models[number]
   expect kept.signed() == signed_garden_wall() and kept.notebook.best_tea() == 230
@@ -99,7 +98,7 @@ fn Workshop.do(edit self, number: Int, job: Job) {
       design.plan.shift(:terrace, :whole, 0, up)
       @redesign(number, design)
     }
-    :sign => @sign(number)
+    :sign => @sign(number, @models[number].notebook.best_tea())
     :remove => @remove(number)
   }
 }

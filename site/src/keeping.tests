@@ -186,3 +186,46 @@ test "a new roof gives the rides new times and teas, and leaves no best if they 
   for target in ["Build", "Undo", "Undo", "Bend"] { tab.click(target) }
   expect_both_rides(tab)
 }
+
+fn numbers(tab: BrowserTab) -> List<Int> {
+  listed(tab)[1..].filter_map(it => it.strip_prefix("No. ")?.cut(':').0.to_int())
+}
+
+test "a best that a change spoiled is held through later rides, until the signed model is ridden" {
+  set_time_limit(5m)
+  tab = open_ridden()
+  for (degrees, tea) in [(30, 1200ms), (24, 800ms), (35, 1s)] { ride_at(tab, degrees, tea) }
+  set_height(tab, 19)
+  ride_at(tab, 33, 200ms)
+  six = listed_colors(tab)
+  expect six.map(it => it.0) == [
+    "No. 1: spilled",
+    "No. 2: 6.72 s ★",
+    "No. 3: 7.26 s",
+    "No. 4: 7.74 s",
+    "No. 5: 6.96 s",
+    "No. 6: 7.07 s",
+  ]
+
+  expect Set.of(six.map(it => it.1)).size == 6
+  is_reloaded = each(false, true)
+  if is_reloaded { tab.reload() }
+  expect listed_colors(tab) == six
+  ride_at(tab, 28, 200ms)
+  expect numbers(tab) == [1, 2, 4, 5, 6, 7] and listed(tab).last() == "No. 7: 7.40 s"
+  if is_reloaded {
+    set_height(tab, 16)
+  } else {
+    for target in ["Build", "Undo", "Bend"] { tab.click(target) }
+  }
+
+  expect numbers(tab) == [1, 2, 4, 5, 6, 7]
+  expect listed_colors(tab)[0] == first and best(tab) == "best 2.10 s"
+  ride_at(tab, 45, 2s)
+  expect numbers(tab) == [1, 2, 5, 6, 7, 8] and listed(tab).last() == "No. 8: 6.53 s"
+  tab.click("Sign")
+  expect caption(tab) == "Its architect signed it with 2.10 s of tea."
+  expect numbers(tab) == [1, 2, 5, 6, 7, 8]
+  ride_at(tab, 45, 2s)
+  expect numbers(tab) == [1, 5, 6, 7, 8]
+}

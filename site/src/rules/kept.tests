@@ -1,6 +1,7 @@
 // Changing an unsigned model that has been ridden. On Garden Wall, 50° hits a wall that's 19 m
 // high, 45° one of 20 m, 40° one of 21 m, and every ramp here one of 28 m.
 import json
+import random
 
 import ./palette { Color }
 import ./samples { aimed, garden_wall }
@@ -145,5 +146,60 @@ test "among any rides, changes keep every thread, and changing back restores eve
 
     kept.redesign(design)
     expect_rides_kept(as_ridden, kept)
+  }
+}
+
+// Which runs have threads, from the rules' own words. A run is a ramp and a release.
+data Ledger {
+  last_ramps: List<Ramp> = [],
+  starred_after_ride: (Ramp, Ticks)? = none,
+  reserve: (Ramp, Ticks)? = none,
+}
+
+fn Kept.starred_run(self) -> (Ramp, Ticks)? { @notebook.best().map(it => (it.ramp, it.release)) }
+
+fn Ledger.note_ride(edit self, before: Kept, after: Kept) {
+  if @starred_after_ride is some(run) and before.starred_run() != run { @reserve = run }
+  if after.signed() is not none { @reserve = none }
+  @starred_after_ride = after.starred_run()
+  ramp = after.notebook.draft
+  ramps = @last_ramps.filter(it => it != ramp) + [ramp]
+  @last_ramps = ramps[max(ramps.size - 4, 0)..]
+}
+
+fn Ledger.expect_threads_in(self, kept: Kept) {
+  held = [@starred_after_ride, @reserve].filter_map(it => it)
+  expect Set.of(kept.threads().map(it => it.1)) == Set.of(@last_ramps + held.map(it => it.0))
+  expect Set.of(kept.threads().map(it => it.2)).size == kept.threads().size
+
+  // Whatever model they're changed to, the player has at least what those runs earn on it.
+  model = kept.model()
+  for (ramp, release) in held {
+    tea = Run.of(model, Ride.down(model, ramp), release).tea()
+    expect (kept.notebook.best_tea() else -1) >= (tea else -1)
+  }
+}
+
+test "through any rides, changes and signing, the threads are the last four, the star and the reserve" (
+  seed: u64,
+) {
+  set_time_limit(120s)
+  var rng = random.new(seed), kept = ridden([]), ledger = Ledger {}
+  for step in 0..40 {
+    before = copy kept
+    if step == 34 {
+      kept.sign(kept.notebook.best_tea())
+    } else if rng.below(4) == 0 {
+      kept.redesign(garden_wall(height: 16 + rng.below(13)))
+    } else {
+      kept.try_ramp(u8(rng.below(9)), i8(rng.below(200) - 100))
+      ledger.note_ride(before, kept)
+    }
+
+    kept = json.decode<Kept>(json.encode(kept))
+    ledger.expect_threads_in(kept)
+    for thread in kept.threads() {
+      expect before.threads().all(was => was.1 != thread.1 or was == thread)
+    }
   }
 }

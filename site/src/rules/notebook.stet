@@ -71,6 +71,11 @@ spec fn Notebook.has(self, attempt: Attempt) -> Bool {
     or @former_best == attempt
 }
 
+// The latest run that had the star after a ride, and then lost it to a change.
+spec fn Notebook.latest_displaced(self) -> Attempt? {
+  if @ridden_best is none or @ridden_best == @best() { @displaced_best } else { @ridden_best }
+}
+
 // Every tea that's written down is what its ramp and release earn on this model.
 pub spec fn Notebook.is_scored_on(self, model: Model) -> Bool {
   every attempt: Attempt {
@@ -214,10 +219,9 @@ pub fn Notebook.record(edit self, ramp: Ramp, run: Run) {
   claim @recent.last() is some(latest) and latest.ramp == ramp and latest.release == run.release
   claim @draft == old @draft
 
-  // A best that has lost its star to a change isn't pushed out, unless the star needs its place.
-  claim if old @ridden_best is some(displaced) and old @best() != displaced {
-    @attempts().any(it => it.ramp == displaced.ramp)
-      or @best() is some(best) and not @recent.any(it => it.ramp == best.ramp)
+  // No ride costs the player the latest best that lost its star to a change.
+  claim if (old self).latest_displaced() is some(held) {
+    @latest_displaced() == held and @attempts().any(it => it.ramp == held.ramp)
   }
 
   claim if (old self).is_numbered_by_ramp() { @is_numbered_by_ramp() }

@@ -91,7 +91,10 @@ view WorkshopInstructions() {
       <strong>"Try. "</strong>
       "Press Bend to work on the strip, and ride whenever you like. Changing the model keeps "
       "your threads. Each is run again on the model as it now stands, and the one with the most tea "
-      "is your best. If a change spoils a run, Undo brings it back."
+      "is your best. If a change spoils a run, Undo brings it back, so long as you haven't ridden "
+      "since. Once you ride, only the latest best that lost its ★ to a change is held in reserve, "
+      "until you ride the signed model. A best that's beaten by a ride isn't held, so Undo may not "
+      "bring it back."
     </p>
     <p>
       <strong>"Sign. "</strong>

@@ -100,6 +100,8 @@ test "the help tells of the workshop, and gives no marks for an unsigned model" 
     "This model has no cups until it's signed.",
     "Add a wall",
     "Changing the model keeps your threads.",
+    "Undo brings it back, so long as you haven't ridden since.",
+    "A best that's beaten by a ride isn't held, so Undo may not bring it back.",
     "A signed model has a link.",
   ] {
     expect tab.has_text(css(".help"), words)

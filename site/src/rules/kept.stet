@@ -67,7 +67,8 @@ pub fn Kept.record(edit self, ramp: Ramp, run: Run) {
   claim @work == old @work
 
   model = @design().plan.model()
-  if run == Run.of(model, Ride.down(model, ramp), run.release) { @notebook.record(ramp, run) }
+  if run != Run.of(model, Ride.down(model, ramp), run.release) { return }
+  @notebook.record(ramp, run, is_signed: @work is :signed(_))
 }
 
 pub fn Kept.redesign(edit self, design: Design) {

@@ -81,11 +81,27 @@ test "a best that a change has spilled isn't pushed out in place of the oldest o
   expect kept.star() == (1, some(210))
 }
 
-test "the starred thread isn't pushed out, and takes the place of the one that lost the star" {
+test "neither the starred thread nor the one that lost the star is pushed out" {
   var kept = ridden(five_rides)
   kept.redesign(garden_wall(height: 19))
   kept.ride(33, 0)
-  expect kept.numbers() == [2, 3, 4, 5, 6] and kept.star() == (2, some(180))
+  expect kept.numbers() == [1, 2, 3, 4, 5, 6] and kept.star() == (2, some(180))
+}
+
+test "a best that's beaten by a ride isn't held, though the model has changed" {
+  var kept = ridden(five_rides)
+  kept.redesign(garden_wall(height: 12))
+  kept.ride(55, 230)
+  expect kept.numbers() == [3, 4, 5, 6] and kept.star() == (6, some(230))
+}
+
+test "the reserve only gives way to the next such run, even if it wins the star back and is beaten" {
+  var kept = ridden(five_rides)
+  kept.redesign(garden_wall(height: 28))
+  kept.ride(33, 0)
+  kept.redesign(garden_wall(height: 12))
+  kept.ride(55, 230)
+  expect kept.numbers() == [1, 4, 5, 6, 7] and kept.star() == (7, some(230))
 }
 
 type Deed = ride(ramp: u8, off: i8) | wall(u8) | terrace(i8)
@@ -112,13 +128,14 @@ fn expect_rides_kept(before: Kept, after: Kept) {
     after.notebook.attempts().map(it => Run.of(model, Ride.down(model, it.ramp), it.release).tea())
   expect after.notebook.best_tea() == teas.filter_map(it => it).max()
 
-  // The next new ramp pushes out the same thread, unless that one now has the star.
+  // The next new ramp pushes out the same one of the last four, and neither the old star nor the
+  // new.
   (was, now) = (before.after_a_stall(), after.after_a_stall())
-  expect now.numbers().max() == was.numbers().max() and now.numbers().size <= 5
-  if after.star() is some((number, _)) and not was.numbers().has(number) {
-    expect now.numbers().has(number)
-  } else {
-    expect now.numbers() == was.numbers()
+  expect now.numbers().max() == was.numbers().max() and now.numbers().size <= 6
+  expect now.notebook.recent.map(it => it.number) == was.notebook.recent.map(it => it.number)
+  if after.starred_run() == before.starred_run() { expect now.numbers() == was.numbers() }
+  for star in [before.star(), after.star()].filter_map(it => it) {
+    expect now.numbers().has(star.0)
   }
 
   var undone = copy after
@@ -136,7 +153,7 @@ test "among any rides, changes keep every thread, and changing back restores eve
     match deed {
       :ride(which, off) => {
         kept.try_ramp(which, off)
-        expect kept.numbers().size <= 5
+        expect kept.numbers().size <= 6
         as_ridden = kept
         continue
       }

@@ -24,8 +24,9 @@ pub type Notebook {
   pub readonly recent: List<Attempt> = [],
   // The best as the last ride left it. A change to the model may have moved the star since.
   ridden_best: Attempt? = none,
-  // A best that lost its star to a change before the last ride. It may not be among the recent.
-  displaced_best: Attempt? = none,
+  // The latest best that lost its star to a change before the last ride. It may not be among the
+  // recent, and may have won the star back.
+  reserve: Attempt? = none,
   // An old save's best that lost its star on opening. It may not be among the recent.
   former_best: Attempt? = none,
   palette: Palette = Palette(),
@@ -36,7 +37,7 @@ pub type Notebook {
     every j in 0..i { @recent[j].ramp != attempt.ramp }
   }
 
-pub Notebook is Json { ridden_best as "best" }
+pub Notebook is Json { ridden_best as "best", reserve as "displaced_best" }
 
 pub fn Notebook.new() -> Notebook { Notebook {} }
 
@@ -59,21 +60,18 @@ pub fn Notebook.best(self) -> Attempt? {
 pub fn Notebook.best_tea(self) -> Ticks? { @best()?.tea }
 
 fn Notebook.past_bests(self) -> List<Attempt> {
-  [@ridden_best, @displaced_best, @former_best].filter_map(it => it)
+  [@ridden_best, @reserve, @former_best].filter_map(it => it)
 }
 
 fn Notebook.is_recent(self, ramp: Ramp) -> Bool { @recent.any(it => it.ramp == ramp) }
 
 spec fn Notebook.has(self, attempt: Attempt) -> Bool {
-  @recent.has(attempt)
-    or @ridden_best == attempt
-    or @displaced_best == attempt
-    or @former_best == attempt
+  @recent.has(attempt) or @ridden_best == attempt or @reserve == attempt or @former_best == attempt
 }
 
 // The latest run that had the star after a ride, and then lost it to a change.
 spec fn Notebook.latest_displaced(self) -> Attempt? {
-  if @ridden_best is none or @ridden_best == @best() { @displaced_best } else { @ridden_best }
+  if @ridden_best is none or @ridden_best == @best() { @reserve } else { @ridden_best }
 }
 
 // Every tea that's written down is what its ramp and release earn on this model.
@@ -155,7 +153,7 @@ pub fn Notebook.scored_on(self, model: Model) -> Notebook {
     ..copy self,
     recent: @recent.map(it => it.scored_on(model)),
     ridden_best: @ridden_best?.scored_on(model),
-    displaced_best: @displaced_best?.scored_on(model),
+    reserve: @reserve?.scored_on(model),
     former_best: @former_best?.scored_on(model),
   }
 
@@ -175,6 +173,13 @@ pub proof fn changing_back_restores(notebook: Notebook, model: Model, changed: M
   require notebook.is_scored_on(model)
   claim if notebook.scored_on(changed) returns away and away.scored_on(model) returns back {
     back == notebook
+  }
+}
+
+// Whatever has been ridden since, the best on any model is at least what the reserve earns there.
+pub proof fn the_reserve_counts(notebook: Notebook, model: Model) {
+  claim if notebook.latest_displaced() is some(held) and notebook.scored_on(model) returns back {
+    (back.best_tea() else -1) >= (held.scored_on(model).tea else -1)
   }
 }
 
@@ -206,7 +211,8 @@ fn Notebook.score_again(edit self, model: Model, old_best: Attempt) {
   @recent = scored
 }
 
-pub fn Notebook.record(edit self, ramp: Ramp, run: Run) {
+// A signed model can't be changed back, so it has no use for a reserve.
+pub fn Notebook.record(edit self, ramp: Ramp, run: Run, is_signed: Bool = false) {
   spec is_record = run.tea() is some(tea) and tea > (old @best_tea() else -1)
   claim if is_record { @best_tea() == run.tea() }
   claim if is_record { @best()?.ramp == ramp and @best()?.release == run.release }
@@ -219,10 +225,13 @@ pub fn Notebook.record(edit self, ramp: Ramp, run: Run) {
   claim @recent.last() is some(latest) and latest.ramp == ramp and latest.release == run.release
   claim @draft == old @draft
 
-  // No ride costs the player the latest best that lost its star to a change.
-  claim if (old self).latest_displaced() is some(held) {
+  // Until it's signed, no ride costs the player the latest best that lost its star to a change.
+  claim if not is_signed and (old self).latest_displaced() is some(held) {
     @latest_displaced() == held and @attempts().any(it => it.ramp == held.ramp)
   }
+
+  // Nothing else is held in reserve, so a best isn't held for being beaten by a ride.
+  claim if is_signed or (old self).latest_displaced() is none { @latest_displaced() is none }
 
   claim if (old self).is_numbered_by_ramp() { @is_numbered_by_ramp() }
 
@@ -246,7 +255,8 @@ pub fn Notebook.record(edit self, ramp: Ramp, run: Run) {
 
   attempt = Attempt { number: @number_for(ramp), ramp, release: run.release, tea: run.tea() }
   best = @best()
-  displaced = [@ridden_best, @displaced_best].filter_map(it => it).filter(it => best != it)
+  if @ridden_best is not none and @ridden_best != best { @reserve = @ridden_best }
+  if is_signed { @reserve = none }
   @ridden_best = if (run.tea() else -1) > (best?.tea else -1) { attempt } else { best }
 
   // A former best is older than any recent ramp, so it's the first to make way for another.
@@ -256,25 +266,7 @@ pub fn Notebook.record(edit self, ramp: Ramp, run: Run) {
   @recent.retain(it => it.ramp != ramp)
   if @recent.size == max_recent { _ = @recent.remove(0) }
   @recent.push(attempt)
-  @displaced_best = @one_to_keep(displaced)
   @palette.share_out(@attempts())
-}
-
-// There's one place for a thread beside the recent four. A best that lost its star to a change goes
-// on holding that place, unless the starred ramp needs it.
-fn Notebook.one_to_keep(self, displaced: [Attempt]) -> Attempt? {
-  claim if result is some(kept) { displaced.has(kept) }
-  claim if displaced.first() is some(first)
-      and not @is_recent(first.ramp)
-      and (@ridden_best is none or @ridden_best is some(best) and @is_recent(best.ramp)) {
-    result == first
-  }
-
-  if @ridden_best is some(best) and not @is_recent(best.ramp) {
-    return displaced.first_where(it => @is_recent(it.ramp))
-  }
-
-  displaced.first_where(it => not @is_recent(it.ramp)) else displaced.first()
 }
 
 fn Notebook.number_for(self, ramp: Ramp) -> Size {

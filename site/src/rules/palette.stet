@@ -4,7 +4,7 @@ import json { Json }
 import ./notebook { Attempt }
 import ./ramp { Ramp }
 
-// This is one more than the threads that can be on show.
+// There's one for each of the last four ramps, the starred run and the run in reserve.
 const color_count = 6
 
 pub type Color = Int where 0 <= it < color_count

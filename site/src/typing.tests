@@ -1,0 +1,40 @@
+// Touching the model while something is still being typed.
+import test_tabs { BrowserTab, css }
+
+import ./building { saved_design }
+import ./player { caption, open_ridden, pixel_of }
+import ./rules/samples { garden_wall }
+
+with test_tabs
+
+fn touch(tab: BrowserTab, from: (F64, F64), to: (F64, F64)) {
+  (start, end) = (pixel_of(tab, from), pixel_of(tab, to))
+  tab.finger_down(css("#scene"), start.x, start.y)
+  if from != to { tab.finger_move(css("#scene"), end.x, end.y) }
+  tab.finger_up()
+}
+
+fn tap_at(tab: BrowserTab, place: (F64, F64)) { touch(tab, place, place) }
+
+test "what's typed for the wall is entered before a finger chooses the roof or drags the terrace" {
+  set_time_limit(120s)
+  tab = open_ridden()
+  tab.resize(390, 844)
+  tab.tap("Build")
+  tap_at(tab, (53.0, 8.0))
+  tab.tap("Height, m")
+  tab.type("Height, m", "12")
+  tap_at(tab, (-4.0, 45.0))
+  expect saved_design(tab) == garden_wall(height: 12) and caption(tab) == "Roof: 45 m high"
+
+  tap_at(tab, (53.0, 6.0))
+  tab.type("Left, m", "30")
+  touch(tab, (107.0, 15.0), (107.0, 17.0))
+  expect caption(tab) == "Terrace: 17 m high"
+  for (terrace, left) in [(17, 30), (15, 30), (15, 50)] {
+    plan = saved_design(tab).plan
+    expect plan.terrace == 2 * terrace
+    expect (plan.walls[0].left, plan.walls[0].right) == (2 * left, 2 * (left + 6))
+    tab.tap("Undo")
+  }
+}

@@ -8,6 +8,7 @@ import ./controls { Controls }
 import ./game
 import ./help { Help }
 import ./keys
+import ./rules/drafting { Drafting }
 import ./rules/models
 import ./rules/notebook { Notebook }
 import ./rules/round { Round }
@@ -24,6 +25,9 @@ claim before Notebook.record(run: scored) { Round.advance returned some(scored) 
 
 // Nor can one sign a model without first entering what's being typed, or if that was refused.
 claim before Workshop.sign { typing.enter returned true }
+
+// Taking hold of a part replaces the fields, so what's in them has to be entered first.
+claim before Drafting.grab { typing.enter returned _ }
 
 view Page() {
   <main class="light" on.keydown={keys.press(event)}>

@@ -85,7 +85,7 @@ fn press_over_sign(tab: BrowserTab, pointer: Pointer) {
 }
 
 // The Grand Hotel has every kind of piece. This is a copy that's been ridden on its own line.
-fn ridden_hotel() -> Workshop {
+pub fn ridden_hotel() -> Workshop {
   (hotel, design) = (models.all[7], Design.of(models.all[7]))
   run = Run.of(design.model(), Ride.down(design.model(), hotel.answer), architects_tea(hotel))
   var workshop = Workshop()
@@ -94,8 +94,8 @@ fn ridden_hotel() -> Workshop {
   workshop
 }
 
-// Whichever of these is typed, Enter shows what it does to the model.
-const entries: List<(Text, Text, Text)> = [
+// A part of the hotel, one of its fields, and what to type there. The blank ones are refused.
+pub const entries: List<(Text, Text, Text)> = [
   ("Roof", "Title", "Ritz"),
   ("Roof", "Title", " "),
   ("Roof", "Height, m", "47.5"),

@@ -1,9 +1,12 @@
 // Touching the model while something is still being typed.
+import json
 import test_tabs { BrowserTab, css }
 
 import ./building { saved_design }
 import ./player { caption, open_ridden, pixel_of }
+import ./rules/design { Design }
 import ./rules/samples { garden_wall }
+import ./signing { entries, ridden_hotel }
 
 with test_tabs
 
@@ -36,5 +39,33 @@ test "what's typed for the wall is entered before a finger chooses the roof or d
     expect plan.terrace == 2 * terrace
     expect (plan.walls[0].left, plan.walls[0].right) == (2 * left, 2 * (left + 6))
     tab.tap("Undo")
+  }
+}
+
+test "whatever is being typed, a finger's drag does just what it would after Enter" {
+  set_time_limit(5m)
+  tab = open_ridden()
+  tab.resize(390, 844)
+  tab.store(:local, "workshop", json.encode(ridden_hotel()))
+  tab.tap("Build")
+  start = saved_design(tab)
+  for (part, field, text) in entries {
+    // Each is what the drag leaves, and then what each Undo does.
+    histories = [true, false].map(presses_enter => {
+      tab.type("Part", part)
+      if presses_enter { player.enter(tab, field, text) } else { tab.type(field, text) }
+      touch(tab, (107.0, 28.0), (107.0, 25.0))
+      expect caption(tab).starts_with("Terrace") and not tab.value("Height, m").is_blank()
+      var designs: List<Design> = [saved_design(tab)]
+      while designs.last() != start {
+        tab.press("ctrl+z")
+        designs.push(saved_design(tab))
+        expect designs.size <= 3
+      }
+
+      designs
+    })
+
+    expect histories[1] == histories[0]
   }
 }

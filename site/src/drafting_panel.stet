@@ -88,19 +88,14 @@ view GapFields(gap: GapPlan) {
 }
 
 view DoorFields(door: DoorPlan) {
-  live speed = F64(door.speed)
+  fn set_speed(typed: F64) {
+    building.apply(:turning(typed.round().to_int_clamped(), door.is_clockwise))
+  }
 
   <Length label="Across" halves={door.x} side={:whole}/>
   <Length label="Up" halves={door.y} side={:whole} is_upward/>
   <Length label="Radius" halves={door.radius} side={:right}/>
-  <label>
-    "Speed, °/s"
-    <input
-      type="number"
-      value={@speed}
-      on.change={building.apply(:turning(value.round().to_int_clamped(), door.is_clockwise))}
-    />
-  </label>
+  <NumberField label="Speed, °/s" number={F64(door.speed)} step={1.0} on.set={set_speed(value)}/>
   <label>
     "Clockwise"
     <input
@@ -119,8 +114,18 @@ view Length(label: Str, halves: Int, side: Side, is_upward: Bool = false) {
     building.apply(if is_upward { :shift(side, 0, by) } else { :shift(side, by, 0) })
   }
 
+  <NumberField label="{label}, m" number={meters_in(halves)} step={0.5} on.set={set(value)}/>
+}
+
+// The number is optional so that a blank reaches the handler, after which the field is put back.
+view NumberField(label: Str, number: F64?, step: F64, on.set: F64) {
   <label>
-    "{label}, m"
-    <input type="number" step="0.5" value={meters_in(halves)} on.change={set(value)}/>
+    {label}
+    <input
+      type="number"
+      step={step}
+      value={number}
+      on.change={if value is some(typed) { on.set(typed) }}
+    />
   </label>
 }

@@ -11,6 +11,7 @@ import ./rules/grips { Grip, grip_near }
 import ./rules/model { Model }
 import ./rules/vector { Vector }
 import ./scene
+import ./typing
 import ./words { name_of }
 
 const mouse_reach_pixels = 18.0
@@ -65,8 +66,10 @@ fn press(event: PointerEvent) {
     game.go()
   } else if building.board is none {
     game.grab(hand.at, hand.reach)
-  } else if grip_for(hand) is some(grip) {
-    building.grab(grip, hand.at, hand.reach / 5.0)
+  } else {
+    // Unlike a mouse, a finger leaves the focus in a field.
+    _ = await typing.enter()
+    if grip_for(hand) is some(grip) { building.grab(grip, hand.at, hand.reach / 5.0) }
   }
 
   @did_press_grab = game.bench.is_dragging()
@@ -129,7 +132,7 @@ pub view Stage() {
       class.can-grab={not game.round.is_under_way() and (@is_over_handle or @new_pin is not none)}
       class.grabbing={game.is_dragging()}
       on.mount={await keep_scene_painted(element)}
-      on.pointerdown={press(event)}
+      on.pointerdown={await press(event)}
       on.pointermove={move(event)}
       on.pointerup={if is_dragged_by(event) { game.drop() }}
       on.pointercancel={if is_dragged_by(event) { game.cancel_drag() }}

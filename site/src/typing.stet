@@ -13,7 +13,7 @@ pub fn refuse(why: Str) {
 pub fn enter() -> Bool {
   field = document.active_element?.as<HTMLInputElement>() else return true
 
-  // A field's handler never hears of text that isn't a number.
+  // A number field reads as empty if what's in it isn't a number.
   @was_refused = field.type == "number" and field.value.is_empty()
   field.blur()
   await next_draw()

@@ -69,3 +69,29 @@ test "whatever is being typed, a finger's drag does just what it would after Ent
     expect histories[1] == histories[0]
   }
 }
+
+test "a finger on anything else that takes the fields away enters what's typed too" {
+  set_time_limit(120s)
+  tab = open_ridden()
+  tab.resize(390, 844)
+  for i, target in ["Add a gap", "Bend", "Send her off", css("[role=tab]:first-of-type")] {
+    tab.press("escape")
+    tab.tap("Build")
+    tab.type("Part", "Wall 1")
+    tab.type("Height, m", "{10 + i}")
+    tab.tap(target)
+    expect saved_design(tab).plan.walls[0].top == 2 * (10 + i)
+  }
+}
+
+test "a blank measurement is put back when a finger presses the same part" {
+  set_time_limit(120s)
+  tab = open_ridden()
+  tab.tap("Build")
+  tab.type("Part", "Wall 1")
+  for (to, left) in [(53.0, "50"), (43.0, "40")] {
+    tab.type("Left, m", "")
+    touch(tab, (53.0, 8.0), (to, 8.0))
+    expect tab.value("Left, m") == left
+  }
+}

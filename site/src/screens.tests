@@ -1,7 +1,7 @@
 // What has to be in view without scrolling, on screens of any size.
 import test_tabs { BoundingBox, BrowserTab, becomes_true, css, wait }
 
-import ./player { headline, linger, open_game, open_ridden, ride_at }
+import ./player { headline, open_game, open_ridden, ride_at }
 
 with test_tabs
 
@@ -51,4 +51,27 @@ test "on a small phone, all that's needed to play is in view before a ride and a
   ride_at(tab, 50, if tab.is_visible("Build") or tab.is_visible("Link") { 2100ms } else { 1600ms })
   expect headline(tab).starts_with("Together")
   expect_all_in_view(tab, small_phones)
+}
+
+// These are the smallest sizes, those of common phones, and both sides of each step in style.css.
+fn every_size() -> List<(Int, Int)> {
+  widths = [320, 360, 390, 568, 640, 703, 704, 799, 800, 831, 832, 1087, 1088]
+  heights = [320, 375, 511, 512, 568, 639, 640, 900]
+  sizes = widths.flat_map(width => heights.map(height => (width, height)))
+  sizes.filter(((width, height)) => width >= 568 or height >= 568)
+}
+
+test "all that's needed to play is in view at any size, through a whole round" {
+  set_time_limit(5m)
+  tab = open_on(each(Shown.all))
+  expect_all_in_view(tab, every_size())
+  tab.press("space")
+  wait(200ms)
+  expect headline(tab) == "She's off"
+  expect_all_in_view(tab, small_phones)
+  tab.press("space")
+  expect headline(tab) == "After her!"
+  expect_all_in_view(tab, small_phones)
+  expect becomes_true(9s, () => headline(tab) != "After her!")
+  expect_all_in_view(tab, every_size())
 }

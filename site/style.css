@@ -104,8 +104,13 @@ main > footer { display: grid; gap: 0.4rem; padding: 0 1.5rem 0.75rem; }
 .controls .row { --gap: 0.15rem; }
 .controls [aria-pressed="true"] { background: #e6dcc6; }
 
+.controls .play { flex-wrap: nowrap; min-width: 0; }
+.play .ghost { flex: none; }
+
 #go {
+  flex: 0 1 auto;
   width: 10rem;
+  min-width: 0;
   height: 3.1rem;
   margin-left: 0.5rem;
   border-radius: 2rem;
@@ -206,10 +211,10 @@ button .bead { box-shadow: 0 0 0 1px rgb(51 48 43 / 0.6); }
   .mark-time { display: none; }
 }
 
-/* A phone that's held upright */
-@media (width < 52rem) and (orientation: portrait) {
+/* A phone that's held upright, or any window that's as narrow */
+@media (width < 52rem) and (orientation: portrait), (width < 44rem) and (height >= 32rem) {
   main > header, main > footer { padding-inline: 0.75rem; }
-  h1 { font-size: 1.25rem; }
+  h1 { flex: 1 1 0; font-size: min(1.25rem, 5.5vw); }
   .shelves { order: 1; width: 100%; gap: 0.15rem; }
   .shelf { flex: 1; gap: 0; justify-content: space-between; --cup: min(2.7vw, 0.7rem); }
   .workshop-door { flex-direction: column; gap: 0.1rem; padding: 0.1rem; font-size: 0.6rem; }
@@ -221,16 +226,36 @@ button .bead { box-shadow: 0 0 0 1px rgb(51 48 43 / 0.6); }
   .workshop-bar { justify-content: space-between; }
   #signing { order: 1; flex-basis: 100%; text-align: center; font-size: 0.95rem; }
   #link { flex-basis: 50%; }
-  .tools button { padding-inline: 0.3rem; gap: 0.25rem; font-size: 0.8rem; }
+  .tools button, .play .ghost { padding-inline: 0.3rem; gap: 0.25rem; font-size: 0.8rem; }
+}
+
+/* Where it may not all fit, the red button comes before the tools. */
+@media (width < 44rem) and (32rem <= height < 44rem), (width < 68rem) and (32rem <= height < 37rem) {
+  main { grid-template-rows: auto minmax(16rem, 1fr) auto; }
+  .controls.under { order: 1; }
+  .caption { inset: 0.4rem 0.5rem auto; font-size: 0.85rem; }
 }
 
 /* On a phone that's held sideways, the model and the gauge fill the screen, above the tools. */
 @media (height < 32rem) and (orientation: landscape) {
   main { grid-template-rows: 2.75rem calc(100dvh - 6.25rem) auto; }
   main > header { flex-wrap: nowrap; padding-block: 0; }
-  h1 { font-size: 1rem; }
+  h1 { font-size: 1rem; white-space: nowrap; }
   .shelf { --cup: 0.6rem; }
-  .shelf [role="tab"] { padding-inline: 0.25rem; }
+  .shelf [role="tab"] { min-height: 0; padding-inline: 0.25rem; }
   .controls.under { order: 1; }
   .caption { inset: 0.2rem 0.75rem auto 35%; text-align: right; }
+}
+
+/* On a small one, the title is left out and the rest closes up, so that neither row wraps. */
+@media (height < 32rem) and (orientation: landscape) and (width < 50rem) {
+  main > header, main > footer { padding-inline: 0.75rem; }
+  main > header { justify-content: space-between; gap: 0.25rem; }
+  h1 { display: none; }
+  .workshop-door { padding-inline: 0.5rem; }
+  .controls { column-gap: 0.5rem; }
+  .gauge { flex-basis: 6rem; }
+  .mark { --cup: 0.7rem; }
+  .play .ghost { padding-inline: 0.3rem; gap: 0.25rem; font-size: 0.8rem; }
+  #go { width: 8rem; margin-left: 0; padding-inline: 0; font-size: 1.15rem; }
 }

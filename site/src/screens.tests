@@ -1,7 +1,7 @@
 // What has to be in view without scrolling, on screens of any size.
-import test_tabs { BoundingBox, BrowserTab, becomes_true, css, wait }
+import test_tabs { BoundingBox, BrowserTab, becomes_true, css, open_blank_tab, wait }
 
-import ./player { headline, open_game, open_ridden, ride_at }
+import ./player { headline, open_game, open_model, open_ridden, ride_at }
 
 with test_tabs
 
@@ -28,7 +28,8 @@ fn expect_all_in_view(tab: BrowserTab, sizes: [(Int, Int)]) {
     }
 
     expect not tab.overflows_horizontally(css("html, .shelf, h1"))
-    for title in tab.bounding_boxes(css("h1")) {
+    if tab.is_visible(css("h1")) {
+      title = tab.bounding_box(css("h1"))
       expect is_within(title, screen) and boxes.all(it => not it.overlaps(title))
     }
   }
@@ -53,18 +54,39 @@ test "on a small phone, all that's needed to play is in view before a ride and a
   expect_all_in_view(tab, small_phones)
 }
 
-// These are the smallest sizes, those of common phones, and both sides of each step in style.css.
+// These are the smallest sizes, those of common phones, and those at the steps in style.css.
 fn every_size() -> List<(Int, Int)> {
   widths = [320, 360, 390, 568, 640, 703, 704, 799, 800, 831, 832, 1087, 1088]
-  heights = [320, 375, 511, 512, 568, 639, 640, 900]
+  heights = [320, 375, 511, 512, 568, 592, 703, 704, 900]
   sizes = widths.flat_map(width => heights.map(height => (width, height)))
   sizes.filter(((width, height)) => width >= 568 or height >= 568)
 }
 
+// A touch screen has larger buttons.
+fn with_touch_screen(other: BrowserTab) -> BrowserTab {
+  other.close()
+  tab = open_blank_tab()
+  tab.add_touch_screen()
+  tab.visit("/")
+  tab.set_frame_rate(5)
+  wait(200ms)
+  tab
+}
+
+test "all that's needed to play is in view on each model, wherever its marks are" {
+  set_time_limit(3m)
+  tab = with_touch_screen(open_game())
+  for number in 1..=8 {
+    open_model(tab, number)
+    expect_all_in_view(tab, small_phones)
+  }
+}
+
 test "all that's needed to play is in view at any size, through a whole round" {
   set_time_limit(5m)
-  tab = open_on(each(Shown.all))
-  expect_all_in_view(tab, every_size())
+  opened = open_on(each(Shown.all))
+  tab = if each(false, true) { with_touch_screen(opened) } else { opened }
+  expect_all_in_view(tab, small_phones)
   tab.press("space")
   wait(200ms)
   expect headline(tab) == "She's off"

@@ -64,6 +64,28 @@ test "Garden Wall can be built by keyboard alone" {
   expect listed(tab) == ["Her ride 8.61 s"]
 }
 
+test "Enter flips a door's switch and stays on it, and Space there sends her off" {
+  set_time_limit(120s)
+  tab = open_with_kept([:unsigned(garden_wall())])
+  for key in ["b", "d"] { tab.press(key) }
+  expect caption(tab).ends_with("15°/s counterclockwise")
+  tab_to(tab, "Clockwise")
+  for way in ["clockwise", "counterclockwise"] {
+    tab.key_down("enter")
+    tab.key_repeat("enter")
+    tab.key_up("enter")
+    expect caption(tab).ends_with("15°/s {way}") and headline(tab) == "Garden Wall"
+    expect tab.is_focused("Clockwise") and tab.is_checked("Clockwise") == (way == "clockwise")
+  }
+
+  tab.press("ctrl+z")
+  expect caption(tab).ends_with("15°/s clockwise") and tab.is_checked("Clockwise")
+  before = saved_design(tab)
+  tab_to(tab, "Clockwise")
+  tab.press("space")
+  expect headline(tab) == "She's off" and saved_design(tab) == before
+}
+
 test "a new title changes no score, and a higher wall spills the best run until it's undone" {
   set_time_limit(120s)
   tab = open_with_kept([:unsigned(garden_wall())])

@@ -86,6 +86,52 @@ test "Enter flips a door's switch and stays on it, and Space there sends her off
   expect headline(tab) == "She's off" and saved_design(tab) == before
 }
 
+// The names of the panel's controls, which Tab has to go through without missing one.
+fn controls_by_tab(tab: BrowserTab) -> List<Text> {
+  tab.focus("Title")
+  List.filled_by(tab.count(css(".drafting :is(input, select, button):enabled")), _ => {
+    name = tab.name_of(css(".drafting :focus"))
+    tab.press("tab")
+    name
+  })
+}
+
+// This finds the controls on the page, so it covers any that's added.
+test "every control for building does something with an arrow or Enter, and Tab goes on from it" {
+  set_time_limit(5m)
+  tab = open_with_kept([:unsigned(garden_wall())])
+  tab.resize(390, 844)
+  for key in ["b", "g", "d"] { tab.press(key) }
+  start = saved_design(tab)
+  var tried = Set<Text>()
+  for part in ["Wall 1", "Gap 1", "Door 1"] {
+    tab.type("Part", part)
+    for control in controls_by_tab(tab).filter(it => not tried.has(it)) {
+      tried.add(control)
+      tab.type("Part", part)
+      tab.focus(control)
+      if control == "Title" { tab.press("x") }
+      before = (start, caption(tab))
+      expect ["up", "down", "enter"].any(key => {
+        tab.press(key)
+        (saved_design(tab), caption(tab)) != before
+      })
+
+      expect tab.is_visible("Title") and (tab.is_focused(control) or tab.is_disabled(control))
+      tab.press("tab")
+      expect tab.count(css("footer :focus")) == 1
+      tab.focus(css("#scene"))
+      if saved_design(tab) != start {
+        tab.press(if control == "Undo" { "ctrl+shift+z" } else { "ctrl+z" })
+      }
+
+      expect saved_design(tab) == start
+    }
+  }
+
+  expect ["Made of", "Clockwise", "Remove", "Undo"].all(it => tried.has(it))
+}
+
 test "a new title changes no score, and a higher wall spills the best run until it's undone" {
   set_time_limit(120s)
   tab = open_with_kept([:unsigned(garden_wall())])

@@ -92,17 +92,21 @@ view DoorFields(door: DoorPlan) {
     building.apply(:turning(typed.round().to_int_clamped(), door.is_clockwise))
   }
 
+  fn set_clockwise(is_clockwise: Bool) { building.apply(:turning(door.speed, is_clockwise)) }
+
   <Length label="Across" halves={door.x} side={:whole}/>
   <Length label="Up" halves={door.y} side={:whole} is_upward/>
   <Length label="Radius" halves={door.radius} side={:right}/>
   <NumberField label="Speed, °/s" number={F64(door.speed)} step={1.0} on.set={set_speed(value)}/>
+  // A switch's own key is Space, but that works the red button.
   <label>
     "Clockwise"
     <input
       type="checkbox"
       role="switch"
       checked={door.is_clockwise}
-      on.change={building.apply(:turning(door.speed, checked))}
+      on.change={set_clockwise(checked)}
+      on.keydown.enter={if not event.repeat { set_clockwise(not door.is_clockwise) }}
     />
   </label>
 }

@@ -40,7 +40,7 @@ pub view Help() {
           <shortcuts.Sheet commands={keys.building_commands}/>
           <p class="muted">
             "While you build, the arrow keys move the chosen part half a meter, or 5 m with Shift. "
-            "Tab to its fields to resize it."
+            "Tab to its fields to resize it. Enter presses a button or flips a switch."
           </p>
         </div>
       </div>

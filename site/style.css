@@ -245,6 +245,9 @@ button .bead { box-shadow: 0 0 0 1px rgb(51 48 43 / 0.6); }
   .shelf [role="tab"] { min-height: 0; padding-inline: 0.25rem; }
   .controls.under { order: 1; }
   .caption { inset: 0.2rem 0.75rem auto 35%; text-align: right; }
+
+  /* The fields are scrolled to, which would bring Sign under its own notices. */
+  main:has(.drafting) .toasts { --toasts-inset: 0 auto auto 0; }
 }
 
 /* On a small one, the title is left out and the rest closes up, so that neither row wraps. */

@@ -189,3 +189,16 @@ test "an entry that was settled before the press doesn't hold it up" {
   if each(true, false) { tab.click("Sign") } else { tab.press_in("Sign", "enter") }
   expect saved_model(tab).architects_tea() == 180
 }
+
+test "on a small phone, the notices leave Sign clear for the next press" {
+  set_time_limit(120s)
+  (width, height) = each((568, 320), (320, 568))
+  tab = open_ridden()
+  tab.resize(width, height)
+  tab.tap("Build")
+  tab.type("Title", "x".repeat(31))
+  tab.tap("Sign")
+  expect says_unsigned(tab)
+  tab.tap("Sign")
+  expect saved_model(tab).architects_tea() == 210
+}

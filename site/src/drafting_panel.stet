@@ -98,6 +98,7 @@ view DoorFields(door: DoorPlan) {
   <Length label="Up" halves={door.y} side={:whole} is_upward/>
   <Length label="Radius" halves={door.radius} side={:right}/>
   <NumberField label="Speed, °/s" number={F64(door.speed)} step={1.0} on.set={set_speed(value)}/>
+
   // A switch's own key is Space, but that works the red button.
   <label>
     "Clockwise"

@@ -1,11 +1,10 @@
-import test_tabs { TestColor, css, role, wait }
+import test_tabs { TestColor, css, wait }
 
-import ./player {
-  bend_swoop, color_at, headline, linger, linger_exactly, open_game, open_with_answer, pull,
-  strip_label,
-}
 import ./rules/model { Model }
 import ./rules/ramp { Ramp }
+import ./testing/player { bend_swoop, linger, linger_exactly, pull }
+import ./testing/reading { best, caption, color_at, headline, strip_label, timer }
+import ./testing/saving { open_game, open_with_answer }
 
 with test_tabs
 
@@ -18,8 +17,8 @@ test "a swoop buys two seconds of tea" {
   expect headline(tab) == "After her!"
   wait(400ms)
   expect headline(tab) == "Together, after 2.16 s of tea"
-  expect tab.has_text(css(".caption"), "Your ride took 5.84 s. You were 0.04 s behind her")
-  expect tab.texts(role(:timer)) == ["2.20 s"]
+  expect caption(tab).contains("Your ride took 5.84 s. You were 0.04 s behind her")
+  expect timer(tab) == "2.20 s"
 }
 
 test "the verdict only speaks of lateness if there was some" {
@@ -33,8 +32,8 @@ test "the verdict only speaks of lateness if there was some" {
     linger_exactly(tab, time)
     wait(6200ms)
     expect headline(tab) == "Together, after {tea} of tea"
-    expect tab.texts(css(".caption p")) == ["Your ride took 5.94 s.{lateness}"]
-    expect tab.texts(css(".tea small")) == ["best {tea}"]
+    expect caption(tab) == "Your ride took 5.94 s.{lateness}"
+    expect best(tab) == "best {tea}"
   }
 }
 
@@ -82,7 +81,7 @@ test "bending the strip after a ride brings both sledges back to the roof" {
   wait(200ms)
   expect headline(tab) == "Out of puff"
   each(pull(tab, (30.0, 53.0), (30.0, 20.0)), tab.click("Straighten"))
-  expect headline(tab) == "The Open Slope" and tab.texts(role(:timer)) == ["0.00 s"]
+  expect headline(tab) == "The Open Slope" and timer(tab) == "0.00 s"
 }
 
 test "a round can be called off, or slept through" {
@@ -90,7 +89,7 @@ test "a round can be called off, or slept through" {
   tab = open_game()
   linger(tab, 1s)
   tab.click("Back to the roof")
-  expect headline(tab) == "The Open Slope" and tab.texts(role(:timer)) == ["0.00 s"]
+  expect headline(tab) == "The Open Slope" and timer(tab) == "0.00 s"
   tab.click("Send her off")
   wait(9500ms)
   expect headline(tab) == "The tea went cold"

@@ -1,20 +1,13 @@
-import json
 import test_tabs { BrowserTab, TestColor, css, wait }
 
-import ./player {
-  aim, best, caption, color_at, copy_model, enter, headline, linger, listed, open_game,
-  open_with_kept, pixel_of, point_at, pull, ride_at, strip_label,
-}
 import ./rules/models
 import ./rules/ride { Ride }
 import ./rules/samples { aimed, garden_wall, signed_garden_wall }
-import ./rules/workshop { Workshop }
+import ./testing/player { aim, copy_model, enter, hold, linger, point_at, pull, ride_at }
+import ./testing/reading { best, caption, color_at, headline, listed, pixel_of, strip_label }
+import ./testing/saving { open_game, open_with_kept, saved_design }
 
 with test_tabs
-
-pub fn saved_design(tab: BrowserTab, number: Int = 1) -> Design {
-  json.decode<Workshop>(tab.stored(:local, "workshop") else "").models[number].design()
-}
 
 fn tab_to(tab: BrowserTab, target: Str) {
   for _ in 0..30 {
@@ -259,11 +252,9 @@ fn expect_all_in_the_clear(tab: BrowserTab) {
   expect words.y + words.height < stage.y + pixel_of(tab, (50.0, 52.0)).y
 }
 
-fn swipe(tab: BrowserTab, from: (F64, F64), to: (F64, F64)) {
-  (start, end) = (pixel_of(tab, from), pixel_of(tab, to))
+fn swipe_in_the_clear(tab: BrowserTab, from: (F64, F64), to: (F64, F64)) {
   stage = tab.bounding_box(css("#scene"))
-  tab.finger_down(css("#scene"), start.x, start.y)
-  tab.finger_move(css("#scene"), end.x, end.y)
+  hold(tab, from, to)
   expect_all_in_the_clear(tab)
   expect tab.bounding_box(css("#scene")) == stage
   tab.finger_up()
@@ -276,17 +267,17 @@ test "Garden Wall can be built by dragging on a phone" {
   copy_model(tab, "The Open Slope")
   enter(tab, "Title", "Garden Wall")
   tab.tap("Add a wall")
-  swipe(tab, (-4.0, 48.0), (-4.0, 45.0))
-  swipe(tab, (107.0, 12.0), (107.0, 15.0))
-  swipe(tab, (50.0, 5.0), (53.0, 3.0))
+  swipe_in_the_clear(tab, (-4.0, 48.0), (-4.0, 45.0))
+  swipe_in_the_clear(tab, (107.0, 12.0), (107.0, 15.0))
+  swipe_in_the_clear(tab, (50.0, 5.0), (53.0, 3.0))
 
   // The wall is too small for the grip to be right on its top.
-  swipe(tab, (53.0, 12.0), (53.0, 18.0))
+  swipe_in_the_clear(tab, (53.0, 12.0), (53.0, 18.0))
   tab.type("Made of", "cork")
   expect saved_design(tab) == garden_wall()
   enter(tab, "Title", "W".repeat(30))
   tab.tap("Add a door")
-  swipe(tab, (65.0, 15.0), (65.0, 60.0))
+  swipe_in_the_clear(tab, (65.0, 15.0), (65.0, 60.0))
   expect caption(tab).starts_with("Door 1: 65 m across, 42 m up")
 }
 

@@ -1,6 +1,8 @@
-import test_tabs { becomes_true, css, wait }
+import test_tabs { becomes_true, wait }
 
-import ./player { color_at, headline, linger, open_game, open_model, pull, strip_label }
+import ./testing/player { linger, open_model, pull }
+import ./testing/reading { caption, color_at, headline, strip_label }
+import ./testing/saving { open_game }
 
 with test_tabs
 
@@ -24,7 +26,7 @@ test "the architect's line is offered after one try, and is put away with its mo
   linger(tab, 0s)
   wait(400ms)
   tab.click("Architect's line")
-  expect headline(tab) == "The cycloid" and tab.has_text(css(".caption"), "5.84 s")
+  expect headline(tab) == "The cycloid" and caption(tab).contains("5.84 s")
 
   // The wheel's radius is 21.35 m, so the curve bottoms out at pi times that across.
   expect becomes_true(8s, () => color_at(tab, (67.07, 5.3)).b == 176)

@@ -2,12 +2,11 @@ import json
 import test_tabs { BrowserTab, css, wait }
 
 import ./keys
-import ./player {
-  bend_swoop, color_at, headline, linger, open_game, open_model, open_with_answer, pull,
-  strip_label,
-}
 import ./rules/ramp { Ramp }
 import ./rules/ticks { time_text }
+import ./testing/player { bend_swoop, linger, open_model, pull }
+import ./testing/reading { best, caption, color_at, headline, strip_label }
+import ./testing/saving { open_game, open_with_answer }
 
 with test_tabs
 
@@ -20,7 +19,7 @@ fn meets_on(index: Int) -> Bool {
 
   // The browser has to time the ride just as the build did, when it worked out the architect's tea.
   time = time_text(Ride.of_friend(models.all[index]).ticks() - pars[index])
-  headline(tab).starts_with("Together") and tab.has_text(css(".caption"), "Your ride took {time}.")
+  headline(tab).starts_with("Together") and caption(tab).contains("Your ride took {time}.")
 }
 
 test "every model can be won in the page itself" {
@@ -71,7 +70,7 @@ test "the game goes on when the browser's storage is full" {
   tab.set_storage_full(true)
   linger(tab, 2s)
   wait(6s)
-  expect tab.texts(css(".tea small")) == ["best 2.00 s"]
+  expect best(tab) == "best 2.00 s"
 }
 
 test "a tab that was left open doesn't save its old strip over one that's bent in another" {

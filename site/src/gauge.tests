@@ -1,9 +1,11 @@
 import test_tabs { BrowserTab, css, wait }
 
-import ./player { bend_swoop, cups_earned, headline, linger, open_game, open_with_answer }
 import ./rules/model { Model }
 import ./rules/models
 import ./rules/ramp { Ramp }
+import ./testing/player { bend_swoop, linger }
+import ./testing/reading { best, cups_earned, do_marks_overlap, headline, marks }
+import ./testing/saving { open_game, open_with_answer }
 
 with test_tabs
 
@@ -18,12 +20,12 @@ test "the gauge shows when to let go, once the ramp has been ridden" {
   set_time_limit(120s)
   tab = open_game()
   bend_swoop(tab)
-  expect tab.texts(css(".mark")) == ["1.72 s", "2.11 s"] and tab.count(css(".band")) == 0
+  expect marks(tab) == ["1.72 s", "2.11 s"] and tab.count(css(".band")) == 0
   linger(tab, 1s)
   wait(6s)
   expect covers(tab, ".poured", 0.0, 1.0) and covers(tab, ".band", 1.96, 2.36)
   expect tab.texts(css(".band")) == ["let go here"]
-  expect cups_earned(tab) == "0 cups" and tab.texts(css(".tea small")) == ["of tea"]
+  expect cups_earned(tab) == "0 cups" and best(tab) == "of tea"
   tab.click("Straighten")
   expect tab.texts(css(".band")) == ["for No. 1"] and covers(tab, ".band", 1.96, 2.36)
 }
@@ -34,7 +36,7 @@ test "a meeting sets the best score, earns cups and leads on to the next model" 
   bend_swoop(tab)
   linger(tab, 2s)
   wait(6s)
-  expect cups_earned(tab) == "2 cups" and tab.texts(css(".tea small")) == ["best 2.00 s"]
+  expect cups_earned(tab) == "2 cups" and best(tab) == "best 2.00 s"
   tab.click("On to The High Terrace →")
   expect headline(tab) == "The High Terrace" and cups_earned(tab) == "0 cups"
 }
@@ -58,8 +60,7 @@ test "the marks don't run into each other" {
   tab = open_game()
   for (width, height) in [(360, 700), (390, 844), (844, 390), (1088, 700), (1280, 800)] {
     tab.resize(width, height)
-    marks = tab.bounding_boxes(css(".mark"))
-    expect not marks[0].overlaps(marks[1])
+    expect not do_marks_overlap(tab)
   }
 }
 

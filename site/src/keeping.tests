@@ -1,15 +1,15 @@
 // Rides outlast a change to their model, as the page shows them.
-import test_tabs { BrowserTab, css, open_tab, wait }
+import test_tabs { BrowserTab, css, wait }
 
-import ./building { saved_design }
-import ./player {
-  best, caption, color_at, enter, headline, kept_models, listed, listed_colors, open_game,
-  open_ridden, point_at, pull, ride_at, strip_label,
-}
 import ./rules/model { Material }
 import ./rules/ride { Ride }
 import ./rules/samples { aimed, garden_wall }
 import ./rules/thread { beads_along }
+import ./testing/player { enter, point_at, pull, ride_at }
+import ./testing/reading {
+  best, caption, color_at, headline, kept_models, listed, listed_colors, marks, strip_label,
+}
+import ./testing/saving { open_game, open_ridden, saved_design }
 
 with test_tabs
 
@@ -114,19 +114,15 @@ test "a model can be signed and sent after a finishing touch, with no other ride
   set_height(tab, 12)
   tab.click("Sign")
   expect caption(tab) == "Its architect signed it with 2.10 s of tea."
-  expect tab.texts(css(".mark")) == ["1.68 s", "2.05 s"]
-    and kept_models(tab) == ["Garden Wall: 3 cups"]
+  expect marks(tab) == ["1.68 s", "2.05 s"] and kept_models(tab) == ["Garden Wall: 3 cups"]
   expect_both_rides(tab)
 
   fragment = tab.value("Link").cut('#').1 else panic("it has no fragment")
   tab.close()
-  friend = open_tab("/#{fragment}", browser: "friend")
-  friend.set_frame_rate(5)
-  wait(200ms)
+  friend = open_game(address: "/#{fragment}", browser: "friend")
   wall = saved_design(friend).plan.walls[0]
   expect wall.material == Material.card and wall.top == 2 * 12
-  expect friend.texts(css(".mark")) == ["1.68 s", "2.05 s"]
-    and listed(friend) == ["Her ride 8.61 s"]
+  expect marks(friend) == ["1.68 s", "2.05 s"] and listed(friend) == ["Her ride 8.61 s"]
 }
 
 test "after the wall is removed, the sixth ramp pushes out No. 2" {

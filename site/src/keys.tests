@@ -1,6 +1,8 @@
 import test_tabs { role, wait }
 
-import ./player { headline, open_game, point_at, strip_label }
+import ./testing/player { point_at }
+import ./testing/reading { headline, strip_label }
+import ./testing/saving { open_game }
 
 with test_tabs
 

@@ -1,7 +1,9 @@
 // What has to be in view without scrolling, on screens of any size.
-import test_tabs { BoundingBox, BrowserTab, becomes_true, css, open_blank_tab, wait }
+import test_tabs { BoundingBox, BrowserTab, becomes_true, css, wait }
 
-import ./player { headline, open_game, open_model, open_ridden, ride_at }
+import ./testing/player { open_model, ride_at }
+import ./testing/reading { headline }
+import ./testing/saving { open_game, open_ridden }
 
 with test_tabs
 
@@ -62,20 +64,11 @@ fn every_size() -> List<(Int, Int)> {
   sizes.filter(((width, height)) => width >= 568 or height >= 568)
 }
 
-// A touch screen has larger buttons.
-fn with_touch_screen(other: BrowserTab) -> BrowserTab {
-  other.close()
-  tab = open_blank_tab()
-  tab.add_touch_screen()
-  tab.visit("/")
-  tab.set_frame_rate(5)
-  wait(200ms)
-  tab
-}
-
 test "all that's needed to play is in view on each model, wherever its marks are" {
   set_time_limit(3m)
-  tab = with_touch_screen(open_game())
+
+  // A touch screen has larger buttons.
+  tab = open_game(has_touch_screen: true)
   for number in 1..=8 {
     open_model(tab, number)
     expect_all_in_view(tab, small_phones)
@@ -84,8 +77,12 @@ test "all that's needed to play is in view on each model, wherever its marks are
 
 test "all that's needed to play is in view at any size, through a whole round" {
   set_time_limit(5m)
-  opened = open_on(each(Shown.all))
-  tab = if each(false, true) { with_touch_screen(opened) } else { opened }
+  var tab = open_on(each(Shown.all))
+  if each(false, true) {
+    tab.close()
+    tab = open_game(has_touch_screen: true)
+  }
+
   expect_all_in_view(tab, small_phones)
   tab.press("space")
   wait(200ms)

@@ -1,23 +1,13 @@
-import test_tabs { BrowserTab, css, open_tab, wait }
+import test_tabs { BrowserTab, css, wait }
 
-import ./building { saved_design }
-import ./player {
-  best, headline, kept_models, listed, open_game, open_model, open_with_answer, open_with_kept,
-  ride_at, strip_label,
-}
 import ./rules/kept { Work }
-import ./rules/link { tampered }
 import ./rules/models
-import ./rules/samples { garden_wall, signed_garden_wall }
+import ./rules/samples { garden_wall, signed_garden_wall, tampered }
+import ./testing/player { open_model, ride_at }
+import ./testing/reading { best, headline, kept_models, listed, marks, strip_label }
+import ./testing/saving { open_game, open_with_answer, open_with_kept, saved_design }
 
 with test_tabs
-
-fn open_link(fragment: Str, browser: Str = "tab") -> BrowserTab {
-  tab = open_tab("/#{fragment}", browser: browser)
-  tab.set_frame_rate(5)
-  wait(200ms)
-  tab
-}
 
 fn all_saved(tab: BrowserTab) -> List<(Text, Text?)> {
   tab.stored_keys(:local).sorted().map(key => (key, tab.stored(:local, key)))
@@ -32,7 +22,7 @@ test "a link gives a friend the model, and opening it again finds their threads"
   fragment = sender.value("Link").cut_text("/#").1 else panic("it has no fragment")
   sender.close()
 
-  friend = open_link(fragment, browser: "friend")
+  friend = open_game(address: "/#{fragment}", browser: "friend")
   expect headline(friend) == "Garden Wall" and saved_design(friend) == garden_wall()
   expect strip_label(friend).ends_with("17° down, with 0 pins") and listed(friend).size == 1
   expect kept_models(friend) == ["Garden Wall: 0 cups"] and friend.is_disabled("Architect's line")
@@ -50,13 +40,13 @@ test "a link gives a friend the model, and opening it again finds their threads"
     wait(200ms)
     expect kept_models(friend) == ["Garden Wall: 3 cups"] and best(friend) == "best 2.30 s"
     expect listed(friend) == ["Her ride 8.61 s", "No. 1: 6.39 s", "No. 2: 6.27 s ★"]
-    expect friend.texts(css(".mark")) == ["1.68 s", "2.05 s"]
+    expect marks(friend) == ["1.68 s", "2.05 s"]
   }
 }
 
 test "after a link, a reload returns to the model on show, and brings back none that's deleted" {
   set_time_limit(120s)
-  tab = open_link(tampered([]))
+  tab = open_game(address: "/#{tampered([])}")
   for target in ["Workshop", "Delete Garden Wall", "Delete", "Close"] { tab.click(target) }
   open_model(tab, 3)
   tab.reload()
@@ -78,7 +68,7 @@ test "a bad link is refused in a sentence, and changes nothing that's saved" {
     (tampered([(":50", ":21"), (":210", ":49")]), unearned),
     (tampered([(":90", ":120")]), "That link's model breaks the workshop's limits."),
   ] {
-    opened = open_link(fragment)
+    opened = open_game(address: "/#{fragment}")
     expect opened.is_visible(why) and headline(opened) == title and all_saved(opened) == saved
     opened.close()
   }

@@ -1,9 +1,11 @@
-import test_tabs { BrowserTab, role, wait }
+import test_tabs { BrowserTab, wait }
 
-import ./player { color_at, has_wood_at, headline, linger, open_game, open_model, open_with_kept }
 import ./rules/design { Design }
 import ./rules/model { Block, Model }
 import ./rules/models
+import ./testing/player { linger, open_model }
+import ./testing/reading { color_at, has_wood_at, headline, timer }
+import ./testing/saving { open_game, open_with_kept }
 
 with test_tabs
 
@@ -11,7 +13,7 @@ test "opening another model calls off the round" {
   tab = open_game()
   linger(tab, 1s)
   open_model(tab, 2)
-  expect headline(tab) == "The High Terrace" and tab.texts(role(:timer)) == ["0.00 s"]
+  expect headline(tab) == "The High Terrace" and timer(tab) == "0.00 s"
   expect has_wood_at(tab, (50.0, 39.0))
 }
 

@@ -2,15 +2,11 @@
 import json
 import test_tabs { BrowserTab, css, wait }
 
-import ./building { saved_design }
-import ./player { caption, enter, headline, listed, open_ridden }
-import ./rules/design { Design }
-import ./rules/kept { Kept }
-import ./rules/models
-import ./rules/ride { Ride }
-import ./rules/run { Run, architects_tea }
 import ./rules/samples { garden_wall }
-import ./rules/workshop { Workshop }
+import ./testing/hotel { entries, ridden_hotel }
+import ./testing/player { enter }
+import ./testing/reading { caption, headline, listed }
+import ./testing/saving { open_ridden, saved_design, saved_model, saved_workshop }
 
 with test_tabs
 
@@ -21,10 +17,6 @@ fn press_sign(tab: BrowserTab, pointer: Pointer) {
     :mouse => tab.click("Sign")
     :finger => tab.tap("Sign")
   }
-}
-
-fn saved_model(tab: BrowserTab) -> Kept {
-  json.decode<Workshop>(tab.stored(:local, "workshop") else "").models[1]
 }
 
 fn says_unsigned(tab: BrowserTab) -> Bool { tab.screen().contains("The model wasn't signed") }
@@ -84,36 +76,6 @@ fn press_over_sign(tab: BrowserTab, pointer: Pointer) {
   }
 }
 
-// The Grand Hotel has every kind of piece. This is a copy that's been ridden on its own line.
-pub fn ridden_hotel() -> Workshop {
-  (hotel, design) = (models.all[7], Design.of(models.all[7]))
-  run = Run.of(design.model(), Ride.down(design.model(), hotel.answer), architects_tea(hotel))
-  var workshop = Workshop()
-  number = workshop.add(:unsigned(design))
-  workshop.record(number, hotel.answer, run)
-  workshop
-}
-
-// A part of the hotel, one of its fields, and what to type there. The blank ones are refused.
-pub const entries: List<(Text, Text, Text)> = [
-  ("Roof", "Title", "Ritz"),
-  ("Roof", "Title", " "),
-  ("Roof", "Height, m", "47.5"),
-  ("Terrace", "Height, m", "27.5"),
-  ("Terrace", "Height, m", ""),
-  ("Wall 1", "Left, m", "50"),
-  ("Wall 1", "Width, m", "1"),
-  ("Wall 2", "Base, m", "31.2"),
-  ("Wall 3", "Height, m", "40"),
-  ("Gap 1", "Left, m", "20"),
-  ("Gap 1", "Width, m", ""),
-  ("Door 1", "Across, m", "40"),
-  ("Door 1", "Up, m", "20.1"),
-  ("Door 2", "Radius, m", "5"),
-  ("Door 2", "Speed, °/s", "30"),
-  ("Door 2", "Speed, °/s", ""),
-]
-
 test "whatever is being typed, a press enters it, and signs just if that leaves the offer standing" {
   set_time_limit(5m)
   pointer = each(Pointer.all)
@@ -166,7 +128,7 @@ test "a press doesn't sign with tea that only came on offer through it" {
 test "a press doesn't sign with tea that another tab has changed, whether or not this one has heard" {
   set_time_limit(120s)
   tab = open_ridden()
-  var workshop = json.decode<Workshop>(tab.stored(:local, "workshop") else "")
+  var workshop = saved_workshop(tab)
   workshop.redesign(1, garden_wall(height: 19))
   tab.hover("Sign")
   tab.pointer_down()

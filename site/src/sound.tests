@@ -1,6 +1,6 @@
 import test_tabs
 
-import ./player { open_game }
+import ./testing/saving { open_game }
 
 test "the sound stays off after a reload" with test_tabs {
   tab = open_game()

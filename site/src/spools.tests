@@ -3,10 +3,6 @@ import json
 import test_tabs { BrowserTab, TestColor, css, wait }
 
 import ./drawing/threads { yarn_of }
-import ./player {
-  bend_swoop, color_at, cups_earned, headline, linger, linger_exactly, listed, listed_colors,
-  open_game, open_model, open_with_answer, pull, strip_label,
-}
 import ./rules/model { Model }
 import ./rules/models
 import ./rules/notebook { Notebook }
@@ -14,6 +10,11 @@ import ./rules/ramp { Ramp }
 import ./rules/ride { Ride }
 import ./rules/run { Run }
 import ./rules/thread { beads_along }
+import ./testing/player { bend_swoop, linger, linger_exactly, open_model, pull }
+import ./testing/reading {
+  best, caption, color_at, cups_earned, headline, listed, listed_colors, strip_label, timer,
+}
+import ./testing/saving { open_game, open_saved, open_with_answer }
 
 with test_tabs
 
@@ -68,10 +69,8 @@ test "two tabs that ride at once both keep their threads" {
 }
 
 test "the game opens afresh if what's saved can't be read" {
-  tab = open_game()
-  tab.store(:local, "notebooks", `{"open-slope":{"draft":{"pins":[{"x":-5,"y":9000}]}}}`)
-  tab.store(:local, "model", `"demolished"`)
-  tab.reload()
+  damaged = `{"open-slope":{"draft":{"pins":[{"x":-5,"y":9000}]}}}`
+  tab = open_saved("notebooks", damaged, on_model: "demolished")
   expect headline(tab) == "The Open Slope" and strip_label(tab).ends_with("0 pins")
 }
 
@@ -149,13 +148,13 @@ test "a later spill on the best ramp leaves its thread whole" {
   linger(tab, 3200ms)
   wait(6600ms)
   expect headline(tab) == "Together, after 3.18 s of tea"
-  expect tab.has_text(css(".caption"), "0.02 s behind her")
+  expect caption(tab).contains("0.02 s behind her")
   linger(tab, 3600ms)
   wait(5s)
   expect headline(tab) == "Caught by the door"
   for _ in 0..2 {
     expect listed(tab) == ["Her ride 9.48 s", "No. 1: 6.30 s ★"] and has_thread_at_finish(tab)
-    expect tab.texts(css(".tea small")) == ["best 3.18 s"] and cups_earned(tab) == "2 cups"
+    expect best(tab) == "best 3.18 s" and cups_earned(tab) == "2 cups"
     tab.reload()
   }
 }
@@ -164,7 +163,7 @@ test "the seventh ramp doesn't share the color of a first that's still the best"
   set_time_limit(5m)
   tab = open_with_answer(Model { ..models.all[0], answer: Ramp.through(80, []) })
   linger_exactly(tab, 2080ms)
-  expect tab.texts(css(".tea strong")) == ["2.08 s"]
+  expect timer(tab) == "2.08 s"
   wait(6200ms)
   var first_seen = Map.of(listed_colors(tab), it => it)
   tab.press("n")
@@ -192,9 +191,7 @@ test "the seventh ramp doesn't share the color of a first that's still the best"
 }
 
 test "an old save's colors go by their numbers, apart from one of two that would be the same" {
-  tab = open_game()
-  tab.store(
-    :local,
+  tab = open_saved(
     "notebooks",
     """
       \{"open-slope": \{"best": \{"number": 1, "ramp": \{"aim": 80}, "release": 208}, "recent": [
@@ -202,7 +199,6 @@ test "an old save's colors go by their numbers, apart from one of two that would
         \{"number": 6, "ramp": \{"aim": 40}, "release": 0}]}}
       """,
   )
-  tab.reload()
   expect listed_colors(tab) == [
     ("No. 1: 5.92 s ★", "background-color: rgb(224, 17, 157);"),
     ("No. 6: 6.58 s", "background-color: rgb(23, 23, 28);"),
@@ -215,11 +211,9 @@ test "an old save's star moves to the ride that now has the most tea, and stays 
   late = `{"number":1,"ramp":{"aim":90,"pins":[]},"release":226}`
   level = "\{\"number\":2,\"ramp\":{json.encode(models.all[0].answer)},\"release\":216}"
   saved = "\{\"draft\":\{\"aim\":77},\"recent\":[{late},{level}],\"best\":{late}}"
-  tab = open_game()
-  tab.store(:local, "notebooks", "\{\"open-slope\":{saved}}")
-  tab.reload()
+  tab = open_saved("notebooks", "\{\"open-slope\":{saved}}")
   expect listed(tab) == ["Her ride 8.00 s", "No. 1: 5.94 s", "No. 2: 5.84 s ★"]
-  expect tab.texts(css(".tea small")) == ["best 2.16 s"] and strip_label(tab).contains("77°")
+  expect best(tab) == "best 2.16 s" and strip_label(tab).contains("77°")
   expect cups_earned(tab) == "3 cups"
   for x in [30.0, 31.0, 32.0, 33.0] {
     tab.click("Straighten")
@@ -230,7 +224,7 @@ test "an old save's star moves to the ride that now has the most tea, and stays 
 
   tab.reload()
   expect listed(tab)[1..] == ["No. 2: 5.84 s ★"] + [3, 4, 5, 6].map(it => "No. {it}: spilled")
-  expect tab.texts(css(".tea small")) == ["best 2.16 s"]
+  expect best(tab) == "best 2.16 s"
 }
 
 // The strip is straight, so the thread lies along its edge. There's no bead from 89 to 100 m.

@@ -1,10 +1,9 @@
 import test_tabs { BrowserTab, css, wait }
 
-import ./player {
-  bend_swoop, color_at, has_wood_at, headline, linger, open_game, open_with_answer, pixel_of,
-  point_at, pull, strip_label,
-}
 import ./rules/models
+import ./testing/player { bend_swoop, linger, point_at, pull }
+import ./testing/reading { caption, color_at, has_wood_at, headline, pixel_of, strip_label }
+import ./testing/saving { open_game, open_with_answer }
 
 with test_tabs
 
@@ -94,7 +93,7 @@ test "on an upright phone, a meeting ends with both sledges and the bunting in v
   tab.resize(390, 844, pixel_ratio: 3.0)
   linger(tab, 3800ms)
   wait(10s)
-  expect headline(tab).starts_with("Together") and tab.has_text(css(".caption"), "took 6.41 s.")
+  expect headline(tab).starts_with("Together") and caption(tab).contains("took 6.41 s.")
 
   // These are the red coat and the teal one. A sledge reaches 3.2 m ahead of its coat.
   for (x, y, red) in [(108.2, 30.0, 207), (110.8, 31.95, 23)] {

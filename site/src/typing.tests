@@ -1,23 +1,15 @@
 // Touching the model while something is still being typed.
 import json
-import test_tabs { BrowserTab, css }
+import test_tabs { css }
 
-import ./building { saved_design }
-import ./player { caption, open_ridden, pixel_of }
 import ./rules/design { Design }
 import ./rules/samples { garden_wall }
-import ./signing { entries, ridden_hotel }
+import ./testing/hotel { entries, ridden_hotel }
+import ./testing/player { swipe, tap_at }
+import ./testing/reading { caption }
+import ./testing/saving { open_ridden, saved_design }
 
 with test_tabs
-
-fn touch(tab: BrowserTab, from: (F64, F64), to: (F64, F64)) {
-  (start, end) = (pixel_of(tab, from), pixel_of(tab, to))
-  tab.finger_down(css("#scene"), start.x, start.y)
-  if from != to { tab.finger_move(css("#scene"), end.x, end.y) }
-  tab.finger_up()
-}
-
-fn tap_at(tab: BrowserTab, place: (F64, F64)) { touch(tab, place, place) }
 
 test "what's typed for the wall is entered before a finger chooses the roof or drags the terrace" {
   set_time_limit(120s)
@@ -32,7 +24,7 @@ test "what's typed for the wall is entered before a finger chooses the roof or d
 
   tap_at(tab, (53.0, 6.0))
   tab.type("Left, m", "30")
-  touch(tab, (107.0, 15.0), (107.0, 17.0))
+  swipe(tab, (107.0, 15.0), (107.0, 17.0))
   expect caption(tab) == "Terrace: 17 m high"
   for (terrace, left) in [(17, 30), (15, 30), (15, 50)] {
     plan = saved_design(tab).plan
@@ -54,7 +46,7 @@ test "whatever is being typed, a finger's drag does just what it would after Ent
     histories = [true, false].map(presses_enter => {
       tab.type("Part", part)
       if presses_enter { player.enter(tab, field, text) } else { tab.type(field, text) }
-      touch(tab, (107.0, 28.0), (107.0, 25.0))
+      swipe(tab, (107.0, 28.0), (107.0, 25.0))
       expect caption(tab).starts_with("Terrace") and not tab.value("Height, m").is_blank()
       var designs: List<Design> = [saved_design(tab)]
       while designs.last() != start {
@@ -91,7 +83,7 @@ test "a blank measurement is put back when a finger presses the same part" {
   tab.type("Part", "Wall 1")
   for (to, left) in [(53.0, "50"), (43.0, "40")] {
     tab.type("Left, m", "")
-    touch(tab, (53.0, 8.0), (to, 8.0))
+    swipe(tab, (53.0, 8.0), (to, 8.0))
     expect tab.value("Left, m") == left
   }
 }

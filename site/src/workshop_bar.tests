@@ -1,21 +1,17 @@
-import test_tabs { BrowserTab, css, wait }
+import test_tabs { css, wait }
 
-import ./building { saved_design }
-import ./player {
-  best, caption, color_at, copy_model, enter, headline, kept_models, linger, listed, open_model,
-  open_with_answer, open_with_kept, pixel_of, ride_at,
-}
 import ./rules/design { Design }
 import ./rules/model { Model }
 import ./rules/models
 import ./rules/samples { aimed, garden_wall }
 import ./rules/strip { bend }
+import ./testing/player { copy_model, enter, linger, open_model, ride_at }
+import ./testing/reading { best, caption, color_at, headline, kept_models, listed, marks, pixel_of }
+import ./testing/saving { open_with_answer, open_with_kept, saved_design, saved_model }
 
 with test_tabs
 
 const needed = "To sign it, meet her with at least 0.50 s of tea."
-
-fn marks(tab: BrowserTab) -> List<Text> { tab.texts(css(".mark")) }
 
 test "a model can be signed from 0.50 s of tea, and until then the page says what's needed" {
   set_time_limit(180s)
@@ -57,7 +53,7 @@ test "signing fixes the model and its marks, and a copy of it can be altered" {
   expect listed(tab).size == 1 and not tab.is_visible("Link")
   expect kept_models(tab) == ["Garden Wall: 3 cups", "Garden Wall: unsigned"]
   expect saved_design(tab) == garden_wall()
-    and saved_design(tab, number: 2).plan.walls[0].left == 40
+    and saved_model(tab, number: 2).design().plan.walls[0].left == 40
 }
 
 test "signing a copy of The Revolving Door leaves the original as it was" {

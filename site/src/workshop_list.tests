@@ -1,12 +1,13 @@
-import test_tabs { css, role, wait }
+import test_tabs { css, wait }
 
-import ./player {
-  aim, best, copy_model, headline, kept_models, linger, listed, open_game, open_model,
-  open_with_answer, open_with_kept, ride_at, strip_label,
-}
 import ./rules/design { Signed, Signing }
 import ./rules/kept { Work }
 import ./rules/samples { aimed, garden_wall, signed_garden_wall }
+import ./testing/player { aim, copy_model, linger, open_model, ride_at }
+import ./testing/reading {
+  best, do_marks_overlap, headline, kept_models, listed, marks, strip_label,
+}
+import ./testing/saving { open_game, open_with_answer, open_with_kept }
 
 with test_tabs
 
@@ -42,7 +43,7 @@ test "each model keeps its own strip, threads and best, and a reload returns to 
     expect strip_label(tab).contains("{degrees}°") and listed(tab).size == 1 + threads
   }
 
-  expect best(tab) == "best 2.04 s" and tab.texts(css(".mark")) == ["1.68 s", "2.05 s"]
+  expect best(tab) == "best 2.04 s" and marks(tab) == ["1.68 s", "2.05 s"]
 }
 
 test "a thirteenth model is refused, and deleting one asks first" {
@@ -87,11 +88,10 @@ test "the gauge has room for a score far above the architect's, and for marks th
   signing = Signing { design: garden_wall(), ramp: aimed(21), release: 50 }
   tab = open_with_kept([:signed(Signed.of(signing) else panic("it earns 0.50 s"))])
   ride_at(tab, 55, 2300ms)
-  expect tab.texts(css(".mark")) == ["0.40 s", "0.45 s"]
+  expect marks(tab) == ["0.40 s", "0.45 s"]
   for (width, height) in [(360, 700), (844, 390), (1280, 800)] {
     tab.resize(width, height)
     (gauge, band) = (tab.bounding_box(css(".gauge")), tab.bounding_box(css(".band")))
-    marks = tab.bounding_boxes(css(".mark"))
-    expect band.x + band.width < gauge.x + gauge.width - 10.0 and not marks[0].overlaps(marks[1])
+    expect band.x + band.width < gauge.x + gauge.width - 10.0 and not do_marks_overlap(tab)
   }
 }

@@ -2,7 +2,7 @@ import ./design { Design }
 import ./models
 import ./ride { Ride }
 import ./run { Run, architects_tea }
-import ./samples { signed_garden_wall }
+import ./samples { sent, signed_garden_wall, tampered }
 
 test "any model that's signed comes back from its link" {
   model = each(models.all)
@@ -12,17 +12,6 @@ test "any model that's signed comes back from its link" {
   fragment = fragment_for(signed)
   expect read_fragment(fragment) == signed
   expect fragment.bytes.all(it => it is 'a'..='z' | 'A'..='Z' | '0'..='9' | '-' | '_' | '=')
-}
-
-// Links that have been sent have to go on opening.
-const sent = `{"design":{"title":"Garden Wall","plan":{"roof":90,"terrace":30,"walls":[`
-  + `{"left":100,"right":112,"bottom":0,"top":32,"material":"cork"}],"gaps":[],"doors":[]}},`
-  + `"ramp":{"aim":50,"pins":[]},"release":210}`
-
-pub fn tampered(changes: [(Str, Str)]) -> Text {
-  var text: Text = sent
-  for (from, to) in changes { text = text.replace(from, to) }
-  "model={codec.base64_url(text)}"
 }
 
 expect fragment_for(signed_garden_wall()) == tampered([])

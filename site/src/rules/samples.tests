@@ -1,4 +1,6 @@
 // Helpers that the tests of the rules share.
+import codec
+
 import ./design { Design, Signed, Signing }
 import ./model { Block, Model }
 import ./models
@@ -52,4 +54,16 @@ pub fn aimed(degrees: Aim) -> Ramp { Ramp.through(degrees, []) }
 pub fn signed_garden_wall() -> Signed {
   Signed.of(Signing { design: garden_wall(), ramp: aimed(50), release: 210 })
     else panic("it earns 2.10 s")
+}
+
+// Links that have been sent have to go on opening.
+pub const sent = `{"design":{"title":"Garden Wall","plan":{"roof":90,"terrace":30,"walls":[`
+  + `{"left":100,"right":112,"bottom":0,"top":32,"material":"cork"}],"gaps":[],"doors":[]}},`
+  + `"ramp":{"aim":50,"pins":[]},"release":210}`
+
+// The signed Garden Wall's link, with some of its text replaced.
+pub fn tampered(changes: [(Str, Str)]) -> Text {
+  var text: Text = sent
+  for (from, to) in changes { text = text.replace(from, to) }
+  "model={codec.base64_url(text)}"
 }

@@ -1,4 +1,4 @@
-import test_tabs { TestColor, css, wait }
+import test_tabs { TestColor, wait }
 
 import ./rules/model { Model }
 import ./rules/ramp { Ramp }
@@ -104,14 +104,6 @@ test "a round waits while its tab is hidden" {
   tab.show()
   wait(400ms)
   expect headline(tab) == "She's off"
-}
-
-test "the page fits a phone either way up, with the main button in view" {
-  (width, height) = each((360, 700), (844, 390), (667, 375))
-  tab = open_game()
-  tab.resize(width, height)
-  button = tab.bounding_box(css("#go"))
-  expect not tab.overflows_horizontally(css("html")) and button.y + button.height <= F64(height)
 }
 
 test "random steps never make the page panic" {

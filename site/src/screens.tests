@@ -37,7 +37,9 @@ fn expect_all_in_view(tab: BrowserTab, sizes: [(Int, Int)]) {
   }
 }
 
-const small_phones: List<(Int, Int)> = [(568, 320), (640, 360), (667, 375), (320, 568)]
+const small_phones: List<(Int, Int)> = [
+  (568, 320), (640, 360), (667, 375), (844, 390), (320, 568), (360, 700),
+]
 
 type Shown = on_shelf | unsigned | signed
 

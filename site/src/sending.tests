@@ -97,10 +97,3 @@ test "with twelve other models kept, a good link opens only once one has been de
   expect tab.is_visible("Link") and kept_models(tab).last() == "Garden Wall: 0 cups"
   expect not tab.is_visible(full)
 }
-
-test "the link fits a phone" {
-  tab = open_with_kept([:signed(signed_garden_wall())])
-  tab.resize(360, 700)
-  button = tab.bounding_box(css("#go"))
-  expect not tab.overflows_horizontally(css("html")) and button.y + button.height <= 700.0
-}

@@ -3,10 +3,26 @@ import test_tabs { TestColor, wait }
 import ./rules/model { Model }
 import ./rules/ramp { Ramp }
 import ./testing/player { bend_swoop, linger, linger_exactly, pull }
-import ./testing/reading { best, caption, color_at, headline, strip_label, timer }
+import ./testing/reading { best, caption, color_at, cups_earned, headline, strip_label, timer }
 import ./testing/saving { open_game, open_with_answer }
 
 with test_tabs
+
+// This is the example in README.md.
+test "a first meeting can be made with the keys" {
+  set_time_limit(120s)
+  tab = open_game()
+  tab.press("n")
+  for _ in 0..6 { tab.press("shift+down") }
+  expect strip_label(tab) == "Your strip, aimed 80° down, with 0 pins"
+  tab.press("space")
+  wait(2s)
+  expect timer(tab) == "2.00 s"
+  tab.press("space")
+  wait(6200ms)
+  expect headline(tab) == "Together, after 2.00 s of tea"
+  expect caption(tab) == "Your ride took 5.92 s." and cups_earned(tab) == "2 cups"
+}
 
 test "a swoop buys two seconds of tea" {
   set_time_limit(120s)

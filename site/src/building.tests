@@ -1,11 +1,16 @@
+import json
 import test_tabs { BrowserTab, TestColor, css, wait }
 
 import ./rules/models
 import ./rules/ride { Ride }
 import ./rules/samples { aimed, garden_wall, signed_garden_wall }
-import ./testing/player { aim, copy_model, enter, hold, linger, point_at, pull, ride_at }
-import ./testing/reading { best, caption, color_at, headline, listed, pixel_of, strip_label }
-import ./testing/saving { open_game, open_with_kept, saved_design }
+import ./testing/player {
+  aim, copy_model, enter, hold, linger, open_model, point_at, pull, ride_at,
+}
+import ./testing/reading {
+  best, caption, color_at, headline, kept_models, listed, pixel_of, strip_label,
+}
+import ./testing/saving { open_game, open_ridden, open_with_kept, saved_design, saved_workshop }
 
 with test_tabs
 
@@ -197,6 +202,34 @@ test "what's typed stops at the limits, and every step can be undone and done ag
   expect saved_design(tab) == designs[1]
 }
 
+test "Build and Bend each have their own Undo, which lasts until the model is left" {
+  set_time_limit(120s)
+  tab = open_ridden()
+  aim(tab, 45)
+  tab.click("Build")
+  tab.type("Part", "Wall 1")
+  enter(tab, "Height, m", "12")
+  for target in ["Bend", "Undo"] { tab.click(target) }
+  expect strip_label(tab).contains("44°") and saved_design(tab) == garden_wall(height: 12)
+  for target in ["Build", "Undo"] { tab.click(target) }
+  expect saved_design(tab) == garden_wall()
+  enter(tab, "Height, m", "14")
+  open_model(tab, 1)
+  for target in ["Workshop", css(".workshop .title")] { tab.click(target) }
+  expect saved_design(tab) == garden_wall(height: 14) and tab.is_disabled("Undo")
+  tab.click("Build")
+  tab.type("Part", "Wall 1")
+  expect tab.value("Height, m") == "14" and tab.is_disabled("Undo")
+}
+
+test "a title loses the spaces at its ends" {
+  tab = open_ridden()
+  tab.click("Build")
+  enter(tab, "Title", "  Orchard Wall  ")
+  expect tab.value("Title") == "Orchard Wall" and headline(tab) == "Orchard Wall"
+  expect saved_design(tab).title == "Orchard Wall" and best(tab) == "best 2.10 s"
+}
+
 test "a title that's empty or too long is turned down" {
   set_time_limit(120s)
   tab = open_with_kept([:unsigned(garden_wall())])
@@ -238,6 +271,23 @@ test "a change in another tab calls off a ride, and can't be undone from here" {
   expect headline(rider) == "Garden Wall" and listed(rider).size == 1
   rider.click("Build")
   expect rider.is_disabled("Undo") and saved_design(rider).plan.walls[0].bottom == 10
+}
+
+test "a step that's taken before another tab's change or deletion is heard of can't be undone" {
+  tab = open_ridden()
+  tab.click("Build")
+  var workshop = saved_workshop(tab)
+  is_deleted = each(false, true)
+  if is_deleted { workshop.remove(1) } else { workshop.redesign(1, garden_wall(height: 19)) }
+  tab.store(:local, "workshop", json.encode(workshop), is_heard: false)
+  tab.click("Add a gap")
+  expect tab.is_disabled("Undo")
+  if is_deleted {
+    expect headline(tab) == "The Open Slope" and kept_models(tab) == []
+  } else {
+    tab.type("Part", "Gap 1")
+    expect saved_design(tab).plan.gaps.size == 1 and caption(tab) == "Gap 1: 45 to 55 m across"
+  }
 }
 
 // Every control is on the screen, and neither they nor the caption are over the model.

@@ -4,9 +4,11 @@ import test_tabs { BrowserTab, css, wait }
 import ./keys
 import ./rules/ramp { Ramp }
 import ./rules/ticks { time_text }
-import ./testing/player { bend_swoop, linger, open_model, pull }
-import ./testing/reading { best, caption, color_at, headline, strip_label }
-import ./testing/saving { open_game, open_with_answer }
+import ./testing/player { aim, bend_swoop, linger, open_model, pull, ride_at }
+import ./testing/reading {
+  best, caption, color_at, headline, kept_models, listed, marks, strip_label, timer,
+}
+import ./testing/saving { open_game, open_ridden, open_with_answer }
 
 with test_tabs
 
@@ -113,5 +115,61 @@ test "every key and every press saves the strip if it bent it, and otherwise lea
   // These take hold of the bare strip, of thin air, and of a pin that stays where it is.
   for from in [(50.0, 30.0), (80.0, 45.0), (50.0, 12.0)] {
     expect_last_bend_is_saved(tab, () => pull(tab, from, (50.0, 12.0)))
+  }
+}
+
+test "the help calls off a round before letting go, and the workshop's list calls off a ride too" {
+  set_time_limit(120s)
+  button = each("How to play", "Workshop")
+  tab = open_ridden()
+  before = listed(tab)
+  tab.click("Send her off")
+  wait(1s)
+  for target in [button, "Close"] { tab.click(target) }
+  expect headline(tab) == "Garden Wall" and timer(tab) == "0.00 s" and listed(tab) == before
+
+  aim(tab, 45)
+  linger(tab, 2s)
+  wait(1s)
+  tab.click(button)
+  wait(8s)
+  tab.click("Close")
+  if button == "Workshop" {
+    expect headline(tab) == "Garden Wall" and timer(tab) == "0.00 s" and listed(tab) == before
+  } else {
+    expect headline(tab) == "Together, after 2.00 s of tea"
+    expect listed(tab) == before + ["No. 3: 6.53 s"]
+  }
+}
+
+test "signing in another tab calls off a ride, and shows the link and the marks here" {
+  set_time_limit(120s)
+  rider = open_ridden()
+  signer = open_game()
+  aim(rider, 45)
+  linger(rider, 2s)
+  wait(1s)
+  signer.click("Sign")
+  wait(7s)
+  expect listed(rider)[1..] == ["No. 1: 6.39 s ★", "No. 2: 6.72 s"] and timer(rider) == "0.00 s"
+  expect rider.is_visible("Link") and marks(rider) == ["1.68 s", "2.05 s"]
+  expect caption(rider) == "Its architect signed it with 2.10 s of tea."
+}
+
+test "damage to the shelf's save leaves the workshop's alone, and the other way round" {
+  set_time_limit(120s)
+  tab = open_ridden()
+  if each(true, false) {
+    tab.store(:local, "notebooks", `{"open-slope":{"draft":{"pins":[{"x":-5,"y":9000}]}}}`)
+    tab.reload()
+    expect headline(tab) == "Garden Wall" and best(tab) == "best 2.10 s"
+    expect listed(tab)[1..] == ["No. 1: 6.39 s ★", "No. 2: 6.72 s"]
+  } else {
+    open_model(tab, 1)
+    ride_at(tab, 80, 2s)
+    tab.store(:local, "workshop", tab.stored(:local, "workshop")?.replace(":90", ":900"))
+    tab.reload()
+    expect kept_models(tab) == [] and headline(tab) == "The Open Slope"
+    expect listed(tab)[1..] == ["No. 1: 5.92 s ★"] and best(tab) == "best 2.00 s"
   }
 }

@@ -9,7 +9,7 @@ import ./testing/player { enter, point_at, pull, ride_at }
 import ./testing/reading {
   best, caption, color_at, headline, kept_models, listed, listed_colors, marks, strip_label,
 }
-import ./testing/saving { open_game, open_ridden, saved_design }
+import ./testing/saving { open_game, open_ridden, open_saved, saved_design }
 
 with test_tabs
 
@@ -224,4 +224,47 @@ test "a best that a change spoiled is held through later rides, until the signed
   expect numbers(tab) == [1, 2, 5, 6, 7, 8]
   ride_at(tab, 45, 2s)
   expect numbers(tab) == [1, 5, 6, 7, 8]
+}
+
+test "a best that has its star back before the next ride isn't held in reserve" {
+  set_time_limit(240s)
+  tab = open_ridden()
+  for (degrees, tea) in [(30, 1200ms), (24, 800ms), (35, 1s)] { ride_at(tab, degrees, tea) }
+  for meters in [19, 16] { set_height(tab, meters) }
+  ride_at(tab, 55, 2300ms)
+  expect numbers(tab) == [3, 4, 5, 6] and listed(tab).last() == "No. 6: 6.27 s ★"
+  expect best(tab) == "best 2.30 s"
+}
+
+// The game wrote this after five rides, raising the wall to 19 m, and a sixth ride.
+const six_rides = `{"models":[[1,{"work":{"unsigned":{"title":"Garden Wall",`
+  + `"plan":{"roof":90,"terrace":30,`
+  + `"walls":[{"left":100,"right":112,"bottom":0,"top":38,"material":"cork"}],`
+  + `"gaps":[],"doors":[]}}},`
+  + `"notebook":{"draft":{"aim":33,"pins":[]},`
+  + `"recent":[{"number":3,"ramp":{"aim":30,"pins":[]},"release":120,"tea":120},`
+  + `{"number":4,"ramp":{"aim":24,"pins":[]},"release":80,"tea":80},`
+  + `{"number":5,"ramp":{"aim":35,"pins":[]},"release":100},`
+  + `{"number":6,"ramp":{"aim":33,"pins":[]},"release":20}],`
+  + `"best":{"number":2,"ramp":{"aim":40,"pins":[]},"release":180,"tea":180},`
+  + `"displaced_best":{"number":1,"ramp":{"aim":50,"pins":[]},"release":210},`
+  + `"palette":{"dyes":[{"ramp":{"aim":50,"pins":[]},"color":1},`
+  + `{"ramp":{"aim":40,"pins":[]},"color":2},{"ramp":{"aim":30,"pins":[]},"color":3},`
+  + `{"ramp":{"aim":24,"pins":[]},"color":4},{"ramp":{"aim":35,"pins":[]},"color":5},`
+  + `{"ramp":{"aim":33,"pins":[]},"color":0}]}}}]],"next_number":2}`
+
+test "a save with a run in reserve opens with its six threads, and gives that run back" {
+  set_time_limit(120s)
+  tab = open_saved("workshop", six_rides, on_model: "workshop-1")
+  expect listed_colors(tab) == [
+    ("No. 1: spilled", first.1),
+    ("No. 2: 6.72 s ★", second.1),
+    ("No. 3: 7.26 s", "background-color: rgb(255, 242, 0);"),
+    ("No. 4: 7.74 s", "background-color: rgb(0, 163, 46);"),
+    ("No. 5: 6.96 s", "background-color: rgb(44, 203, 255);"),
+    ("No. 6: 7.07 s", "background-color: rgb(23, 23, 28);"),
+  ]
+
+  set_height(tab, 16)
+  expect listed_colors(tab)[..2] == [first, second] and best(tab) == "best 2.10 s"
 }

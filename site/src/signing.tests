@@ -2,6 +2,7 @@
 import json
 import test_tabs { BrowserTab, css, wait }
 
+import ./rules/design { Design }
 import ./rules/samples { garden_wall }
 import ./testing/hotel { entries, ridden_hotel }
 import ./testing/player { enter }
@@ -162,5 +163,15 @@ test "on a small phone, the notices leave Sign clear for the next press" {
   tab.tap("Sign")
   expect says_unsigned(tab)
   tab.tap("Sign")
+  expect saved_model(tab).architects_tea() == 210
+}
+
+// No such title can be typed, but a link can bring one.
+test "a blank title that hasn't been touched doesn't hold up Sign" {
+  tab = open_ridden()
+  var workshop = saved_workshop(tab)
+  workshop.redesign(1, Design { ..garden_wall(), title: each(" ", "\r\n") })
+  tab.store(:local, "workshop", json.encode(workshop))
+  for target in ["Build", "Title", "Sign"] { tab.click(target) }
   expect saved_model(tab).architects_tea() == 210
 }

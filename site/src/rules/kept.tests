@@ -104,6 +104,16 @@ test "the reserve only gives way to the next such run, even if it wins the star 
   expect kept.numbers() == [1, 4, 5, 6, 7] and kept.star() == (7, some(230))
 }
 
+test "the ride that ends the reserve keeps its number on the reserve's ramp, or takes its color" {
+  var kept = ridden(five_rides)
+  kept.redesign(garden_wall(height: 19))
+  kept.ride(33, 0)
+  kept.sign(180)
+  (degrees, number) = each((50, 1), (28, 7))
+  kept.ride(degrees, 0)
+  expect kept.threads().last() == (number, aimed(degrees), 1) and kept.threads().size == 5
+}
+
 type Deed = ride(ramp: u8, off: i8) | wall(u8) | terrace(i8)
 
 fn Kept.try_ramp(edit self, which: u8, off: i8) {

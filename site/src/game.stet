@@ -66,9 +66,12 @@ pub live notebook = @kept?.notebook else notebook_of(@model)
 // An unsigned model has no architect, and so no score to aim for.
 pub live par: Ticks? = if @kept is some(kept) { kept.architects_tea() } else { pars[@shelf_index] }
 
-pub var bench = Bench(@model, @notebook.draft)
+pub var bench = Bench(@notebook.draft)
 pub var round = Round()
 pub var shows_answer = false
+
+// The model that the round was begun on.
+var course: Model? = none
 
 // The strip as this tab last read or saved it. Another tab may have saved a newer one since.
 var known_draft = @bench.ramp
@@ -84,7 +87,7 @@ pub live friend = Ride.of_friend(@model)
 // The run that's shown and scored is always that of the strip on the bench, which nobody is
 // holding.
 tested claim if @round.run() is some(shown) { shown == Run.of(@model, @ride, shown.release) }
-tested claim @bench.model == @model
+tested claim @round.stage == :bending or @course == @model
 tested claim @round.stage == :bending or not @bench.is_dragging()
 
 // The best score is the tea of the run that the starred thread shows.
@@ -135,7 +138,7 @@ fn show(chosen: Place) {
   @sketch = none
   @place = chosen
   @shows_answer = false
-  @bench = Bench(@model, @notebook.draft)
+  @bench = Bench(@notebook.draft)
   @known_draft = @bench.ramp
 }
 
@@ -144,9 +147,7 @@ fn catch_up() {
   if @place is :workshop(_) and @kept is none { show(:shelf(0)) }
   building.follow(@as_saved?.unsigned())
   @sketch = building.sketch
-  if @bench.model == @model { return }
-  back_to_roof()
-  @bench.model = @model
+  if @course != @model { back_to_roof() }
 }
 
 pub fn redesign(design: Design) {
@@ -219,6 +220,7 @@ pub fn go() {
       drop()
       building.stop()
       @round = Round.pushed_off()
+      @course = @model
       sound.push_off()
     }
   }
@@ -228,7 +230,7 @@ pub fn back_to_roof() { @round = Round() }
 
 // The ramp can't change under a sledge, so working on it brings both back to the roof.
 pub fn grab(point: Vector, reach: F64) {
-  if not @round.is_under_way() and @bench.grab(point, reach) { back_to_roof() }
+  if not @round.is_under_way() and @bench.grab(@model, point, reach) { back_to_roof() }
 }
 
 // What's being dragged is the strip or else, while building, a part of the model.
@@ -236,7 +238,7 @@ pub fn is_dragging() -> Bool { @bench.is_dragging() or @sketch is not none }
 
 pub fn drag(point: Vector) {
   building.drag(point)
-  @bench.drag(point)
+  @bench.drag(@model, point)
 }
 
 pub fn cancel_drag() {
@@ -253,7 +255,7 @@ pub fn drop() {
 pub fn apply(tool: Tool) {
   if @round.is_under_way() { return }
   back_to_roof()
-  @bench.apply(tool)
+  @bench.apply(@model, tool)
   save_draft()
 }
 

@@ -30,7 +30,7 @@ pub fn draw(brush: Brush, new_pin: Vector?, seconds: F64) {
   if game.round.is_under_way() or building.board is not none {
     draw_pressed_pins(brush, game.bench)
   } else {
-    draw_handles(brush, game.model.start(), game.bench)
+    draw_handles(brush, game.model, game.bench)
     if new_pin is some(place) { draw_ghost_pin(brush, place) }
   }
 
@@ -71,7 +71,7 @@ fn draw_notes(brush: Brush, seconds: F64) {
   draw_offcuts(brush, game.model, game.bench.ramp)
   draw_forecast(brush, game.model, game.ride, game.forecast)
   if game.place == :shelf(0) and game.bench.ramp == Ramp.straight() {
-    draw_first_hints(brush, game.model, game.bench.place(:knob))
+    draw_first_hints(brush, game.model, game.bench.place(game.model, :knob))
   }
 }
 

@@ -32,7 +32,7 @@ live is_over_handle = @hovering is some(hand) and can_grab_handle(hand)
 
 fn can_grab_handle(hand: Hand) -> Bool {
   if building.board is not none { return grip_for(hand) is not none }
-  game.bench.handle_near(hand.at, hand.reach) is not none
+  game.bench.handle_near(game.model, hand.at, hand.reach) is not none
 }
 
 fn grip_for(hand: Hand) -> Grip? {
@@ -45,7 +45,7 @@ live new_pin = spot_for_new_pin()
 fn spot_for_new_pin() -> Vector? {
   if building.board is not none { return none }
   hand = try @hovering
-  game.bench.new_pin_near(hand.at, hand.reach)
+  game.bench.new_pin_near(game.model, hand.at, hand.reach)
 }
 
 fn hand_of(event: PointerEvent) -> Hand {
@@ -114,7 +114,7 @@ fn label() -> Text {
   }
 
   pins = game.bench.ramp.pins.size.with_noun("pin", "pins")
-  "Your strip, aimed {game.bench.degrees()}° down, with {pins}"
+  "Your strip, aimed {game.bench.degrees(game.model)}° down, with {pins}"
 }
 
 pub view Stage() {

@@ -1,22 +1,24 @@
 // What the player takes hold of: the pins, and the knob on its protractor.
 import ../rules/bench { Bench, Handle, protractor_radius }
+import ../rules/model { Model }
 import ../rules/strip { place_of }
 import ../rules/vector { Vector }
 import ./brush { Brush }
 import ./colors
 
-pub fn draw_handles(brush: Brush, start: Vector, bench: Bench) {
+pub fn draw_handles(brush: Brush, model: Model, bench: Bench) {
+  start = model.start()
   draw_protractor(brush, start)
-  knob = bench.place(:knob)
+  knob = bench.place(model, :knob)
   if bench.ramp.aim is none {
     brush.dashes([start, knob], colors.ink, brush.pixel)
   } else {
     brush.line([start, knob], colors.brass, 2.0 * brush.pixel)
   }
 
-  brush.write("{bench.degrees()}°", knob + Vector(-2.0, -22.0) * brush.pixel, colors.ink)
+  brush.write("{bench.degrees(model)}°", knob + Vector(-2.0, -22.0) * brush.pixel, colors.ink)
   for handle in bench.handles() {
-    place = bench.place(handle)
+    place = bench.place(model, handle)
     draw_head(brush, place, 7.0, if handle == :knob { colors.brass } else { colors.player })
     if bench.chosen == handle {
       brush.ring(place, 12.0 * brush.pixel, colors.ink, brush.pixel)

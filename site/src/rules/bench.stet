@@ -1,4 +1,5 @@
-// The workbench: a ramp, the handle that's being worked on, and what can be undone.
+// The workbench: a ramp, the handle that's being worked on, and what can be undone. It keeps no
+// model of its own, since that can change under the strip.
 import extra/undo
 
 import ./model { Model }
@@ -15,14 +16,13 @@ pub type Handle = knob | pin(Int)
 data Grip { before: Ramp, offset: Vector }
 
 pub type Bench {
-  pub model: Model,
   pub readonly ramp: Ramp,
   pub readonly chosen: Handle? = none,
   grip: Grip? = none,
   history: undo.History<Ramp> = undo.History<Ramp>.new(),
 }
 
-pub fn Bench.new(model: Model, ramp: Ramp) -> Bench { Bench { model, ramp } }
+pub fn Bench.new(ramp: Ramp) -> Bench { Bench { ramp } }
 
 pub fn Bench.is_dragging(self) -> Bool { @grip is not none }
 pub fn Bench.can_undo(self) -> Bool { @history.can_undo() }
@@ -32,35 +32,35 @@ pub fn Bench.handles(self) -> List<Handle> {
 }
 
 // How far below level the strip leaves the roof, whether it's aimed or swinging freely.
-pub fn Bench.degrees(self) -> Int {
-  @ramp.aim else degrees_below_level(@model.planks(@ramp)[0].direction())
+pub fn Bench.degrees(self, model: Model) -> Int {
+  @ramp.aim else degrees_below_level(model.planks(@ramp)[0].direction())
 }
 
 fn degrees_below_level(direction: Vector) -> Int {
   (-direction.angle().to_degrees()).round().to_int_clamped(-180, 180)
 }
 
-pub fn Bench.place(self, handle: Handle) -> Vector {
+pub fn Bench.place(self, model: Model, handle: Handle) -> Vector {
   if handle is :pin(index) { return place_of(@ramp.pins[index]) }
-  angle = -F64(max(@degrees(), 0)).to_radians()
-  @model.start() + Vector.at_angle(angle) * protractor_radius
+  angle = -F64(max(@degrees(model), 0)).to_radians()
+  model.start() + Vector.at_angle(angle) * protractor_radius
 }
 
-pub fn Bench.handle_near(self, point: Vector, reach: F64) -> Handle? {
+pub fn Bench.handle_near(self, model: Model, point: Vector, reach: F64) -> Handle? {
   var nearest: Handle? = none, distance = reach
   for handle in @handles() {
-    if @place(handle).distance_to(point) > distance { continue }
+    if @place(model, handle).distance_to(point) > distance { continue }
     nearest = handle
-    distance = @place(handle).distance_to(point)
+    distance = @place(model, handle).distance_to(point)
   }
 
   nearest
 }
 
 // The part of the strip that's sawn out over a gap can be pinned too, since it shapes the rest.
-fn Bench.strip_near(self, point: Vector, reach: F64) -> Vector? {
+fn Bench.strip_near(self, model: Model, point: Vector, reach: F64) -> Vector? {
   var nearest: Vector? = none, distance = reach
-  for plank in bend(@model.start(), @ramp, @model.finish()) {
+  for plank in bend(model.start(), @ramp, model.finish()) {
     if plank.to.distance_to(point) > distance { continue }
     nearest = plank.to
     distance = plank.to.distance_to(point)
@@ -70,21 +70,21 @@ fn Bench.strip_near(self, point: Vector, reach: F64) -> Vector? {
 }
 
 // Where a press at this point would put a new pin.
-pub fn Bench.new_pin_near(self, point: Vector, reach: F64) -> Vector? {
-  if @handle_near(point, reach) is not none { return none }
-  pin = pin_near(try @strip_near(point, reach))
+pub fn Bench.new_pin_near(self, model: Model, point: Vector, reach: F64) -> Vector? {
+  if @handle_near(model, point, reach) is not none { return none }
+  pin = pin_near(try @strip_near(model, point, reach))
   var trial = copy @ramp
   if trial.add_pin(pin) is none { none } else { place_of(pin) }
 }
 
 // Takes hold of a handle, or of the bare strip with a new pin. Returns false if it got nothing.
-pub fn Bench.grab(edit self, point: Vector, reach: F64) -> Bool {
+pub fn Bench.grab(edit self, model: Model, point: Vector, reach: F64) -> Bool {
   @drop()
   before = copy @ramp
-  @chosen = @handle_near(point, reach)
-  if @chosen is none and @strip_near(point, reach) is some(spot) { @pin_at(spot) }
+  @chosen = @handle_near(model, point, reach)
+  if @chosen is none and @strip_near(model, point, reach) is some(spot) { @pin_at(spot) }
   handle = @chosen else return false
-  @grip = Grip { before, offset: @place(handle) - point }
+  @grip = Grip { before, offset: @place(model, handle) - point }
   true
 }
 
@@ -92,12 +92,12 @@ fn Bench.pin_at(edit self, spot: Vector) {
   if @ramp.add_pin(pin_near(spot)) is some(index) { @chosen = :pin(index) }
 }
 
-pub fn Bench.drag(edit self, point: Vector) {
+pub fn Bench.drag(edit self, model: Model, point: Vector) {
   grip = @grip else return
   target = point + grip.offset
   match @chosen {
     some(:pin(index)) => @ramp.move_pin(index, pin_near(target))
-    some(:knob) => @aim_at(degrees_below_level(target - @model.start()))
+    some(:knob) => @aim_at(degrees_below_level(target - model.start()))
     none => {}
   }
 }
@@ -130,14 +130,14 @@ pub type Tool =
   | undo
   | redo
 
-pub fn Bench.apply(edit self, tool: Tool) {
+pub fn Bench.apply(edit self, model: Model, tool: Tool) {
   @drop()
   before = copy @ramp
   match tool {
-    :add_pin => @pin_longest_stretch()
+    :add_pin => @pin_longest_stretch(model)
     :unpin => @unpin()
     :choose_next => @choose_next()
-    :nudge(across, up) => @nudge(across, up)
+    :nudge(across, up) => @nudge(model, across, up)
     :replace(other) => @ramp = other
     :undo => @history.undo(edit @ramp)
     :redo => @history.redo(edit @ramp)
@@ -147,14 +147,14 @@ pub fn Bench.apply(edit self, tool: Tool) {
   if tool is not (:undo | :redo) { @remember(before) }
 }
 
-fn Bench.pin_longest_stretch(edit self) {
+fn Bench.pin_longest_stretch(edit self, model: Model) {
   var edges = @ramp.pins.map(pin => pin.x)
   edges.insert(0, 0)
   edges.push(1000)
   stretches = List.filled_by(edges.size - 1, i => (edges[i], edges[i + 1]))
   (left, right) = stretches.max_by(((from, to)) => to - from) else return
   x = F64(left + right) / 20.0
-  planks = bend(@model.start(), @ramp, @model.finish())
+  planks = bend(model.start(), @ramp, model.finish())
   if planks.first_where(plank => plank.to.x >= x) is some(plank) { @pin_at(plank.point_at(x)) }
 }
 
@@ -172,13 +172,13 @@ fn Bench.choose_next(edit self) {
   @chosen = handles[(position + 1) % handles.size]
 }
 
-fn Bench.nudge(edit self, across: Int, up: Int) {
+fn Bench.nudge(edit self, model: Model, across: Int, up: Int) {
   match @chosen {
     some(:pin(index)) => {
       pin = @ramp.pins[index]
       @ramp.move_pin(index, Pin.nearest(pin.x + across, pin.y + up))
     }
-    some(:knob) => @aim_at(@degrees() - across - up)
+    some(:knob) => @aim_at(@degrees(model) - across - up)
     none => {}
   }
 }

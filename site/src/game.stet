@@ -1,72 +1,45 @@
 // The state of play, and all that can be done to it.
-import json
-import storage
-
 import ./building
 import ./rules/bench { Bench, Tool }
 import ./rules/design { Design, Signed }
 import ./rules/kept { Kept }
 import ./rules/model { Model }
-import ./rules/models
-import ./rules/notebook { Notebook }
+import ./rules/ramp { Ramp }
 import ./rules/ride { Ride }
 import ./rules/round { Round }
-import ./rules/run { Run, architects_tea, level_release }
+import ./rules/run { Run, level_release }
 import ./rules/thread { threads_in }
 import ./rules/ticks { Ticks }
 import ./rules/vector { Vector }
-import ./rules/workshop { Full, Workshop }
+import ./rules/workshop { Full }
+import ./saves { Exhibit, Place }
 import ./sound
 
 // A hidden tab gets no frames, so a long gap counts as a short one, and the round waits.
 const longest_frame = 250
 
-// The architect's score on each model, which is worked out as the page is built.
-pub const pars: List<Ticks> = models.all.map(architects_tea)
-
-live notebooks = storage.slot("notebooks", Map<Text, Notebook>(), from_text: read_notebooks)
-live workshop = storage.slot("workshop", Workshop(), on.outside_change: catch_up())
-live last_opened = storage.slot("model", "")
-
-// Where a model is kept.
-pub type Place = shelf(index: Int) | workshop(number: Int)
-
-fn Place.id(self) -> Text {
-  match self {
-    :shelf(index) => models.all[index].id
-    :workshop(number) => "workshop-{number}"
-  }
-}
-
-pub live kept_models = @workshop.value.models
-pub var place = last_place()
+pub var place = Place.shelf(0)
 
 // A copy of building.sketch, which can't be read as the page opens.
 var sketch: Design? = none
 
-// These are none on the shelf.
-live as_saved: Kept? = if @place is :workshop(number) { @kept_models.get(number) } else { none }
-pub live kept = as_sketched()
+// This is none only from when the model is deleted until `catch_up` goes back to the shelf.
+live as_saved = saves.exhibit_at(@place)
+live exhibit = as_sketched() else @as_saved else saves.on_shelf(0)
 
 // Running every ride again would slow a drag, so a sketch is shown without them.
-fn as_sketched() -> Kept? {
-  if @sketch is some(design) and @as_saved?.unsigned() is some(saved) and design != saved {
-    return Kept(:unsigned(design))
-  }
-
-  @as_saved
+fn as_sketched() -> Exhibit? {
+  design = try @sketch
+  if design == try @as_saved?.kept?.unsigned() { return none }
+  Exhibit.of(Kept(:unsigned(design)))
 }
 
-// The first model stands in for one that another tab has just deleted.
-live shelf_index = if @place is :shelf(index) { index } else { 0 }
+pub live model = @exhibit.model
+pub live notebook = @exhibit.notebook
+pub live par = @exhibit.architects_tea
+pub live kept = @exhibit.kept
 
-pub live model = @kept?.model() else models.all[@shelf_index]
-pub live notebook = @kept?.notebook else notebook_of(@model)
-
-// An unsigned model has no architect, and so no score to aim for.
-pub live par: Ticks? = if @kept is some(kept) { kept.architects_tea() } else { pars[@shelf_index] }
-
-pub var bench = Bench(@notebook.draft)
+pub var bench = Bench(Ramp.straight())
 pub var round = Round()
 pub var shows_answer = false
 
@@ -108,28 +81,13 @@ fn likely_release() -> Ticks {
   if @ride.mishap is none { 0 } else { @par else 0 }
 }
 
-fn read_notebooks(saved: Str) -> Map<Text, Notebook>? {
-  var all = try json.try_decode<Map<Text, Notebook>>(saved)
-  for which in models.all {
-    if edit all.get(which.id) is some(found) { found.bring_up_to_date(which) }
-  }
-
-  all
-}
-
-pub fn notebook_of(which: Model) -> Notebook { @notebooks.value.get(which.id) else Notebook() }
-
-fn last_place() -> Place {
-  places = List.filled_by(models.all.size, index => Place.shelf(index))
-    + @kept_models.keys().map(number => Place.workshop(number))
-  places.first_where(it => it.id() == @last_opened.value) else :shelf(0)
-}
+task open_last_model { show(saves.last_place()) }
 
 pub fn open(chosen: Place) {
   if chosen == @place { return }
   drop()
   show(chosen)
-  @last_opened.set(chosen.id())
+  saves.set_last_place(chosen)
 }
 
 fn show(chosen: Place) {
@@ -143,37 +101,32 @@ fn show(chosen: Place) {
 }
 
 // The model that's on show may have been changed, signed or deleted, here or in another tab.
-fn catch_up() {
-  if @place is :workshop(_) and @kept is none { show(:shelf(0)) }
-  building.follow(@as_saved?.unsigned())
+pub fn catch_up() {
+  if @as_saved is none { show(:shelf(0)) }
+  building.follow(@as_saved?.kept?.unsigned())
   @sketch = building.sketch
   if @course != @model { back_to_roof() }
 }
 
 pub fn redesign(design: Design) {
   :workshop(number) = @place else return
-  if @as_saved?.design() != design { @workshop.change(it => it.redesign(number, design)) }
+  if @as_saved?.kept?.design() != design { saves.redesign(number, design) }
   catch_up()
 }
 
-pub fn open_copy_of(design: Design) fails Full {
-  open(:workshop(@workshop.change(it => it.add(:unsigned(design)))))
-}
-
-pub fn open_received(signed: Signed) fails Full {
-  open(:workshop(@workshop.change(it => it.receive(signed))))
-}
+pub fn open_copy_of(design: Design) fails Full { open(saves.add_copy_of(design)) }
+pub fn open_received(signed: Signed) fails Full { open(saves.receive(signed)) }
 
 pub fn sign(offered: Ticks?) {
   :workshop(number) = @place else return
   if @round.is_under_way() { return }
   drop()
-  @workshop.change(it => it.sign(number, offered))
+  saves.sign(number, offered)
   catch_up()
 }
 
 pub fn delete(number: Int) {
-  @workshop.change(it => it.remove(number))
+  saves.delete(number)
   catch_up()
 }
 
@@ -191,21 +144,13 @@ task keep_time {
 
 fn record(ended: Run) {
   sound.announce(ended.verdict)
-  (id, ramp) = (@model.id, @bench.ramp)
-  match @place {
-    :shelf(_) => @notebooks.change(all => all.get_or_insert(id, Notebook()).record(ramp, ended))
-    :workshop(number) => @workshop.change(it => it.record(number, ramp, ended))
-  }
+  saves.record(@place, @bench.ramp, ended)
 }
 
 fn save_draft() {
-  (id, ramp) = (@model.id, @bench.ramp)
-  if ramp == @known_draft { return }
-  @known_draft = ramp
-  match @place {
-    :shelf(_) => @notebooks.change(all => all.get_or_insert(id, Notebook()).draft = ramp)
-    :workshop(number) => @workshop.change(it => it.bend(number, ramp))
-  }
+  if @bench.ramp == @known_draft { return }
+  @known_draft = @bench.ramp
+  saves.bend(@place, @bench.ramp)
 }
 
 // The one button: it sends her off, and then lets go.

@@ -2,6 +2,8 @@ import json
 import test_tabs { BrowserTab, css, wait }
 
 import ./keys
+import ./rules/models
+import ./rules/notebook { Notebook }
 import ./rules/ramp { Ramp }
 import ./rules/ticks { time_text }
 import ./testing/player { aim, bend_swoop, linger, open_model, pull, ride_at }
@@ -16,11 +18,11 @@ fn meets_on(index: Int) -> Bool {
   tab = open_with_answer(models.all[index])
 
   // These tests have a frame every 20 ticks.
-  linger(tab, 200ms * (pars[index] / 20))
+  linger(tab, 200ms * (models.architects_teas[index] / 20))
   wait(7s)
 
   // The browser has to time the ride just as the build did, when it worked out the architect's tea.
-  time = time_text(Ride.of_friend(models.all[index]).ticks() - pars[index])
+  time = time_text(Ride.of_friend(models.all[index]).ticks() - models.architects_teas[index])
   headline(tab).starts_with("Together") and caption(tab).contains("Your ride took {time}.")
 }
 

@@ -1,6 +1,7 @@
 // The gauge fills with tea while the player lingers, and shows when to let go.
 import ./game
 import ./rules/cycloid { Cycloid }
+import ./rules/models
 import ./rules/notebook { three_cup_mark, two_cup_mark }
 import ./rules/ride { Ride }
 import ./rules/run { Releases, meeting_releases }
@@ -21,7 +22,7 @@ live last_releases = releases_for(@last_finished)
 
 // A score from the workshop may be beaten by any amount, but nothing beats the cycloid.
 fn most_tea() -> Int {
-  if game.place is :shelf(index) { return game.pars[index] }
+  if game.place is :shelf(index) { return models.architects_teas[index] }
   game.friend.ticks() - ticks_in(Cycloid.between(game.model.start(), game.model.finish()).seconds())
 }
 

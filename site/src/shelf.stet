@@ -5,6 +5,7 @@ import widgets/tabs
 import ./game
 import ./rules/models
 import ./rules/notebook { cups }
+import ./saves
 
 pub view Shelf() {
   <tabs.Tabs
@@ -20,7 +21,10 @@ pub view Shelf() {
       <span class="model" data-tip={model.title}>
         "{index + 1}"
         <span class="sr-only">{model.title}</span>
-        <Cups earned={cups(game.notebook_of(model).best_tea(), game.pars[index])} shown={3}/>
+        <Cups
+          earned={cups(saves.notebook_of(model).best_tea(), models.architects_teas[index])}
+          shown={3}
+        />
       </span>
     }
   </tabs.Tabs>

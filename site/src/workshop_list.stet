@@ -10,6 +10,7 @@ import ./rules/kept { Kept }
 import ./rules/models
 import ./rules/notebook { cups }
 import ./rules/workshop { max_models }
+import ./saves
 import ./shelf { Cups }
 import ./words { workshop_is_full }
 
@@ -56,12 +57,14 @@ pub view WorkshopDoor() {
         <h2>"The workshop"</h2>
         <button class="end" on.click={@is_open = false}>"Close"</button>
       </header>
-      <h3>"Your models " <small class="muted">"{game.kept_models.size} of {max_models}"</small></h3>
-      if game.kept_models.is_empty() {
+      <h3>
+        "Your models " <small class="muted">"{saves.kept_models.size} of {max_models}"</small>
+      </h3>
+      if saves.kept_models.is_empty() {
         <p class="muted">"The models that you build, and those that you're sent, are kept here."</p>
       }
       <ul class="list" tabindex="-1">
-        for number, kept in game.kept_models { <Row number={number} kept={kept}/> }
+        for number, kept in saves.kept_models { <Row number={number} kept={kept}/> }
       </ul>
       <h3>"Start a new one from a copy of"</h3>
       <div class="originals">

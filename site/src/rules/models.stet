@@ -1,6 +1,8 @@
 // The models, in the order that they're offered.
 import ./model { Block, Door, Gap, Model }
 import ./ramp { Ramp }
+import ./run { architects_tea }
+import ./ticks { Ticks }
 import ./vector { Vector }
 
 const open_slope = Model {
@@ -113,3 +115,6 @@ pub const all: List<Model> = [
   revolving_door,
   grand_hotel,
 ]
+
+// The architect's score on each model, which is worked out as the page is built.
+pub const architects_teas: List<Ticks> = all.map(architects_tea)

@@ -14,6 +14,7 @@ import ./rules/notebook { Notebook }
 import ./rules/round { Round }
 import ./rules/workshop { Workshop }
 import ./shelf { Shelf }
+import ./showing
 import ./sound { SoundSwitch }
 import ./stage { Stage }
 import ./typing
@@ -50,15 +51,15 @@ view Page() {
 view Caption() {
   live caption = match game.round.stage {
     :bending if building.board is some(board) => building_caption(board.design, board.chosen)
-    :bending if game.shows_answer => answer_caption(game.model)
-    else => caption_for(game.model, game.round.stage)
+    :bending if showing.shows_answer => answer_caption(showing.model)
+    else => caption_for(showing.model, game.round.stage)
   }
 
   <div class="caption" class.measuring={building.board is not none} role="status">
     <h2>{@caption.headline}</h2>
     <p>{@caption.detail}</p>
     if game.round.has_met()
-        and game.place is :shelf(index)
+        and showing.place is :shelf(index)
         and models.all.get(index + 1) is some(next) {
       <button class="small" on.click={game.open(:shelf(index + 1))}>"On to {next.title} →"</button>
     }

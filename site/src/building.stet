@@ -1,30 +1,32 @@
-// The state of building, which is only ever done on an unsigned model, between rounds.
-import ./game
+// Building an unsigned model. Each step is taken on the drawing board, and then saved.
 import ./rules/design { Design }
 import ./rules/drafting { Change, Drafting }
 import ./rules/grips { Grip }
 import ./rules/vector { Vector }
+import ./saves
+
+// The number is the model's in the workshop.
+data Job { number: Int, drafting: Drafting }
 
 // This is kept while the model is ridden, so that Undo still works afterward.
-var drafting: Drafting? = none
+var job: Job? = none
 var is_on = false
 
 // This is none unless the player is building.
-pub live board: Drafting? = if @is_on { @drafting } else { none }
+pub live board: Drafting? = if @is_on { @job?.drafting } else { none }
 
-// The design as a drag has it so far. It's on show, but isn't saved until the drag ends.
-pub live sketch: Design? = if @board is some(it) and it.is_dragging() { it.design } else { none }
-
-tested claim if @board is some(shown) {
-  game.round.stage == :bending and game.kept?.work == :unsigned(shown.design)
+// The design while a drag has it changed. It's on show, but isn't saved until the drag ends.
+pub live sketch: Design? = if @board is some(it) and it.design != it.settled() {
+  it.design
+} else {
+  none
 }
 
-pub fn start() {
-  design = game.kept?.unsigned() else return
-  if game.round.is_under_way() { return }
-  game.drop()
-  game.back_to_roof()
-  if @drafting is none { @drafting = Drafting(design) }
+pub fn is_dragging() -> Bool { @board is some(it) and it.is_dragging() }
+
+pub fn start(number: Int) {
+  design = design_as_saved(number) else return
+  if @job is none { @job = Job { number, drafting: Drafting(design) } }
   @is_on = true
 }
 
@@ -35,13 +37,7 @@ pub fn stop() {
 
 pub fn put_away() {
   @is_on = false
-  @drafting = none
-}
-
-// If another tab has changed the design, Undo mustn't erase that.
-pub fn follow(saved: Design?) {
-  design = saved else return put_away()
-  if @drafting is some(known) and known.settled() != design { @drafting = Drafting(design) }
+  @job = none
 }
 
 pub fn apply(change: Change) { work(it => it.apply(change)) }
@@ -52,6 +48,24 @@ pub fn cancel_drag() { work(it => it.cancel()) }
 
 fn work(step: fn(edit Drafting)) {
   if not @is_on { return }
-  if edit @drafting is some(it) { step(edit it) }
-  if @drafting is some(it) { game.redesign(it.settled()) }
+  if edit @job is some(job) { step(edit job.drafting) }
+  if @job is some(job) { save(job.number, job.drafting.settled()) }
 }
+
+fn save(number: Int, design: Design) {
+  if design_as_saved(number) == design { return }
+  saves.redesign(number, design)
+
+  // That may have turned up another tab's change, and saved this one over it.
+  follow_save()
+}
+
+// If another tab has changed the design, Undo mustn't erase that. Once it's signed or deleted,
+// there's nothing to build.
+pub fn follow_save() {
+  Job { number, drafting } = @job else return
+  design = design_as_saved(number) else return put_away()
+  if drafting.settled() != design { @job = Job { number, drafting: Drafting(design) } }
+}
+
+fn design_as_saved(number: Int) -> Design? { saves.kept_models.get(number)?.unsigned() }

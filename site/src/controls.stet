@@ -7,6 +7,7 @@ import ./game
 import ./gauge { Gauge }
 import ./rules/ramp { Ramp }
 import ./rules/round { Stage }
+import ./showing
 import ./spools { Spools }
 import ./workshop_bar { WorkshopBar }
 
@@ -18,7 +19,7 @@ table go_label(stage: Stage) -> Str {
 }
 
 pub view Controls() {
-  if game.kept is some(kept) { <WorkshopBar kept={kept}/> }
+  if showing.kept is some(kept) { <WorkshopBar kept={kept}/> }
   if building.board is some(board) {
     <DraftingPanel board={board}/>
   } else {
@@ -68,11 +69,11 @@ view Tools() {
     >
       <Icon name={icons.ruler}/>"Straighten"
     </button>
-    if game.par is not none {
+    if showing.architects_tea is not none {
       <button
         class="ghost"
-        aria-pressed={game.shows_answer}
-        disabled={@is_busy or not game.may_see_answer}
+        aria-pressed={showing.shows_answer}
+        disabled={@is_busy or not showing.may_see_answer}
         on.click={game.toggle_answer()}
       >
         <Icon name={icons.drafting_compass}/>"Architect's line"

@@ -8,6 +8,7 @@ import ./rules/run { Releases, meeting_releases }
 import ./rules/thread { Thread }
 import ./rules/ticks { ticks_in, ticks_per_second, time_text }
 import ./shelf { Cups }
+import ./showing
 
 data Band { label: Text, releases: Releases, is_current: Bool }
 
@@ -15,19 +16,20 @@ live full = most_tea() + ticks_per_second
 live band = known_band()
 
 // These are live values of their own, so that a drag doesn't work the releases out again.
-live ridden = game.threads.first_where(thread => thread.ramp == game.bench.ramp)
-live last_finished = game.threads.last_where(thread => thread.ride_time() is not none)
+live ridden = showing.threads.first_where(thread => thread.ramp == game.bench.ramp)
+live last_finished = showing.threads.last_where(thread => thread.ride_time() is not none)
 live current_releases = releases_for(@ridden)
 live last_releases = releases_for(@last_finished)
 
 // A score from the workshop may be beaten by any amount, but nothing beats the cycloid.
 fn most_tea() -> Int {
-  if game.place is :shelf(index) { return models.architects_teas[index] }
-  game.friend.ticks() - ticks_in(Cycloid.between(game.model.start(), game.model.finish()).seconds())
+  if showing.place is :shelf(index) { return models.architects_teas[index] }
+  showing.friend.ticks()
+    - ticks_in(Cycloid.between(showing.model.start(), showing.model.finish()).seconds())
 }
 
 fn releases_for(thread: Thread?) -> Releases? {
-  meeting_releases(game.model, Ride.down(game.model, try thread?.ramp))
+  meeting_releases(showing.model, Ride.down(showing.model, try thread?.ramp))
 }
 
 // A ramp's time is only known once it's been ridden. Until then, the last one's is a guide.
@@ -46,7 +48,7 @@ pub view Gauge() {
   <p class="tea">
     <strong role="timer" aria-label="Tea">{time_text(game.round.lingered())}</strong>
     <small>
-      if game.notebook.best_tea() is some(best) { "best {time_text(best)}" } else { "of tea" }
+      if showing.notebook.best_tea() is some(best) { "best {time_text(best)}" } else { "of tea" }
     </small>
   </p>
   <div class="gauge">
@@ -62,7 +64,7 @@ pub view Gauge() {
         <span>{band.label}</span>
       </div>
     }
-    if game.par is some(par) {
+    if showing.architects_tea is some(par) {
       <Marks two={two_cup_mark(par)} three={three_cup_mark(par)}/>
     }
   </div>

@@ -7,6 +7,7 @@ import ./game
 import ./keys
 import ./rules/notebook { three_cup_mark, two_cup_mark }
 import ./rules/ticks { time_text }
+import ./showing
 
 var is_open = false
 
@@ -64,7 +65,7 @@ view Instructions() {
       <strong>"Cups. "</strong>
       "Any tea earns one cup. Two take four fifths of the architect's score, and three take "
       "0.05 s less than that score. "
-      if game.par is some(par) {
+      if showing.architects_tea is some(par) {
         "Here the marks are at {time_text(two_cup_mark(par))} and {time_text(three_cup_mark(par))}."
       } else {
         "This model has no cups until it's signed."

@@ -56,7 +56,7 @@ pub fn press(event: KeyEvent) {
     }
     :answer => game.toggle_answer()
     :help => help.open()
-    :build => if building.board is none { building.start() } else { building.stop() }
+    :build => if building.board is none { game.start_building() } else { building.stop() }
     :change(change) => {
       building.apply(change)
       Window.focus("scene")

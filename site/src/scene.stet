@@ -15,63 +15,64 @@ import ./game
 import ./rules/ramp { Ramp }
 import ./rules/thread { Thread, beads_along, rival_of }
 import ./rules/vector { Vector }
+import ./showing
 import ./spools
 
 // The seconds only animate the steam, the scarves and the wheel. The sledges go by the round's own
 // clock.
 pub fn draw(brush: Brush, new_pin: Vector?, seconds: F64) {
-  draw_friend(brush, game.model, game.friend, game.round, seconds)
+  draw_friend(brush, showing.model, showing.friend, game.round, seconds)
   draw_player_stilts(brush, game.planks)
-  for block in game.model.blocks { uncover_block(brush, block) }
+  for block in showing.model.blocks { uncover_block(brush, block) }
   draw_player_ramp(brush, game.planks)
-  for door in game.model.doors { draw_door(brush, door, door_clock()) }
+  for door in showing.model.doors { draw_door(brush, door, door_clock()) }
   if game.round.is_under_way() { draw_race(brush) } else { draw_study(brush) }
   if game.round.stage == :bending { draw_notes(brush, seconds) }
   if game.round.is_under_way() or building.board is not none {
     draw_pressed_pins(brush, game.bench)
   } else {
-    draw_handles(brush, game.model, game.bench)
+    draw_handles(brush, showing.model, game.bench)
     if new_pin is some(place) { draw_ghost_pin(brush, place) }
   }
 
-  draw_player(brush, game.model, game.ride, game.round, seconds)
-  if building.board is some(board) { draw_blueprint(brush, game.model, board.chosen) }
+  draw_player(brush, showing.model, game.ride, game.round, seconds)
+  if building.board is some(board) { draw_blueprint(brush, showing.model, board.chosen) }
 }
 
 // The old threads fade back, and the sledge drops new beads as it goes.
 fn draw_race(brush: Brush) {
   brush.faded(0.3, () => {
-    for thread in game.threads { draw_thread(brush, thread) }
+    for thread in showing.threads { draw_thread(brush, thread) }
   })
 
   run = game.round.run() else return
   tick = min(game.round.clock() - run.release, run.ticks)
-  for thread in game.threads { draw_ghost(brush, thread, tick) }
+  for thread in showing.threads { draw_ghost(brush, thread, tick) }
   for bead in beads_along(game.ride.path()[..tick + 1]) { draw_bead(brush, bead, 0.38, colors.ink) }
 }
 
 // The latest thread is tied to the one that's picked, or to the fastest other, or to hers.
 fn draw_study(brush: Brush) {
-  latest = game.threads.last() else return
-  picked = game.threads[..game.threads.size - 1].find_where(it => spools.picked == it.number)
-  rival: Thread? = if picked is some(i) { game.threads[i] } else { rival_of(game.threads) }
-  for thread in game.threads { draw_thread(brush, thread) }
+  latest = showing.threads.last() else return
+  picked = showing.threads[..showing.threads.size - 1].find_where(it => spools.picked == it.number)
+  rival: Thread? = if picked is some(i) { showing.threads[i] } else { rival_of(showing.threads) }
+  for thread in showing.threads { draw_thread(brush, thread) }
   if rival is some(other) {
     draw_ties(brush, latest.path, other.path, Vector {})
     draw_numbered_thread(brush, other)
   } else {
-    draw_ties(brush, latest.path, game.friend.path(), behind(Vector {}, friend_lane))
+    draw_ties(brush, latest.path, showing.friend.path(), behind(Vector {}, friend_lane))
   }
 
   draw_numbered_thread(brush, latest)
 }
 
 fn draw_notes(brush: Brush, seconds: F64) {
-  if game.shows_answer { draw_answer(brush, game.model, seconds) }
-  draw_offcuts(brush, game.model, game.bench.ramp)
-  draw_forecast(brush, game.model, game.ride, game.forecast)
-  if game.place == :shelf(0) and game.bench.ramp == Ramp.straight() {
-    draw_first_hints(brush, game.model, game.bench.place(game.model, :knob))
+  if showing.shows_answer { draw_answer(brush, showing.model, seconds) }
+  draw_offcuts(brush, showing.model, game.bench.ramp)
+  draw_forecast(brush, showing.model, game.ride, game.forecast)
+  if showing.place == :shelf(0) and game.bench.ramp == Ramp.straight() {
+    draw_first_hints(brush, showing.model, game.bench.place(showing.model, :knob))
   }
 }
 

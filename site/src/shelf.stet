@@ -6,6 +6,7 @@ import ./game
 import ./rules/models
 import ./rules/notebook { cups }
 import ./saves
+import ./showing
 
 pub view Shelf() {
   <tabs.Tabs
@@ -13,7 +14,7 @@ pub view Shelf() {
     class="shelf"
     aria-label="Models"
     items={List.filled_by(models.all.size, index => index)}
-    selected={if game.place is :shelf(index) { index } else { -1 }}
+    selected={if showing.place is :shelf(index) { index } else { -1 }}
     on.select={game.open(:shelf(value))}
   >
     view label(index) {

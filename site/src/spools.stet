@@ -3,14 +3,15 @@ import ./drawing/threads { yarn_of }
 import ./game
 import ./rules/thread { Thread }
 import ./rules/ticks { time_text }
+import ./showing
 
 // The number of the thread that's pointed at, or has the focus.
 pub var picked: Size? = none
 
 pub view Spools() {
   <ul class="spools" aria-label="Ride times">
-    <li class="hers"><span class="bead"></span>"Her ride {time_text(game.friend.ticks())}"</li>
-    for thread in game.threads.sorted_by(it => it.number) { <Spool thread={thread}/> }
+    <li class="hers"><span class="bead"></span>"Her ride {time_text(showing.friend.ticks())}"</li>
+    for thread in showing.threads.sorted_by(it => it.number) { <Spool thread={thread}/> }
   </ul>
 }
 
@@ -28,7 +29,7 @@ view Spool(thread: Thread) {
       <span class="bead" style.background-color={yarn_of(thread.color).color}></span>
       "No. {thread.number}: "
       if thread.ride_time() is some(ticks) { {time_text(ticks)} } else { "spilled" }
-      if game.notebook.best()?.ramp == thread.ramp { " ★" }
+      if showing.notebook.best()?.ramp == thread.ramp { " ★" }
     </button>
   </li>
 }

@@ -11,6 +11,7 @@ import ./rules/grips { Grip, grip_near }
 import ./rules/model { Model }
 import ./rules/vector { Vector }
 import ./scene
+import ./showing
 import ./typing
 import ./words { name_of }
 
@@ -32,7 +33,7 @@ live is_over_handle = @hovering is some(hand) and can_grab_handle(hand)
 
 fn can_grab_handle(hand: Hand) -> Bool {
   if building.board is not none { return grip_for(hand) is not none }
-  game.bench.handle_near(game.model, hand.at, hand.reach) is not none
+  game.bench.handle_near(showing.model, hand.at, hand.reach) is not none
 }
 
 fn grip_for(hand: Hand) -> Grip? {
@@ -45,7 +46,7 @@ live new_pin = spot_for_new_pin()
 fn spot_for_new_pin() -> Vector? {
   if building.board is not none { return none }
   hand = try @hovering
-  game.bench.new_pin_near(game.model, hand.at, hand.reach)
+  game.bench.new_pin_near(showing.model, hand.at, hand.reach)
 }
 
 fn hand_of(event: PointerEvent) -> Hand {
@@ -84,13 +85,13 @@ fn move(event: PointerEvent) {
 }
 
 // The backdrop is painted again for each half meter of a drag.
-live is_moving = building.board is some(board) and board.design != board.settled()
+live is_moving = building.sketch is not none
 
 fn keep_backdrop_painted(canvas: HTMLCanvasElement) {
   loop {
     painted = backdrop_inputs(canvas)
     if Brush.on_blank(canvas, is_hurried: @is_moving) is some(brush) {
-      backdrop.draw(brush, game.model)
+      backdrop.draw(brush, showing.model)
     }
 
     while painted == backdrop_inputs(canvas) { _ = await Window.next_frame() }
@@ -98,7 +99,7 @@ fn keep_backdrop_painted(canvas: HTMLCanvasElement) {
 }
 
 fn backdrop_inputs(canvas: HTMLCanvasElement) -> (Model, Bool, Camera, F64) {
-  (game.model, @is_moving, camera_of(canvas), window.device_pixel_ratio)
+  (showing.model, @is_moving, camera_of(canvas), window.device_pixel_ratio)
 }
 
 fn keep_scene_painted(canvas: HTMLCanvasElement) {
@@ -114,7 +115,7 @@ fn label() -> Text {
   }
 
   pins = game.bench.ramp.pins.size.with_noun("pin", "pins")
-  "Your strip, aimed {game.bench.degrees(game.model)}° down, with {pins}"
+  "Your strip, aimed {game.bench.degrees(showing.model)}° down, with {pins}"
 }
 
 pub view Stage() {

@@ -8,6 +8,7 @@ import ./rules/design { signing_tea }
 import ./rules/kept { Kept }
 import ./rules/ticks { Ticks, time_text }
 import ./sending { Link }
+import ./showing
 import ./typing
 import ./workshop_list { Standing, make_copy }
 
@@ -39,7 +40,7 @@ action say_unsigned(why: Text) {
 fn sign(offered: Ticks?) {
   if not await typing.enter() { return say_unsigned("what you typed was refused") }
   game.sign(offered)
-  if game.kept?.signed() is none { return say_unsigned("the tea on offer has changed") }
+  if showing.kept?.signed() is none { return say_unsigned("the tea on offer has changed") }
   say_unsigned.stop()
   Window.focus("copy-link")
 }
@@ -76,7 +77,7 @@ view Modes() {
     <button
       aria-pressed={building.board is not none}
       disabled={game.round.is_under_way()}
-      on.click={building.start()}
+      on.click={game.start_building()}
     >
       <Icon name={icons.hammer}/>"Build"
     </button>

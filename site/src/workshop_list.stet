@@ -3,7 +3,6 @@ import icons { Icon }
 import widgets/dialog
 import widgets/toasts
 
-import ./building
 import ./game
 import ./rules/design { Design }
 import ./rules/kept { Kept }
@@ -12,6 +11,7 @@ import ./rules/notebook { cups }
 import ./rules/workshop { max_models }
 import ./saves
 import ./shelf { Cups }
+import ./showing
 import ./words { workshop_is_full }
 
 var is_open = false
@@ -30,7 +30,7 @@ pub fn make_copy(design: Design) {
   }
 
   @is_open = false
-  building.start()
+  game.start_building()
 }
 
 action ask_to_delete(number: Int, title: Text) {
@@ -48,7 +48,7 @@ action ask_to_delete(number: Int, title: Text) {
 }
 
 pub view WorkshopDoor() {
-  <button class="ghost workshop-door" aria-current={game.kept is not none} on.click={open()}>
+  <button class="ghost workshop-door" aria-current={showing.kept is not none} on.click={open()}>
     <Icon name={icons.hammer}/>"Workshop"
   </button>
   if @is_open {
@@ -82,7 +82,7 @@ view Row(number: Int, kept: Kept) {
   <li>
     <button
       class="plain title"
-      aria-current={game.place == :workshop(number)}
+      aria-current={showing.place == :workshop(number)}
       on.click={
         game.open(:workshop(number))
         @is_open = false

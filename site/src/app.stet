@@ -8,6 +8,7 @@ import ./controls { Controls }
 import ./game
 import ./help { Help }
 import ./keys
+import ./racing
 import ./rules/drafting { Drafting }
 import ./rules/models
 import ./rules/notebook { Notebook }
@@ -49,16 +50,16 @@ view Page() {
 }
 
 view Caption() {
-  live caption = match game.round.stage {
+  live caption = match racing.round.stage {
     :bending if building.board is some(board) => building_caption(board.design, board.chosen)
     :bending if showing.shows_answer => answer_caption(showing.model)
-    else => caption_for(showing.model, game.round.stage)
+    else => caption_for(showing.model, racing.round.stage)
   }
 
   <div class="caption" class.measuring={building.board is not none} role="status">
     <h2>{@caption.headline}</h2>
     <p>{@caption.detail}</p>
-    if game.round.has_met()
+    if racing.round.has_met()
         and showing.place is :shelf(index)
         and models.all.get(index + 1) is some(next) {
       <button class="small" on.click={game.open(:shelf(index + 1))}>"On to {next.title} →"</button>

@@ -1,4 +1,3 @@
-import json
 import test_tabs { BrowserTab, TestColor, css, wait }
 
 import ./rules/models
@@ -7,10 +6,8 @@ import ./rules/samples { aimed, garden_wall, signed_garden_wall }
 import ./testing/player {
   aim, copy_model, enter, hold, linger, open_model, point_at, pull, ride_at,
 }
-import ./testing/reading {
-  best, caption, color_at, headline, kept_models, listed, pixel_of, strip_label,
-}
-import ./testing/saving { open_game, open_ridden, open_with_kept, saved_design, saved_workshop }
+import ./testing/reading { best, caption, color_at, headline, listed, pixel_of, strip_label }
+import ./testing/saving { open_game, open_ridden, open_with_kept, saved_design }
 
 with test_tabs
 
@@ -271,23 +268,6 @@ test "a change in another tab calls off a ride, and can't be undone from here" {
   expect headline(rider) == "Garden Wall" and listed(rider).size == 1
   rider.click("Build")
   expect rider.is_disabled("Undo") and saved_design(rider).plan.walls[0].bottom == 10
-}
-
-test "a step that's taken before another tab's change or deletion is heard of can't be undone" {
-  tab = open_ridden()
-  tab.click("Build")
-  var workshop = saved_workshop(tab)
-  is_deleted = each(false, true)
-  if is_deleted { workshop.remove(1) } else { workshop.redesign(1, garden_wall(height: 19)) }
-  tab.store(:local, "workshop", json.encode(workshop), is_heard: false)
-  tab.click("Add a gap")
-  expect tab.is_disabled("Undo")
-  if is_deleted {
-    expect headline(tab) == "The Open Slope" and kept_models(tab) == []
-  } else {
-    tab.type("Part", "Gap 1")
-    expect saved_design(tab).plan.gaps.size == 1 and caption(tab) == "Gap 1: 45 to 55 m across"
-  }
 }
 
 // Every control is on the screen, and neither they nor the caption are over the model.

@@ -1,10 +1,12 @@
 // The bar under the model.
 import icons { Icon }
 
+import ./bending
 import ./building
 import ./drafting_panel { DraftingPanel }
 import ./game
 import ./gauge { Gauge }
+import ./racing
 import ./rules/ramp { Ramp }
 import ./rules/round { Stage }
 import ./showing
@@ -28,25 +30,29 @@ pub view Controls() {
   <div class="controls">
     <Gauge/>
     <div class="row play">
-      <button class="ghost" disabled={game.round.stage == :bending} on.click={game.back_to_roof()}>
+      <button
+        class="ghost"
+        disabled={racing.round.stage == :bending}
+        on.click={racing.back_to_roof()}
+      >
         <Icon name={icons.rotate_ccw}/>"Back to the roof"
       </button>
       <button
         id="go"
         class="primary"
-        aria-disabled={game.round.stage is :riding(_)}
+        aria-disabled={racing.round.stage is :riding(_)}
         on.click={game.go()}
       >
-        {go_label(game.round.stage)}
+        {go_label(racing.round.stage)}
       </button>
     </div>
   </div>
 }
 
 view Tools() {
-  live is_busy = game.round.is_under_way()
-  live can_unpin = match game.bench.chosen {
-    some(:knob) => game.bench.ramp.aim is not none
+  live is_busy = racing.round.is_under_way()
+  live can_unpin = match bending.bench.chosen {
+    some(:knob) => bending.bench.ramp.aim is not none
     some(:pin(_)) => true
     none => false
   }
@@ -54,7 +60,7 @@ view Tools() {
   <div class="row tools" role="group" aria-label="Tools">
     <button
       class="ghost"
-      disabled={@is_busy or not game.bench.can_undo()}
+      disabled={@is_busy or not bending.bench.can_undo()}
       on.click={game.apply(:undo)}
     >
       <Icon name={icons.undo_2}/>"Undo"
@@ -64,7 +70,7 @@ view Tools() {
     </button>
     <button
       class="ghost"
-      disabled={@is_busy or game.bench.ramp == Ramp.straight()}
+      disabled={@is_busy or bending.bench.ramp == Ramp.straight()}
       on.click={game.apply(:replace(Ramp.straight()))}
     >
       <Icon name={icons.ruler}/>"Straighten"

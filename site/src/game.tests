@@ -5,12 +5,14 @@ import ./keys
 import ./rules/models
 import ./rules/notebook { Notebook }
 import ./rules/ramp { Ramp }
+import ./rules/samples { garden_wall }
 import ./rules/ticks { time_text }
+import ./rules/model { Model }
 import ./testing/player { aim, bend_swoop, linger, open_model, pull, ride_at }
 import ./testing/reading {
   best, caption, color_at, headline, kept_models, listed, marks, strip_label, timer,
 }
-import ./testing/saving { open_game, open_ridden, open_with_answer }
+import ./testing/saving { open_game, open_ridden, open_with_answer, saved_design, saved_workshop }
 
 with test_tabs
 
@@ -156,6 +158,23 @@ test "signing in another tab calls off a ride, and shows the link and the marks 
   expect listed(rider)[1..] == ["No. 1: 6.39 s ★", "No. 2: 6.72 s"] and timer(rider) == "0.00 s"
   expect rider.is_visible("Link") and marks(rider) == ["1.68 s", "2.05 s"]
   expect caption(rider) == "Its architect signed it with 2.10 s of tea."
+}
+
+test "a step that's taken before another tab's change or deletion is heard of can't be undone" {
+  tab = open_ridden()
+  tab.click("Build")
+  var workshop = saved_workshop(tab)
+  is_deleted = each(false, true)
+  if is_deleted { workshop.remove(1) } else { workshop.redesign(1, garden_wall(height: 19)) }
+  tab.store(:local, "workshop", json.encode(workshop), is_heard: false)
+  tab.click("Add a gap")
+  expect tab.is_disabled("Undo")
+  if is_deleted {
+    expect headline(tab) == "The Open Slope" and kept_models(tab) == []
+  } else {
+    tab.type("Part", "Gap 1")
+    expect saved_design(tab).plan.gaps.size == 1 and caption(tab) == "Gap 1: 45 to 55 m across"
+  }
 }
 
 test "damage to the shelf's save leaves the workshop's alone, and the other way round" {

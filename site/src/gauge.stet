@@ -1,5 +1,6 @@
 // The gauge fills with tea while the player lingers, and shows when to let go.
-import ./game
+import ./bending
+import ./racing
 import ./rules/cycloid { Cycloid }
 import ./rules/models
 import ./rules/notebook { three_cup_mark, two_cup_mark }
@@ -16,7 +17,7 @@ live full = most_tea() + ticks_per_second
 live band = known_band()
 
 // These are live values of their own, so that a drag doesn't work the releases out again.
-live ridden = showing.threads.first_where(thread => thread.ramp == game.bench.ramp)
+live ridden = showing.threads.first_where(thread => thread.ramp == bending.bench.ramp)
 live last_finished = showing.threads.last_where(thread => thread.ride_time() is not none)
 live current_releases = releases_for(@ridden)
 live last_releases = releases_for(@last_finished)
@@ -46,13 +47,13 @@ fn percent(ticks: Int) -> F64 { 100.0 * F64(ticks.clamp(0, @full)) / F64(@full) 
 
 pub view Gauge() {
   <p class="tea">
-    <strong role="timer" aria-label="Tea">{time_text(game.round.lingered())}</strong>
+    <strong role="timer" aria-label="Tea">{time_text(racing.round.lingered())}</strong>
     <small>
       if showing.notebook.best_tea() is some(best) { "best {time_text(best)}" } else { "of tea" }
     </small>
   </p>
   <div class="gauge">
-    <div class="poured" style.width="{percent(game.round.lingered())}%"></div>
+    <div class="poured" style.width="{percent(racing.round.lingered())}%"></div>
     if @band is some(band) {
       (from, to) = (percent(band.releases.first), percent(band.releases.last))
       <div

@@ -5,6 +5,7 @@ import widgets/shortcuts
 
 import ./game
 import ./keys
+import ./racing
 import ./rules/notebook { three_cup_mark, two_cup_mark }
 import ./rules/ticks { time_text }
 import ./showing
@@ -13,7 +14,7 @@ var is_open = false
 
 pub fn open() {
   game.drop()
-  if game.round.stage == :sipping { game.back_to_roof() }
+  if racing.round.stage == :sipping { racing.back_to_roof() }
   @is_open = true
 }
 

@@ -1,9 +1,11 @@
 // The keyboard. One list feeds both the keys and the help sheet.
 import widgets/shortcuts { Command }
 
+import ./bending
 import ./building
 import ./game
 import ./help
+import ./racing
 import ./rules/bench { Tool }
 import ./rules/drafting { Change }
 
@@ -49,7 +51,7 @@ pub fn press(event: KeyEvent) {
   if event.repeat { return }
   match chosen {
     :go => game.go()
-    :back => if game.is_dragging() { game.cancel_drag() } else { game.back_to_roof() }
+    :back => if game.is_dragging() { game.cancel_drag() } else { racing.back_to_roof() }
     :use(tool) => {
       game.apply(tool)
       Window.focus("scene")
@@ -78,7 +80,7 @@ pub fn nudge(event: KeyEvent) {
 
   if building.board is not none {
     building.apply(:shift(:whole, across, up))
-  } else if game.bench.chosen is not none {
+  } else if bending.bench.chosen is not none {
     game.apply(:nudge(across, up))
   } else {
     return

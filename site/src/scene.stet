@@ -1,4 +1,5 @@
 // Paints all that moves, from back to front.
+import ./bending
 import ./building
 import ./drawing/answer { draw_answer }
 import ./drawing/blueprint { draw_blueprint }
@@ -11,7 +12,7 @@ import ./drawing/pencil { draw_first_hints, draw_forecast, draw_offcuts }
 import ./drawing/ramps { draw_player_ramp, draw_player_stilts, friend_lane }
 import ./drawing/sledges { draw_friend, draw_player }
 import ./drawing/threads { draw_bead, draw_ghost, draw_numbered_thread, draw_thread, draw_ties }
-import ./game
+import ./racing
 import ./rules/ramp { Ramp }
 import ./rules/thread { Thread, beads_along, rival_of }
 import ./rules/vector { Vector }
@@ -21,21 +22,21 @@ import ./spools
 // The seconds only animate the steam, the scarves and the wheel. The sledges go by the round's own
 // clock.
 pub fn draw(brush: Brush, new_pin: Vector?, seconds: F64) {
-  draw_friend(brush, showing.model, showing.friend, game.round, seconds)
-  draw_player_stilts(brush, game.planks)
+  draw_friend(brush, showing.model, showing.friend, racing.round, seconds)
+  draw_player_stilts(brush, bending.planks)
   for block in showing.model.blocks { uncover_block(brush, block) }
-  draw_player_ramp(brush, game.planks)
+  draw_player_ramp(brush, bending.planks)
   for door in showing.model.doors { draw_door(brush, door, door_clock()) }
-  if game.round.is_under_way() { draw_race(brush) } else { draw_study(brush) }
-  if game.round.stage == :bending { draw_notes(brush, seconds) }
-  if game.round.is_under_way() or building.board is not none {
-    draw_pressed_pins(brush, game.bench)
+  if racing.round.is_under_way() { draw_race(brush) } else { draw_study(brush) }
+  if racing.round.stage == :bending { draw_notes(brush, seconds) }
+  if racing.round.is_under_way() or building.board is not none {
+    draw_pressed_pins(brush, bending.bench)
   } else {
-    draw_handles(brush, showing.model, game.bench)
+    draw_handles(brush, showing.model, bending.bench)
     if new_pin is some(place) { draw_ghost_pin(brush, place) }
   }
 
-  draw_player(brush, showing.model, game.ride, game.round, seconds)
+  draw_player(brush, showing.model, bending.ride, racing.round, seconds)
   if building.board is some(board) { draw_blueprint(brush, showing.model, board.chosen) }
 }
 
@@ -45,10 +46,12 @@ fn draw_race(brush: Brush) {
     for thread in showing.threads { draw_thread(brush, thread) }
   })
 
-  run = game.round.run() else return
-  tick = min(game.round.clock() - run.release, run.ticks)
+  run = racing.round.run() else return
+  tick = min(racing.round.clock() - run.release, run.ticks)
   for thread in showing.threads { draw_ghost(brush, thread, tick) }
-  for bead in beads_along(game.ride.path()[..tick + 1]) { draw_bead(brush, bead, 0.38, colors.ink) }
+  for bead in beads_along(bending.ride.path()[..tick + 1]) {
+    draw_bead(brush, bead, 0.38, colors.ink)
+  }
 }
 
 // The latest thread is tied to the one that's picked, or to the fastest other, or to hers.
@@ -69,18 +72,18 @@ fn draw_study(brush: Brush) {
 
 fn draw_notes(brush: Brush, seconds: F64) {
   if showing.shows_answer { draw_answer(brush, showing.model, seconds) }
-  draw_offcuts(brush, showing.model, game.bench.ramp)
-  draw_forecast(brush, showing.model, game.ride, game.forecast)
-  if showing.place == :shelf(0) and game.bench.ramp == Ramp.straight() {
-    draw_first_hints(brush, showing.model, game.bench.place(showing.model, :knob))
+  draw_offcuts(brush, showing.model, bending.bench.ramp)
+  draw_forecast(brush, showing.model, bending.ride, bending.forecast)
+  if showing.place == :shelf(0) and bending.bench.ramp == Ramp.straight() {
+    draw_first_hints(brush, showing.model, bending.bench.place(showing.model, :knob))
   }
 }
 
 // A door that catches the sledge jams.
 fn door_clock() -> Int {
-  if game.round.stage is :finished(run) and run.verdict == :stopped(:hit_door) {
+  if racing.round.stage is :finished(run) and run.verdict == :stopped(:hit_door) {
     return run.release + run.ticks
   }
 
-  game.round.clock()
+  racing.round.clock()
 }

@@ -8,6 +8,7 @@ import ./game
 import ./rules/design { Signed }
 import ./rules/link { BadLink, fragment_for, read_fragment }
 import ./rules/workshop { Full }
+import ./saves
 import ./words { refusal_of, workshop_is_full }
 
 live page_path: Text = router.url.cut('#').0
@@ -22,7 +23,7 @@ task open_links {
 
   // Once the link is out of the address, a reload returns to whichever model is on show.
   router.replace(Href.on_this_site(@page_path) else "/")
-  game.open_received(read_fragment(fragment)) catch e {
+  game.open(saves.receive(read_fragment(fragment))) catch e {
     match e {
       BadLink(bad) => refuse(refusal_of(bad))
       Full(_) => refuse(workshop_is_full)

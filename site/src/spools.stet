@@ -1,6 +1,8 @@
 // The list of threads. Pointing at one picks it out, and pressing it bends the strip to match.
+import ./bending
 import ./drawing/threads { yarn_of }
 import ./game
+import ./racing
 import ./rules/thread { Thread }
 import ./rules/ticks { time_text }
 import ./showing
@@ -19,8 +21,8 @@ view Spool(thread: Thread) {
   <li on.pointerenter={@picked = thread.number} on.pointerleave={@picked = none}>
     <button
       class="ghost small"
-      aria-pressed={game.bench.ramp == thread.ramp}
-      disabled={game.round.is_under_way()}
+      aria-pressed={bending.bench.ramp == thread.ramp}
+      disabled={racing.round.is_under_way()}
       data-tip="Bend the strip like this again"
       on.focus={@picked = thread.number}
       on.blur={@picked = none}

@@ -1,12 +1,14 @@
 // The two canvases that show the model, and the pointer that works on it.
 import browser
 
+import ./bending
 import ./building
 import ./drawing/backdrop
 import ./drawing/brush { Brush, camera_of }
 import ./drawing/camera { Camera }
 import ./game
 import ./keys
+import ./racing
 import ./rules/grips { Grip, grip_near }
 import ./rules/model { Model }
 import ./rules/vector { Vector }
@@ -33,7 +35,7 @@ live is_over_handle = @hovering is some(hand) and can_grab_handle(hand)
 
 fn can_grab_handle(hand: Hand) -> Bool {
   if building.board is not none { return grip_for(hand) is not none }
-  game.bench.handle_near(showing.model, hand.at, hand.reach) is not none
+  bending.bench.handle_near(showing.model, hand.at, hand.reach) is not none
 }
 
 fn grip_for(hand: Hand) -> Grip? {
@@ -46,7 +48,7 @@ live new_pin = spot_for_new_pin()
 fn spot_for_new_pin() -> Vector? {
   if building.board is not none { return none }
   hand = try @hovering
-  game.bench.new_pin_near(showing.model, hand.at, hand.reach)
+  bending.bench.new_pin_near(showing.model, hand.at, hand.reach)
 }
 
 fn hand_of(event: PointerEvent) -> Hand {
@@ -63,7 +65,7 @@ fn press(event: PointerEvent) {
   hand = hand_of(event)
   @hovering = none
   @dragging_id = event.id
-  if game.round.stage == :sipping {
+  if racing.round.stage == :sipping {
     game.go()
   } else if building.board is none {
     game.grab(hand.at, hand.reach)
@@ -73,7 +75,7 @@ fn press(event: PointerEvent) {
     if grip_for(hand) is some(grip) { building.grab(grip, hand.at, hand.reach / 5.0) }
   }
 
-  @did_press_grab = game.bench.is_dragging()
+  @did_press_grab = bending.bench.is_dragging()
 }
 
 fn move(event: PointerEvent) {
@@ -114,8 +116,8 @@ fn label() -> Text {
     return "Your model. The arrow keys move {name_of(board.chosen)}"
   }
 
-  pins = game.bench.ramp.pins.size.with_noun("pin", "pins")
-  "Your strip, aimed {game.bench.degrees(showing.model)}° down, with {pins}"
+  pins = bending.bench.ramp.pins.size.with_noun("pin", "pins")
+  "Your strip, aimed {bending.bench.degrees(showing.model)}° down, with {pins}"
 }
 
 pub view Stage() {
@@ -130,7 +132,7 @@ pub view Stage() {
       role="application"
       tabindex="0"
       aria-label={label()}
-      class.can-grab={not game.round.is_under_way() and (@is_over_handle or @new_pin is not none)}
+      class.can-grab={not racing.round.is_under_way() and (@is_over_handle or @new_pin is not none)}
       class.grabbing={game.is_dragging()}
       on.mount={await keep_scene_painted(element)}
       on.pointerdown={await press(event)}

@@ -4,6 +4,7 @@ import widgets/toasts
 
 import ./building
 import ./game
+import ./racing
 import ./rules/design { signing_tea }
 import ./rules/kept { Kept }
 import ./rules/ticks { Ticks, time_text }
@@ -18,7 +19,7 @@ pub view WorkshopBar(kept: Kept) {
       <Link signed={signed}/>
       <button
         class="ghost"
-        disabled={game.round.is_under_way()}
+        disabled={racing.round.is_under_way()}
         on.click={make_copy(kept.design())}
       >
         <Icon name={icons.hammer}/>"Alter a copy"
@@ -63,7 +64,7 @@ view Signing(kept: Kept) {
   <button
     class="sign"
     aria-describedby="signing"
-    disabled={@offer is none or game.round.is_under_way()}
+    disabled={@offer is none or racing.round.is_under_way()}
     on.pointerdown={@offer_at_press = @offer}
     on.mousedown={event.prevent_default()}
     on.click={await sign(if event.click_count == 0 { @offer } else { @offer_at_press })}
@@ -76,7 +77,7 @@ view Modes() {
   <div class="segmented" role="group" aria-label="What to work on">
     <button
       aria-pressed={building.board is not none}
-      disabled={game.round.is_under_way()}
+      disabled={racing.round.is_under_way()}
       on.click={game.start_building()}
     >
       <Icon name={icons.hammer}/>"Build"

@@ -4,6 +4,7 @@ import widgets/dialog
 import widgets/toasts
 
 import ./game
+import ./racing
 import ./rules/design { Design }
 import ./rules/kept { Kept }
 import ./rules/models
@@ -19,12 +20,12 @@ var is_open = false
 // Nothing can be changed during a round, so coming in calls it off.
 fn open() {
   game.drop()
-  if game.round.is_under_way() { game.back_to_roof() }
+  if racing.round.is_under_way() { racing.back_to_roof() }
   @is_open = true
 }
 
 pub fn make_copy(design: Design) {
-  game.open_copy_of(design) catch _ {
+  game.open(saves.add_copy_of(design)) catch _ {
     toasts.show(workshop_is_full, kind: :warning)
     return
   }

@@ -1,9 +1,9 @@
 // The gauge fills with tea while the player lingers, and shows when to let go.
 import ./bending
 import ./racing
+import ./rules/cups { three_cup_mark, two_cup_mark }
 import ./rules/cycloid { Cycloid }
 import ./rules/models
-import ./rules/notebook { three_cup_mark, two_cup_mark }
 import ./rules/ride { Ride }
 import ./rules/run { Releases, meeting_releases }
 import ./rules/thread { Thread }

@@ -6,7 +6,7 @@ import widgets/shortcuts
 import ./game
 import ./keys
 import ./racing
-import ./rules/notebook { three_cup_mark, two_cup_mark }
+import ./rules/cups { three_cup_mark, two_cup_mark }
 import ./rules/ticks { time_text }
 import ./showing
 

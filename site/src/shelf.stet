@@ -3,8 +3,8 @@ import icons { Icon }
 import widgets/tabs
 
 import ./game
+import ./rules/cups { cups }
 import ./rules/models
-import ./rules/notebook { cups }
 import ./saves
 import ./showing
 

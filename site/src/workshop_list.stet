@@ -5,10 +5,10 @@ import widgets/toasts
 
 import ./game
 import ./racing
+import ./rules/cups { cups }
 import ./rules/design { Design }
 import ./rules/kept { Kept }
 import ./rules/models
-import ./rules/notebook { cups }
 import ./rules/workshop { max_models }
 import ./saves
 import ./shelf { Cups }

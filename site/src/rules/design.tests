@@ -1,5 +1,5 @@
+import ./cups { three_cup_mark, two_cup_mark }
 import ./models
-import ./notebook { three_cup_mark, two_cup_mark }
 import ./samples { aimed, garden_wall, signed_garden_wall }
 
 fn score_for(design: Design, degrees: Int, release: Ticks) -> Ticks? {

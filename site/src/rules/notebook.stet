@@ -9,6 +9,8 @@ import ./ride { Ride }
 import ./run { Run }
 import ./ticks { Ticks }
 
+part old_saves
+
 const max_recent = 4
 
 // The number belongs to the ramp, and stays the same when that's ridden again.
@@ -183,34 +185,6 @@ pub proof fn the_reserve_counts(notebook: Notebook, model: Model) {
   }
 }
 
-// An old save has no colors and no tea, and its best is from when lateness counted.
-pub fn Notebook.bring_up_to_date(edit self, model: Model) {
-  claim @draft == old @draft
-  claim if old @ridden_best?.tea is not none { @best() == old @best() and @recent == old @recent }
-
-  if @ridden_best is some(best) and best.tea is none { @score_again(model, best.scored_on(model)) }
-  @palette.share_out(@attempts())
-}
-
-fn Notebook.score_again(edit self, model: Model, old_best: Attempt) {
-  // Every ride is still there.
-  claim @recent == (old @recent).map(it => it.scored_on(model))
-  claim @ridden_best == old_best or @former_best == old_best
-
-  // The best is whichever of them has the most tea, and on a tie the old best stays.
-  claim if @ridden_best is some(best) { best == old_best or @recent.has(best) }
-  claim every attempt in @recent { (attempt.tea else -1) <= (@ridden_best?.tea else -1) }
-  claim if old_best.tea is some(tea) {
-    @ridden_best == old_best or (@ridden_best?.tea else -1) > tea
-  }
-
-  scored = @recent.map(it => it.scored_on(model))
-  meetings = ([old_best] + scored).filter(it => it.tea is not none)
-  @ridden_best = meetings.max_by(it => it.tea else -1)
-  if @ridden_best != old_best { @former_best = old_best }
-  @recent = scored
-}
-
 // A signed model can't be changed back, so it has no use for a reserve.
 pub fn Notebook.record(edit self, ramp: Ramp, run: Run, is_signed: Bool = false) {
   spec is_record = run.tea() is some(tea) and tea > (old @best_tea() else -1)
@@ -276,23 +250,4 @@ fn Notebook.number_for(self, ramp: Ramp) -> Size {
 
   if @attempts().first_where(it => it.ramp == ramp) is some(same) { return same.number }
   (@attempts().map(it => it.number).max() else 0) + 1
-}
-
-pub fn two_cup_mark(architects_tea: Ticks) -> Int { architects_tea * 4 / 5 }
-
-// This leaves room for tracing the architect's line by hand.
-pub fn three_cup_mark(architects_tea: Ticks) -> Int { architects_tea - 5 }
-
-// Any tea earns a cup, and coming within 0.05 s of the architect earns three.
-pub fn cups(tea: Ticks?, architects_tea: Ticks) -> Int {
-  spec ticks = tea else 0
-  claim (result == 0) == (ticks == 0)
-  claim (result == 3) == (ticks > 0 and ticks >= architects_tea - 5)
-  claim (result == 1) == (0 < ticks < min(architects_tea * 4 / 5, architects_tea - 5))
-  claim 0 <= result <= 3
-
-  earned = tea else return 0
-  if earned == 0 { return 0 }
-  if earned >= three_cup_mark(architects_tea) { return 3 }
-  if earned >= two_cup_mark(architects_tea) { 2 } else { 1 }
 }

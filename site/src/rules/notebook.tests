@@ -117,7 +117,3 @@ test "an old best that loses its star keeps its thread, until a fifth ramp is ri
   notebook.ride(ramp, 0)
   expect notebook.attempts().map(it => it.number) == [3, 6, 7, 4, number]
 }
-
-expect cups(none, 216) == 0 and cups(0, 216) == 0 and cups(1, 216) == 1 and cups(171, 216) == 1
-expect cups(172, 216) == 2 and cups(206, 216) == 2 and cups(210, 216) == 2 and cups(318, 334) == 2
-expect cups(211, 216) == 3 and cups(216, 216) == 3

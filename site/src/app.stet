@@ -24,6 +24,7 @@ import ./workshop_list { WorkshopDoor }
 
 // No handler or task can score a run unless a round has just played it to its end.
 claim before Notebook.record(run: scored) { Round.advance returned some(scored) }
+claim before Notebook.record_and_end_reserve(run: scored) { Round.advance returned some(scored) }
 
 // Nor can one sign a model without first entering what's being typed, or if that was refused.
 claim before Workshop.sign { typing.enter returned true }

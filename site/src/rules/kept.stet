@@ -68,7 +68,10 @@ pub fn Kept.record(edit self, ramp: Ramp, run: Run) {
 
   model = @design().plan.model()
   if run != Run.of(model, Ride.down(model, ramp), run.release) { return }
-  @notebook.record(ramp, run, is_signed: @work is :signed(_))
+  match @work {
+    :unsigned(_) => @notebook.record(ramp, run)
+    :signed(_) => @notebook.record_and_end_reserve(ramp, run)
+  }
 }
 
 pub fn Kept.redesign(edit self, design: Design) {

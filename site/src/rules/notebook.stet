@@ -9,6 +9,7 @@ import ./ride { Ride }
 import ./run { Run }
 import ./ticks { Ticks }
 
+part recording
 part old_saves
 
 const max_recent = 4
@@ -21,16 +22,17 @@ fn Attempt.scored_on(self, model: Model) -> Attempt {
   Attempt { ..copy self, tea: Run.of(model, Ride.down(model, @ramp), @release).tea() }
 }
 
+// A run is kept because its ramp is one of the last four, or because it has had the star.
 pub type Notebook {
   pub draft: Ramp = Ramp.straight(),
+  // The latest ride on each of the last four ramps, oldest first.
   pub readonly recent: List<Attempt> = [],
-  // The best as the last ride left it. A change to the model may have moved the star since.
-  ridden_best: Attempt? = none,
-  // The latest best that lost its star to a change before the last ride. It may not be among the
-  // recent, and may have won the star back.
+  // This has the star, unless a change to the model has moved it since.
+  best_at_last_ride: Attempt? = none,
+  // If a change did move it, the next ride puts that run here, so that Undo can bring it back.
   reserve: Attempt? = none,
-  // An old save's best that lost its star on opening. It may not be among the recent.
-  former_best: Attempt? = none,
+  // This is none except in an old save (see old_saves.stet).
+  best_by_old_rule: Attempt? = none,
   palette: Palette = Palette(),
 }
   claim @recent.size <= max_recent
@@ -39,15 +41,18 @@ pub type Notebook {
     every j in 0..i { @recent[j].ramp != attempt.ramp }
   }
 
-pub Notebook is Json { ridden_best as "best", reserve as "displaced_best" }
+// These are saved under the names that they first had, so that players' saves still open.
+pub Notebook is Json {
+  best_at_last_ride as "best", reserve as "displaced_best", best_by_old_rule as "former_best"
+}
 
 pub fn Notebook.new() -> Notebook { Notebook {} }
 
 // The starred run, which is the meeting with the most tea.
 pub fn Notebook.best(self) -> Attempt? {
   // On a tie, it stays with the run that had it after the last ride.
-  claim if @ridden_best?.tea is not none and @ridden_best?.tea == result?.tea {
-    result == @ridden_best
+  claim if @best_at_last_ride?.tea is not none and @best_at_last_ride?.tea == result?.tea {
+    result == @best_at_last_ride
   }
 
   claim if result is some(best) { @has(best) and best.tea is not none }
@@ -62,18 +67,24 @@ pub fn Notebook.best(self) -> Attempt? {
 pub fn Notebook.best_tea(self) -> Ticks? { @best()?.tea }
 
 fn Notebook.past_bests(self) -> List<Attempt> {
-  [@ridden_best, @reserve, @former_best].filter_map(it => it)
+  [@best_at_last_ride, @reserve, @best_by_old_rule].filter_map(it => it)
 }
-
-fn Notebook.is_recent(self, ramp: Ramp) -> Bool { @recent.any(it => it.ramp == ramp) }
 
 spec fn Notebook.has(self, attempt: Attempt) -> Bool {
-  @recent.has(attempt) or @ridden_best == attempt or @reserve == attempt or @former_best == attempt
+  @recent.has(attempt)
+    or @best_at_last_ride == attempt
+    or @reserve == attempt
+    or @best_by_old_rule == attempt
 }
 
-// The latest run that had the star after a ride, and then lost it to a change.
-spec fn Notebook.latest_displaced(self) -> Attempt? {
-  if @ridden_best is none or @ridden_best == @best() { @reserve } else { @ridden_best }
+// The latest run that had the star after a ride, and then lost it to a change. If that was since
+// the last ride, it isn't in `reserve` yet.
+spec fn Notebook.due_in_reserve(self) -> Attempt? {
+  if @best_at_last_ride is none or @best_at_last_ride == @best() {
+    @reserve
+  } else {
+    @best_at_last_ride
+  }
 }
 
 // Every tea that's written down is what its ramp and release earn on this model.
@@ -154,9 +165,9 @@ pub fn Notebook.scored_on(self, model: Model) -> Notebook {
   scored = Notebook {
     ..copy self,
     recent: @recent.map(it => it.scored_on(model)),
-    ridden_best: @ridden_best?.scored_on(model),
+    best_at_last_ride: @best_at_last_ride?.scored_on(model),
     reserve: @reserve?.scored_on(model),
-    former_best: @former_best?.scored_on(model),
+    best_by_old_rule: @best_by_old_rule?.scored_on(model),
   }
 
   prove every it: Attempt {
@@ -180,74 +191,7 @@ pub proof fn changing_back_restores(notebook: Notebook, model: Model, changed: M
 
 // Whatever has been ridden since, the best on any model is at least what the reserve earns there.
 pub proof fn the_reserve_counts(notebook: Notebook, model: Model) {
-  claim if notebook.latest_displaced() is some(held) and notebook.scored_on(model) returns back {
+  claim if notebook.due_in_reserve() is some(held) and notebook.scored_on(model) returns back {
     (back.best_tea() else -1) >= (held.scored_on(model).tea else -1)
   }
-}
-
-// A signed model can't be changed back, so it has no use for a reserve.
-pub fn Notebook.record(edit self, ramp: Ramp, run: Run, is_signed: Bool = false) {
-  spec is_record = run.tea() is some(tea) and tea > (old @best_tea() else -1)
-  claim if is_record { @best_tea() == run.tea() }
-  claim if is_record { @best()?.ramp == ramp and @best()?.release == run.release }
-  claim if not is_record { @best() == old @best() }
-
-  // No try, however bad, costs the player their score.
-  claim if old @best_tea() is some(before) { @best_tea() is some(after) and after >= before }
-
-  // The try is kept as it was made, and the strip on the bench is left alone.
-  claim @recent.last() is some(latest) and latest.ramp == ramp and latest.release == run.release
-  claim @draft == old @draft
-
-  // Until it's signed, no ride costs the player the latest best that lost its star to a change.
-  claim if not is_signed and (old self).latest_displaced() is some(held) {
-    @latest_displaced() == held and @attempts().any(it => it.ramp == held.ramp)
-  }
-
-  // Nothing else is held in reserve, so a best isn't held for being beaten by a ride.
-  claim if is_signed or (old self).latest_displaced() is none { @latest_displaced() is none }
-
-  claim if (old self).is_numbered_by_ramp() { @is_numbered_by_ramp() }
-
-  // Nothing else is written down.
-  claim every it: Attempt {
-    if @has(it) and not (old self).has(it) {
-      it.ramp == ramp and it.release == run.release and it.tea == run.tea()
-    }
-  }
-
-  // The only other recent ramp that can be lost is the oldest of four, to make room for a new one.
-  spec needs_room = old @recent.size == 4 and every other in old @recent { other.ramp != ramp }
-  claim every i, other in old @recent {
-    other.ramp == ramp or @recent.has(other) or (i == 0 and needs_room)
-  }
-
-  // A thread keeps its color for as long as it's on show.
-  claim every shown in @attempts() {
-    if (old @palette).color_of(shown.ramp) is some(color) { @palette.color_of(shown.ramp) == color }
-  }
-
-  attempt = Attempt { number: @number_for(ramp), ramp, release: run.release, tea: run.tea() }
-  best = @best()
-  if @ridden_best is not none and @ridden_best != best { @reserve = @ridden_best }
-  if is_signed { @reserve = none }
-  @ridden_best = if (run.tea() else -1) > (best?.tea else -1) { attempt } else { best }
-
-  // A former best is older than any recent ramp, so it's the first to make way for another.
-  if not @is_recent(ramp) { @former_best = none }
-
-  // Practicing the timing on one ramp mustn't crowd out the others.
-  @recent.retain(it => it.ramp != ramp)
-  if @recent.size == max_recent { _ = @recent.remove(0) }
-  @recent.push(attempt)
-  @palette.share_out(@attempts())
-}
-
-fn Notebook.number_for(self, ramp: Ramp) -> Size {
-  claim every it: Attempt {
-    if @is_numbered_by_ramp() and @has(it) and it.ramp == ramp { result == it.number }
-  }
-
-  if @attempts().first_where(it => it.ramp == ramp) is some(same) { return same.number }
-  (@attempts().map(it => it.number).max() else 0) + 1
 }

@@ -3,28 +3,19 @@
 import icons { Icon }
 
 import ./building
-import ./rules/design { Title }
 import ./rules/drafting { Drafting }
 import ./rules/model { Material }
 import ./rules/plan { DoorPlan, GapPlan, Kind, Side, WallPlan, halves_in, meters_in }
-import ./typing
+import ./typing { NumberField, TitleField }
 import ./words { name_of }
-
-fn retitle(typed: Str) {
-  title = Title.of(typed.trim()) else return typing.refuse("A title has 1 to 30 characters.")
-  building.apply(:retitle(title))
-}
 
 pub view DraftingPanel(board: Drafting) {
   live plan = board.design.plan
   live parts = @plan.parts()
 
-  // As plain text, whatever is typed gets to `retitle`.
-  live title: Text = board.design.title
-
   <div class="controls under drafting">
     <div class="names">
-      <label>"Title" <input value={@title} on.change={retitle(value)}/></label>
+      <TitleField title={board.design.title} on.set={building.apply(:retitle(value))}/>
       <label>
         "Part"
         <select
@@ -120,17 +111,4 @@ view Length(label: Str, halves: Int, side: Side, is_upward: Bool = false) {
   }
 
   <NumberField label="{label}, m" number={meters_in(halves)} step={0.5} on.set={set(value)}/>
-}
-
-// The number is optional so that a blank reaches the handler, after which the field is put back.
-view NumberField(label: Str, number: F64?, step: F64, on.set: F64) {
-  <label>
-    {label}
-    <input
-      type="number"
-      step={step}
-      value={number}
-      on.change={if value is some(typed) { on.set(typed) }}
-    />
-  </label>
 }

@@ -23,6 +23,10 @@ const finger_reach_pixels = 24.0
 // Where a pointer is in the model, how far from there it can grab, and a pixel, all in meters.
 data Hand { at: Vector, reach: F64, pixel: F64 }
 
+// How far it has to move before a part follows, so that a shaky tap moves nothing. That's about 4
+// pixels, and a little more for a finger than for a mouse.
+fn Hand.slack(self) -> F64 { @reach / 5.0 }
+
 var hovering: Hand? = none
 
 // Only the pointer that began a drag can move it or end it.
@@ -72,7 +76,7 @@ fn press(event: PointerEvent) {
   } else {
     // Unlike a mouse, a finger leaves the focus in a field.
     _ = await typing.enter()
-    if grip_for(hand) is some(grip) { building.grab(grip, hand.at, hand.reach / 5.0) }
+    if grip_for(hand) is some(grip) { building.grab(grip, hand.at, hand.slack()) }
   }
 
   @did_press_grab = bending.bench.is_dragging()

@@ -52,6 +52,12 @@ view Signing(kept: Kept) {
   // The offer can change between a pointer's press and its click, even from none at all.
   var offer_at_press: Ticks? = none
 
+  fn offer_seen_by(click: PointerEvent) -> Ticks? {
+    // A click that's made by a key has a count of 0, and no pointer's press before it.
+    is_by_key = click.click_count == 0
+    if is_by_key { @offer } else { @offer_at_press }
+  }
+
   <p id="signing">
     if @offer is some(tea) {
       "Sign it with your {time_text(tea)}, and it never changes."
@@ -67,7 +73,7 @@ view Signing(kept: Kept) {
     disabled={@offer is none or racing.round.is_under_way()}
     on.pointerdown={@offer_at_press = @offer}
     on.mousedown={event.prevent_default()}
-    on.click={await sign(if event.click_count == 0 { @offer } else { @offer_at_press })}
+    on.click={await sign(offer_seen_by(event))}
   >
     <Icon name={icons.signature}/>"Sign"
   </button>

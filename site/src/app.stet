@@ -41,7 +41,7 @@ view Page() {
     </header>
     <tabs.Panel id="models" class="studio">
       <Stage/>
-      <Caption/>
+      <StageCaption/>
     </tabs.Panel>
     <footer><Controls/></footer>
     <tooltips.Tooltips/>
@@ -50,11 +50,11 @@ view Page() {
   </main>
 }
 
-view Caption() {
-  live caption = match racing.round.stage {
+view StageCaption() {
+  live caption = match racing.round.phase {
     :bending if building.board is some(board) => building_caption(board.design, board.chosen)
     :bending if showing.shows_answer => answer_caption(showing.model)
-    else => caption_for(showing.model, racing.round.stage)
+    else => caption_for(showing.model, racing.round.phase)
   }
 
   <div class="caption" class.measuring={building.board is not none} role="status">

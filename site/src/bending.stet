@@ -39,7 +39,7 @@ fn save_draft() {
 // Returns false if there's nothing to take hold of.
 pub fn grab(point: Vector, reach: F64) -> Bool { @bench.grab(showing.model, point, reach) }
 
-pub fn drag(point: Vector) { @bench.drag(showing.model, point) }
+pub fn drag(point: Vector) { @bench.drag_to(showing.model, point) }
 pub fn cancel_drag() { @bench.cancel() }
 
 pub fn drop() {

@@ -8,12 +8,12 @@ import ./game
 import ./gauge { Gauge }
 import ./racing
 import ./rules/ramp { Ramp }
-import ./rules/round { Stage }
+import ./rules/round { Phase }
 import ./showing
 import ./spools { Spools }
 import ./workshop_bar { WorkshopBar }
 
-table go_label(stage: Stage) -> Str {
+table go_label(phase: Phase) -> Str {
   :bending   => "Send her off"
   :sipping   => "Let go"
   :riding(_) => "Whee!"
@@ -32,7 +32,7 @@ pub view Controls() {
     <div class="row play">
       <button
         class="ghost"
-        disabled={racing.round.stage == :bending}
+        disabled={racing.round.phase == :bending}
         on.click={racing.back_to_roof()}
       >
         <Icon name={icons.rotate_ccw}/>"Back to the roof"
@@ -40,10 +40,10 @@ pub view Controls() {
       <button
         id="go"
         class="primary"
-        aria-disabled={racing.round.stage is :riding(_)}
+        aria-disabled={racing.round.phase is :riding(_)}
         on.click={game.go()}
       >
-        {go_label(racing.round.stage)}
+        {go_label(racing.round.phase)}
       </button>
     </div>
   </div>

@@ -17,12 +17,12 @@ tested claim if racing.round.run() is some(shown) {
   shown == Run.of(showing.model, bending.ride, shown.release)
 }
 
-tested claim racing.round.stage == :bending or racing.course == showing.model
-tested claim racing.round.stage == :bending or not bending.bench.is_dragging()
+tested claim racing.round.phase == :bending or racing.course == showing.model
+tested claim racing.round.phase == :bending or not bending.bench.is_dragging()
 
 // Building is only done between rounds, and on the unsigned model that's on show.
 tested claim if building.board is some(board) {
-  racing.round.stage == :bending and showing.kept?.work == :unsigned(board.design)
+  racing.round.phase == :bending and showing.kept?.work == :unsigned(board.design)
 }
 
 // The best score is the tea of the run that the starred thread shows.
@@ -82,7 +82,7 @@ pub fn delete(number: Int) {
 
 // The one button: it sends her off, and then lets go.
 pub fn go() {
-  match racing.round.stage {
+  match racing.round.phase {
     :sipping => racing.let_go()
     :riding(_) => {}
     else => {

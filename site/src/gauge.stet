@@ -65,8 +65,8 @@ pub view Gauge() {
         <span>{band.label}</span>
       </div>
     }
-    if showing.architects_tea is some(par) {
-      <Marks two={two_cup_mark(par)} three={three_cup_mark(par)}/>
+    if showing.architects_tea is some(architects_tea) {
+      <Marks two={two_cup_mark(architects_tea)} three={three_cup_mark(architects_tea)}/>
     }
   </div>
 }

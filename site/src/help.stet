@@ -14,7 +14,7 @@ var is_open = false
 
 pub fn open() {
   game.drop()
-  if racing.round.stage == :sipping { racing.back_to_roof() }
+  if racing.round.phase == :sipping { racing.back_to_roof() }
   @is_open = true
 }
 
@@ -66,8 +66,9 @@ view Instructions() {
       <strong>"Cups. "</strong>
       "Any tea earns one cup. Two take four fifths of the architect's score, and three take "
       "0.05 s less than that score. "
-      if showing.architects_tea is some(par) {
-        "Here the marks are at {time_text(two_cup_mark(par))} and {time_text(three_cup_mark(par))}."
+      if showing.architects_tea is some(architects_tea) {
+        (two, three) = (two_cup_mark(architects_tea), three_cup_mark(architects_tea))
+        "Here the marks are at {time_text(two)} and {time_text(three)}."
       } else {
         "This model has no cups until it's signed."
       }

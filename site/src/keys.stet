@@ -1,4 +1,5 @@
-// The keyboard. One list feeds both the keys and the help sheet.
+// The keyboard. There's a list of commands for playing and one for building, and each feeds both
+// the keys and its part of the help. The arrows are in neither.
 import widgets/shortcuts { Command }
 
 import ./bending

@@ -29,7 +29,7 @@ pub fn let_go() {
 pub fn back_to_roof() { @round = Round() }
 
 task keep_time {
-  run while @round.stage != :bending
+  run while @round.phase != :bending
 
   var last_frame = (await Window.next_frame()).floor()
   loop {

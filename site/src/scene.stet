@@ -6,7 +6,7 @@ import ./drawing/blueprint { draw_blueprint }
 import ./drawing/brush { Brush }
 import ./drawing/camera { behind }
 import ./drawing/colors
-import ./drawing/handles { draw_ghost_pin, draw_handles, draw_pressed_pins }
+import ./drawing/grips { draw_ghost_pin, draw_grips, draw_pressed_pins }
 import ./drawing/obstacles { draw_door, uncover_block }
 import ./drawing/pencil { draw_first_hints, draw_forecast, draw_offcuts }
 import ./drawing/ramps { draw_player_ramp, draw_player_stilts, friend_lane }
@@ -28,11 +28,11 @@ pub fn draw(brush: Brush, new_pin: Vector?, seconds: F64) {
   draw_player_ramp(brush, bending.planks)
   for door in showing.model.doors { draw_door(brush, door, door_clock()) }
   if racing.round.is_under_way() { draw_race(brush) } else { draw_study(brush) }
-  if racing.round.stage == :bending { draw_notes(brush, seconds) }
+  if racing.round.phase == :bending { draw_notes(brush, seconds) }
   if racing.round.is_under_way() or building.board is not none {
     draw_pressed_pins(brush, bending.bench)
   } else {
-    draw_handles(brush, showing.model, bending.bench)
+    draw_grips(brush, showing.model, bending.bench)
     if new_pin is some(place) { draw_ghost_pin(brush, place) }
   }
 
@@ -81,7 +81,7 @@ fn draw_notes(brush: Brush, seconds: F64) {
 
 // A door that catches the sledge jams.
 fn door_clock() -> Int {
-  if racing.round.stage is :finished(run) and run.verdict == :stopped(:hit_door) {
+  if racing.round.phase is :finished(run) and run.verdict == :stopped(:hit_door) {
     return run.release + run.ticks
   }
 

@@ -32,17 +32,17 @@ var hovering: Hand? = none
 // Only the pointer that began a drag can move it or end it.
 var dragging_id = 0
 
-// A double click only frees a handle that its own press took hold of.
+// A double click only frees a grip that its own press took hold of.
 var did_press_grab = false
 
-live is_over_handle = @hovering is some(hand) and can_grab_handle(hand)
+live is_over_grip = @hovering is some(hand) and has_grip_near(hand)
 
-fn can_grab_handle(hand: Hand) -> Bool {
-  if building.board is not none { return grip_for(hand) is not none }
-  bending.bench.handle_near(showing.model, hand.at, hand.reach) is not none
+fn has_grip_near(hand: Hand) -> Bool {
+  if building.board is not none { return part_grip_for(hand) is not none }
+  bending.bench.grip_near(showing.model, hand.at, hand.reach) is not none
 }
 
-fn grip_for(hand: Hand) -> Grip? {
+fn part_grip_for(hand: Hand) -> Grip? {
   board = try building.board
   grip_near(board.design.plan, board.chosen, hand.at, hand.reach, hand.pixel)
 }
@@ -69,14 +69,14 @@ fn press(event: PointerEvent) {
   hand = hand_of(event)
   @hovering = none
   @dragging_id = event.id
-  if racing.round.stage == :sipping {
+  if racing.round.phase == :sipping {
     game.go()
   } else if building.board is none {
     game.grab(hand.at, hand.reach)
   } else {
     // Unlike a mouse, a finger leaves the focus in a field.
     _ = await typing.enter()
-    if grip_for(hand) is some(grip) { building.grab(grip, hand.at, hand.slack()) }
+    if part_grip_for(hand) is some(grip) { building.grab(grip, hand.at, hand.slack()) }
   }
 
   @did_press_grab = bending.bench.is_dragging()
@@ -136,7 +136,7 @@ pub view Stage() {
       role="application"
       tabindex="0"
       aria-label={label()}
-      class.can-grab={not racing.round.is_under_way() and (@is_over_handle or @new_pin is not none)}
+      class.can-grab={not racing.round.is_under_way() and (@is_over_grip or @new_pin is not none)}
       class.grabbing={game.is_dragging()}
       on.mount={await keep_scene_painted(element)}
       on.pointerdown={await press(event)}

@@ -66,7 +66,7 @@ test "a double click in thin air, just as the ride ends, doesn't pull out the ch
   expect strip_label(tab).ends_with("1 pin") and headline(tab) == "2.16 s early"
 }
 
-test "a double click frees the handle that's under it, and does nothing anywhere else" {
+test "a double click frees the grip that's under it, and does nothing anywhere else" {
   set_time_limit(120s)
   tab = open_game()
   pull(tab, (50.0, 30.0), (30.0, 53.0))

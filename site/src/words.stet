@@ -1,10 +1,10 @@
-// What the page says at each stage of a round.
+// What the page says at each phase of a round.
 import ./rules/design { Design }
 import ./rules/link { BadLink }
 import ./rules/model { Model }
 import ./rules/plan { Part, meters_in }
 import ./rules/ride { Mishap, Ride }
-import ./rules/round { Stage }
+import ./rules/round { Phase }
 import ./rules/run { Run }
 import ./rules/ticks { time_text }
 
@@ -12,8 +12,8 @@ pub data Caption { headline: Text, detail: Text }
 
 fn Caption.new(headline: Str, detail: Str) -> Caption { Caption { headline, detail } }
 
-pub fn caption_for(model: Model, stage: Stage) -> Caption {
-  match stage {
+pub fn caption_for(model: Model, phase: Phase) -> Caption {
+  match phase {
     :bending => Caption(model.title, model.brief)
     :sipping => Caption(
       "She's off",

@@ -27,7 +27,7 @@ pub view WorkshopBar(kept: Kept) {
       <Standing kept={kept}/>
     } else {
       <Modes/>
-      <Signing kept={kept}/>
+      <SignOffer kept={kept}/>
     }
   </div>
 }
@@ -46,7 +46,7 @@ fn sign(offered: Ticks?) {
   Window.focus("copy-link")
 }
 
-view Signing(kept: Kept) {
+view SignOffer(kept: Kept) {
   live offer = if kept.can_be_signed() { kept.notebook.best_tea() } else { none }
 
   // The offer can change between a pointer's press and its click, even from none at all.

@@ -106,8 +106,8 @@ view Row(number: Int, kept: Kept) {
 }
 
 pub view Standing(kept: Kept) {
-  if kept.architects_tea() is some(par) {
-    <Cups earned={cups(kept.notebook.best_tea(), par)} shown={3}/>
+  if kept.architects_tea() is some(architects_tea) {
+    <Cups earned={cups(kept.notebook.best_tea(), architects_tea)} shown={3}/>
   } else {
     <span class="badge">"unsigned"</span>
   }

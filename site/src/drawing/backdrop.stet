@@ -94,17 +94,17 @@ fn draw_label(brush: Brush, model: Model) {
 
 // The street behind the lanes is only scenery. Each model gets its own.
 fn draw_town(brush: Brush, model: Model) {
-  var plan = random.new(model.id.bytes.sum(byte => Int(byte)))
+  var dice = random.new(model.id.bytes.sum(byte => Int(byte)))
   var left = 2.0
   while left < span - 12.0 {
-    house = Block { left, right: left + 7.0 + 5.0 * plan.float(), top: 6.0 + 11.0 * plan.float() }
+    house = Block { left, right: left + 7.0 + 5.0 * dice.float(), top: 6.0 + 11.0 * dice.float() }
     if model.gaps.first_where(it => it.left < house.right and left < it.right) is some(gap) {
       left = gap.right + 1.0
-    } else if plan.below(4) == 0 {
-      draw_tree(brush, behind(Vector(left + 3.5, 0.0), 13.0), 6.0 + 3.0 * plan.float())
+    } else if dice.below(4) == 0 {
+      draw_tree(brush, behind(Vector(left + 3.5, 0.0), 13.0), 6.0 + 3.0 * dice.float())
       left += 6.0
     } else {
-      draw_house(brush, house, has_gable: plan.below(3) > 0)
+      draw_house(brush, house, has_gable: dice.below(3) > 0)
       left = house.right + 0.5
     }
   }

@@ -1,4 +1,4 @@
-// The workbench: a ramp, the handle that's being worked on, and what can be undone. It keeps no
+// The workbench: a ramp, the grip that's being worked on, and what can be undone. It keeps no
 // model of its own, since that can change under the strip.
 import extra/undo
 
@@ -10,25 +10,26 @@ import ./vector { Vector }
 // The aiming knob runs round a protractor, this many meters from the edge of the roof.
 pub const protractor_radius = 13.0
 
-pub type Handle = knob | pin(Int)
+// What can be taken hold of on the strip. The grips on a model's parts are in grips.stet.
+pub type Grip = knob | pin(Int)
 
-// The offset is from the pointer to the handle, so that a handle doesn't jump when it's grabbed.
-data Grip { before: Ramp, offset: Vector }
+// The offset is from the pointer to the grip, so that a grip doesn't jump when it's grabbed.
+data Drag { before: Ramp, offset: Vector }
 
 pub type Bench {
   pub readonly ramp: Ramp,
-  pub readonly chosen: Handle? = none,
-  grip: Grip? = none,
+  pub readonly chosen: Grip? = none,
+  drag: Drag? = none,
   history: undo.History<Ramp> = undo.History<Ramp>.new(),
 }
 
 pub fn Bench.new(ramp: Ramp) -> Bench { Bench { ramp } }
 
-pub fn Bench.is_dragging(self) -> Bool { @grip is not none }
+pub fn Bench.is_dragging(self) -> Bool { @drag is not none }
 pub fn Bench.can_undo(self) -> Bool { @history.can_undo() }
 
-pub fn Bench.handles(self) -> List<Handle> {
-  List.filled_by(@ramp.pins.size + 1, i => if i == 0 { Handle.knob } else { Handle.pin(i - 1) })
+pub fn Bench.grips(self) -> List<Grip> {
+  List.filled_by(@ramp.pins.size + 1, i => if i == 0 { Grip.knob } else { Grip.pin(i - 1) })
 }
 
 // How far below level the strip leaves the roof, whether it's aimed or swinging freely.
@@ -40,18 +41,18 @@ fn degrees_below_level(direction: Vector) -> Int {
   (-direction.angle().to_degrees()).round().to_int_clamped(-180, 180)
 }
 
-pub fn Bench.place(self, model: Model, handle: Handle) -> Vector {
-  if handle is :pin(index) { return place_of(@ramp.pins[index]) }
+pub fn Bench.place(self, model: Model, grip: Grip) -> Vector {
+  if grip is :pin(index) { return place_of(@ramp.pins[index]) }
   angle = -F64(max(@degrees(model), 0)).to_radians()
   model.start() + Vector.at_angle(angle) * protractor_radius
 }
 
-pub fn Bench.handle_near(self, model: Model, point: Vector, reach: F64) -> Handle? {
-  var nearest: Handle? = none, distance = reach
-  for handle in @handles() {
-    if @place(model, handle).distance_to(point) > distance { continue }
-    nearest = handle
-    distance = @place(model, handle).distance_to(point)
+pub fn Bench.grip_near(self, model: Model, point: Vector, reach: F64) -> Grip? {
+  var nearest: Grip? = none, distance = reach
+  for grip in @grips() {
+    if @place(model, grip).distance_to(point) > distance { continue }
+    nearest = grip
+    distance = @place(model, grip).distance_to(point)
   }
 
   nearest
@@ -71,20 +72,20 @@ fn Bench.strip_near(self, model: Model, point: Vector, reach: F64) -> Vector? {
 
 // Where a press at this point would put a new pin.
 pub fn Bench.new_pin_near(self, model: Model, point: Vector, reach: F64) -> Vector? {
-  if @handle_near(model, point, reach) is not none { return none }
+  if @grip_near(model, point, reach) is not none { return none }
   pin = pin_near(try @strip_near(model, point, reach))
   var trial = copy @ramp
   if trial.add_pin(pin) is none { none } else { place_of(pin) }
 }
 
-// Takes hold of a handle, or of the bare strip with a new pin. Returns false if it got nothing.
+// Takes hold of a grip, or of the bare strip with a new pin. Returns false if it got nothing.
 pub fn Bench.grab(edit self, model: Model, point: Vector, reach: F64) -> Bool {
   @drop()
   before = copy @ramp
-  @chosen = @handle_near(model, point, reach)
+  @chosen = @grip_near(model, point, reach)
   if @chosen is none and @strip_near(model, point, reach) is some(spot) { @pin_at(spot) }
-  handle = @chosen else return false
-  @grip = Grip { before, offset: @place(model, handle) - point }
+  grip = @chosen else return false
+  @drag = Drag { before, offset: @place(model, grip) - point }
   true
 }
 
@@ -92,9 +93,9 @@ fn Bench.pin_at(edit self, spot: Vector) {
   if @ramp.add_pin(pin_near(spot)) is some(index) { @chosen = :pin(index) }
 }
 
-pub fn Bench.drag(edit self, model: Model, point: Vector) {
-  grip = @grip else return
-  target = point + grip.offset
+pub fn Bench.drag_to(edit self, model: Model, point: Vector) {
+  drag = @drag else return
+  target = point + drag.offset
   match @chosen {
     some(:pin(index)) => @ramp.move_pin(index, pin_near(target))
     some(:knob) => @aim_at(degrees_below_level(target - model.start()))
@@ -106,12 +107,12 @@ fn Bench.aim_at(edit self, degrees: Int) { @ramp.set_aim(degrees.clamp(5, 90)) }
 
 // Ends a drag, which makes one step to undo.
 pub fn Bench.drop(edit self) {
-  if @grip.take() is some(grip) { @remember(grip.before) }
+  if @drag.take() is some(drag) { @remember(drag.before) }
 }
 
 // Ends a drag as if it had never begun.
 pub fn Bench.cancel(edit self) {
-  if @grip.take() is some(grip) { @ramp = grip.before }
+  if @drag.take() is some(drag) { @ramp = drag.before }
   @chosen = none
 }
 
@@ -167,9 +168,9 @@ fn Bench.unpin(edit self) {
 }
 
 fn Bench.choose_next(edit self) {
-  handles = @handles()
-  position = handles.find_where(handle => @chosen == handle) else -1
-  @chosen = handles[(position + 1) % handles.size]
+  grips = @grips()
+  position = grips.find_where(grip => @chosen == grip) else -1
+  @chosen = grips[(position + 1) % grips.size]
 }
 
 fn Bench.nudge(edit self, model: Model, across: Int, up: Int) {

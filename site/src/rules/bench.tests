@@ -4,8 +4,8 @@ import ./samples { Bending, slope, swoop }
 fn pulled_down() -> Bench {
   var bench = Bench(Ramp.straight())
   _ = bench.grab(slope, Vector(50.0, 31.0), 2.0)
-  bench.drag(slope, Vector(45.0, 20.0))
-  bench.drag(slope, Vector(40.0, 12.0))
+  bench.drag_to(slope, Vector(45.0, 20.0))
+  bench.drag_to(slope, Vector(40.0, 12.0))
   bench
 }
 
@@ -23,7 +23,7 @@ test "pulling the strip pins it, and is one step to undo" {
 test "a drag that's canceled leaves no trace" {
   var bench = pulled_down()
   bench.cancel()
-  bench.drag(slope, Vector(10.0, 10.0))
+  bench.drag_to(slope, Vector(10.0, 10.0))
   expect bench.ramp == Ramp.straight() and not bench.can_undo()
 }
 
@@ -31,7 +31,7 @@ test "a press in thin air, or on a pin without moving, changes nothing" {
   var bench = Bench(swoop)
   expect not bench.grab(slope, Vector(70.0, 45.0), 2.0)
   expect bench.grab(slope, Vector(61.0, 11.0), 2.0) and bench.chosen == :pin(1)
-  bench.drag(slope, Vector(61.0, 11.0))
+  bench.drag_to(slope, Vector(61.0, 11.0))
   bench.drop()
   expect bench.ramp == swoop and not bench.can_undo()
 }
@@ -39,9 +39,9 @@ test "a press in thin air, or on a pin without moving, changes nothing" {
 test "the knob aims the strip, no further than straight down, until it's unpinned" {
   var bench = Bench(Ramp.straight())
   expect bench.degrees(slope) == 19 and bench.grab(slope, bench.place(slope, :knob), 2.0)
-  bench.drag(slope, Vector(10.0, 38.0))
+  bench.drag_to(slope, Vector(10.0, 38.0))
   expect bench.ramp.aim == 45
-  bench.drag(slope, Vector(-10.0, 38.0))
+  bench.drag_to(slope, Vector(-10.0, 38.0))
   expect bench.ramp.aim == 90
   bench.apply(slope, :unpin)
   expect bench.ramp == Ramp.straight()
@@ -70,19 +70,19 @@ test "a press puts in a new pin just where one was offered" (bending: Bending) {
 
 type Step = grab(u8, u8) | drag(u8, u8) | drop | cancel | straighten | tool(u8)
 
-test "whatever interrupts what, the chosen handle is one that exists" (steps: List<Step>) {
+test "whatever interrupts what, the chosen grip is one that exists" (steps: List<Step>) {
   tools = [Tool.add_pin, :unpin, :choose_next, :nudge(50, -50), :undo, :redo]
   var bench = Bench(swoop)
   for step in steps {
     match step {
       :grab(x, y) => _ = bench.grab(slope, Vector(F64(x), F64(y)) / 2.5, 20.0)
-      :drag(x, y) => bench.drag(slope, Vector(F64(x), F64(y)) / 2.0)
+      :drag(x, y) => bench.drag_to(slope, Vector(F64(x), F64(y)) / 2.0)
       :drop => bench.drop()
       :cancel => bench.cancel()
       :straighten => bench.apply(slope, :replace(Ramp.straight()))
       :tool(which) => bench.apply(slope, tools[Int(which) % tools.size])
     }
 
-    if bench.chosen is some(handle) { expect bench.handles().has(handle) }
+    if bench.chosen is some(grip) { expect bench.grips().has(grip) }
   }
 }

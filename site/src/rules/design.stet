@@ -35,19 +35,19 @@ pub fn Signing.tea(self) -> Ticks? {
   Run.of(@design.plan.model(), Ride.down(@design.plan.model(), @ramp), @release).tea()
 }
 
-pub type Signed { pub readonly signing: Signing, pub readonly score: Ticks }
+pub type Signed { pub readonly signing: Signing, pub readonly architects_tea: Ticks }
   // It has a meeting that earns exactly its architect's score, and that's at least 0.50 s.
-  claim @signing.tea() == @score and @score >= 50
+  claim @signing.tea() == @architects_tea and @architects_tea >= 50
 
 pub fn Signed.of(take signing: Signing) -> Signed? {
   claim (result is not none) == ((signing.tea() else 0) >= 50)
   claim if result is some(signed) { signed.signing == signing }
 
-  score = try signing.tea()
-  if score < signing_tea { none } else { Signed { signing, score } }
+  architects_tea = try signing.tea()
+  if architects_tea < signing_tea { none } else { Signed { signing, architects_tea } }
 }
 
-// The score is never saved or sent. The signing run is ridden again whenever it's read.
+// The architect's tea is never saved or sent. The signing run is ridden again whenever it's read.
 pub Signed is StandIn {
   rejection = "must have a signing run that earns 0.50 s"
 
@@ -56,6 +56,6 @@ pub Signed is StandIn {
 }
 
 pub fn Signed.model(self) -> Model {
-  brief = "Its architect signed it with {time_text(@score)} of tea."
+  brief = "Its architect signed it with {time_text(@architects_tea)} of tea."
   Model { ..@signing.design.model(), brief, answer: @signing.ramp }
 }

@@ -3,7 +3,7 @@ import ./models
 import ./samples { aimed, garden_wall, signed_garden_wall }
 
 fn score_for(design: Design, degrees: Int, release: Ticks) -> Ticks? {
-  Signed.of(Signing { design, ramp: aimed(degrees), release })?.score
+  Signed.of(Signing { design, ramp: aimed(degrees), release })?.architects_tea
 }
 
 test "signing takes a meeting with half a second of tea" {
@@ -17,7 +17,8 @@ test "signing takes a meeting with half a second of tea" {
 test "the architect's score is the tea that the run earned, whether it was early or late" {
   signed = signed_garden_wall()
   expect Ride.down(signed.model(), signed.model().answer).ticks() == 639
-  expect (signed.score, two_cup_mark(signed.score), three_cup_mark(signed.score)) == (210, 168, 205)
+  tea = signed.architects_tea
+  expect (tea, two_cup_mark(tea), three_cup_mark(tea)) == (210, 168, 205)
   expect score_for(garden_wall(), 50, 240) == 222
 }
 
@@ -31,7 +32,7 @@ test "a run can sign a model though a door would catch it if it came in level" {
 test "a signed open slope isn't answered by the cycloid" {
   design = Design.of(Model { ..models.all[0], roof: 30.0, terrace: 20.0 })
   signed = Signed.of(Signing { design, ramp: aimed(60), release: 716 }) else panic("it meets")
-  expect Ride.of_friend(signed.model()).ticks() == 1435 and signed.score == 716
+  expect Ride.of_friend(signed.model()).ticks() == 1435 and signed.architects_tea == 716
   expect signed.model().answer == aimed(60) and not signed.model().is_answered_by_cycloid()
 }
 

@@ -57,7 +57,7 @@ pub fn Kept.signed(self) -> Signed? {
   if @work is :signed(signed) { signed } else { none }
 }
 
-pub fn Kept.architects_tea(self) -> Ticks? { @signed()?.score }
+pub fn Kept.architects_tea(self) -> Ticks? { @signed()?.architects_tea }
 
 pub fn Kept.bend(edit self, ramp: Ramp) { @notebook.draft = ramp }
 
@@ -116,5 +116,7 @@ pub fn Kept.sign(edit self, offered: Ticks?) {
   :unsigned(design) = @work else return
   best = @notebook.best() else return
   signing = Signing { design, ramp: best.ramp, release: best.release }
-  if Signed.of(signing) is some(signed) and signed.score == offered { @work = :signed(signed) }
+  if Signed.of(signing) is some(signed) and signed.architects_tea == offered {
+    @work = :signed(signed)
+  }
 }

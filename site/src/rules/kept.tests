@@ -4,7 +4,7 @@ import json
 import random
 
 import ./palette { Color }
-import ./samples { aimed, garden_wall }
+import ./samples { aimed, garden_wall, sent, signed_garden_wall }
 
 fn Kept.ride(edit self, degrees: Int, release: Ticks) {
   (model, ramp) = (@model(), aimed(degrees))
@@ -112,6 +112,12 @@ test "the ride that ends the reserve keeps its number on the reserve's ramp, or 
   (degrees, number) = each((50, 1), (28, 7))
   kept.ride(degrees, 0)
   expect kept.threads().last() == (number, aimed(degrees), 1) and kept.threads().size == 5
+}
+
+test "a signed model is saved as its signing run alone" {
+  saved = "\{\"signed\":{sent}}"
+  expect json.encode(Work.signed(signed_garden_wall())) == saved
+  expect Kept(json.decode<Work>(saved)).architects_tea() == 210
 }
 
 type Deed = ride(ramp: u8, off: i8) | wall(u8) | terrace(i8)

@@ -25,7 +25,7 @@ test "a link whose run doesn't earn 0.50 s on its own model is refused" {
   expect read_fragment(tampered([(":32", ":44")])) fails BadLink.unearned
   expect read_fragment(tampered([(":210", ":200")])) fails BadLink.unearned
   expect read_fragment(tampered([(":50", ":21"), (":210", ":49")])) fails BadLink.unearned
-  expect read_fragment(tampered([(":50", ":21"), (":210", ":50")])).score == 50
+  expect read_fragment(tampered([(":50", ":21"), (":210", ":50")])).architects_tea == 50
 }
 
 test "a link that breaks a limit is refused" {
@@ -44,7 +44,8 @@ test "a link that breaks a limit is refused" {
 }
 
 test "a link can't name its own score" {
-  expect read_fragment(tampered([(":210", `:210,"score":900`)])).score == 210
+  expect read_fragment(tampered([(":210", `:210,"score":900,"architects_tea":900`)])).architects_tea
+    == 210
 }
 
 test "a link with any byte changed is refused, or has a meeting that earns its score" (
@@ -57,5 +58,5 @@ test "a link with any byte changed is refused, or has a meeting that earns its s
   signed = read_fragment("model={codec.base64_url(text)}") catch _ { return }
   model = signed.model()
   run = Run.of(model, Ride.down(model, model.answer), signed.signing.release)
-  expect run.tea() == signed.score and signed.score >= 50
+  expect run.tea() == signed.architects_tea and signed.architects_tea >= 50
 }

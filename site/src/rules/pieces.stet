@@ -29,7 +29,7 @@ spec fn differ_only_in(part: Part, before: Plan, after: Plan) -> Bool {
 pub fn Plan.shift(edit self, part: Part, side: Side, across: Int, up: Int) {
   claim differ_only_in(part, old self, self)
 
-  // A press that goes nowhere mustn't cost the player their threads.
+  // A press that goes nowhere changes nothing, and so makes no step to undo.
   claim if across == 0 and up == 0 { self == old self }
 
   match part {

@@ -8,25 +8,25 @@ import ./ticks { Ticks, longest }
 // The friend waits at the finish for this many ticks before the try is called off.
 const patience = 100
 
-pub type Stage = bending | sipping | riding(Run) | finished(Run) | never_left
+pub type Phase = bending | sipping | riding(Run) | finished(Run) | never_left
 
 // The milliseconds count from the friend's push.
-pub type Round { pub readonly stage: Stage = :bending, pub readonly milliseconds: Size = 0 }
+pub type Round { pub readonly phase: Phase = :bending, pub readonly milliseconds: Size = 0 }
 
 pub fn Round.new() -> Round { Round {} }
 
 pub fn Round.pushed_off() -> Round {
-  claim result.stage == :sipping and result.milliseconds == 0
+  claim result.phase == :sipping and result.milliseconds == 0
 
-  Round { stage: :sipping }
+  Round { phase: :sipping }
 }
 
 pub fn Round.clock(self) -> Size { @milliseconds / 10 }
-pub fn Round.is_under_way(self) -> Bool { @stage is :sipping | :riding(_) }
-pub fn Round.has_met(self) -> Bool { @stage is :finished(ended) and ended.verdict == :together }
+pub fn Round.is_under_way(self) -> Bool { @phase is :sipping | :riding(_) }
+pub fn Round.has_met(self) -> Bool { @phase is :finished(ended) and ended.verdict == :together }
 
 pub fn Round.run(self) -> Run? {
-  match @stage {
+  match @phase {
     :riding(settled) | :finished(settled) => settled
     else => none
   }
@@ -37,45 +37,45 @@ pub fn Round.lingered(self) -> Ticks { @run()?.release else min(@clock(), longes
 
 pub fn Round.let_go(edit self, model: Model, ride: Ride) {
   // Letting go twice, or before she has left, does nothing.
-  claim if old @stage != :sipping { identical(self, old self) }
-  claim if old @stage == :sipping { @run() == Run.of(model, ride, old @lingered()) }
+  claim if old @phase != :sipping { identical(self, old self) }
+  claim if old @phase == :sipping { @run() == Run.of(model, ride, old @lingered()) }
 
   // Nor does it skip any of the ride.
   claim @milliseconds == old @milliseconds
-  claim if old @stage == :sipping { @stage is :riding(_) }
+  claim if old @phase == :sipping { @phase is :riding(_) }
 
   // The release is the time that has gone by since her push, in whole hundredths of a second.
-  claim if old @stage == :sipping and old @milliseconds <= 30000 {
+  claim if old @phase == :sipping and old @milliseconds <= 30000 {
     @run()?.release == old @milliseconds / 10
   }
 
-  if @stage == :sipping { @stage = :riding(Run.of(model, ride, @lingered())) }
+  if @phase == :sipping { @phase = :riding(Run.of(model, ride, @lingered())) }
 }
 
 // Returns the run on the one call in which it ends.
 pub fn Round.advance(edit self, milliseconds: u16, friend_ticks: Ticks) -> Run? {
   // However the frames fall, they can't change the run.
   claim @run() == old @run()
-  claim (result is not none) == (old @stage is :riding(_) and @stage is :finished(_))
+  claim (result is not none) == (old @phase is :riding(_) and @phase is :finished(_))
   claim result is none or result == @run()
-  claim if old @stage is :finished(_) { @stage == old @stage }
+  claim if old @phase is :finished(_) { @phase == old @phase }
 
   // Nor do they lose or add any time, so a second of tea is the same at any frame rate.
-  claim @milliseconds == old @milliseconds + if old @stage == :bending { 0 } else { milliseconds }
+  claim @milliseconds == old @milliseconds + if old @phase == :bending { 0 } else { milliseconds }
 
   // A run ends just when its time has come, and a try isn't called off while a meeting can be made.
-  claim if old @stage is :riding(settled) {
+  claim if old @phase is :riding(settled) {
     (result is not none) == (@milliseconds >= 10 * (settled.release + settled.ticks))
   }
 
-  claim if old @stage == :sipping and @milliseconds / 10 <= friend_ticks + 20 { @stage == :sipping }
+  claim if old @phase == :sipping and @milliseconds / 10 <= friend_ticks + 20 { @phase == :sipping }
 
-  if @stage == :bending { return none }
+  if @phase == :bending { return none }
   @milliseconds += milliseconds
-  match @stage {
-    :sipping if @clock() > friend_ticks + patience => @stage = :never_left
+  match @phase {
+    :sipping if @clock() > friend_ticks + patience => @phase = :never_left
     :riding(settled) if @clock() >= settled.release + settled.ticks => {
-      @stage = :finished(settled)
+      @phase = :finished(settled)
       return settled
     }
     else => {}

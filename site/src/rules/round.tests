@@ -51,7 +51,7 @@ test "the clock stands still until she pushes off" {
 test "she waits a second at the finish for someone who never leaves" {
   var round = Round.pushed_off()
   _ = round.advance(9180, 818)
-  expect round.stage == :sipping
+  expect round.phase == :sipping
   _ = round.advance(10, 818)
-  expect round.stage == :never_left
+  expect round.phase == :never_left
 }

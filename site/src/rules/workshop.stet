@@ -103,7 +103,7 @@ pub fn Workshop.redesign(edit self, number: Int, design: Design) {
 pub fn Workshop.sign(edit self, number: Int, offered: Ticks?) {
   claim differ_only_in(number, old self, self)
   claim if (old @models).get(number)?.work is some(:unsigned(_)) {
-    if @models.get(number)?.signed() is some(signed) { signed.score == offered }
+    if @models.get(number)?.signed() is some(signed) { signed.architects_tea == offered }
   }
 
   if edit @models.get(number) is some(kept) { kept.sign(offered) }

@@ -1,12 +1,12 @@
 // What the player takes hold of: the pins, and the knob on its protractor.
-import ../rules/bench { Bench, Handle, protractor_radius }
+import ../rules/bench { Bench, Grip, protractor_radius }
 import ../rules/model { Model }
 import ../rules/strip { place_of }
 import ../rules/vector { Vector }
 import ./brush { Brush }
 import ./colors
 
-pub fn draw_handles(brush: Brush, model: Model, bench: Bench) {
+pub fn draw_grips(brush: Brush, model: Model, bench: Bench) {
   start = model.start()
   draw_protractor(brush, start)
   knob = bench.place(model, :knob)
@@ -17,10 +17,10 @@ pub fn draw_handles(brush: Brush, model: Model, bench: Bench) {
   }
 
   brush.write("{bench.degrees(model)}°", knob + Vector(-2.0, -22.0) * brush.pixel, colors.ink)
-  for handle in bench.handles() {
-    place = bench.place(model, handle)
-    draw_head(brush, place, 7.0, if handle == :knob { colors.brass } else { colors.player })
-    if bench.chosen == handle {
+  for grip in bench.grips() {
+    place = bench.place(model, grip)
+    draw_head(brush, place, 7.0, if grip == :knob { colors.brass } else { colors.player })
+    if bench.chosen == grip {
       brush.ring(place, 12.0 * brush.pixel, colors.ink, brush.pixel)
     }
   }

@@ -14,6 +14,9 @@
 body { background: var(--paper); }
 
 main {
+  --margin: 1.5rem;
+  --footer-gap: 0.4rem;
+  --go-height: 3.1rem;
   display: grid;
   grid-template: auto minmax(12rem, 1fr) auto / minmax(0, 1fr);
   min-height: 100dvh;
@@ -28,7 +31,7 @@ main > header {
   flex-wrap: wrap;
   align-items: center;
   gap: 0.25rem 1rem;
-  padding: 0.5rem 1.5rem;
+  padding: 0.5rem var(--margin);
 }
 
 h1 { margin: 0 auto 0 0; font-size: 1.6rem; font-weight: 400; color: var(--player); }
@@ -99,7 +102,7 @@ h1 em { color: var(--friend); }
 
 /* The threads, the tools and the main button */
 
-main > footer { display: grid; gap: 0.4rem; padding: 0 1.5rem 0.75rem; }
+main > footer { display: grid; gap: var(--footer-gap); padding: 0 var(--margin) 0.75rem; }
 .controls { display: flex; flex-wrap: wrap; align-items: center; gap: 0.5rem 1.5rem; min-width: 0; }
 .controls .row { --gap: 0.15rem; }
 .controls [aria-pressed="true"] { background: #e6dcc6; }
@@ -111,7 +114,7 @@ main > footer { display: grid; gap: 0.4rem; padding: 0 1.5rem 0.75rem; }
   flex: 0 1 auto;
   width: 10rem;
   min-width: 0;
-  height: 3.1rem;
+  height: var(--go-height);
   margin-left: 0.5rem;
   border-radius: 2rem;
   font: italic 1.3rem var(--font-heading);
@@ -207,58 +210,83 @@ button .bead { box-shadow: 0 0 0 1px rgb(51 48 43 / 0.6); }
 .notch { position: absolute; height: 0.4rem; border-left: 1px solid; }
 .mark { display: flex; flex: none; gap: 0.25rem; padding: 0.4rem 0 0 0.25rem; }
 
+/* A shorter gauge has no room for the marks' times. */
 @media (width < 68rem) {
   .mark-time { display: none; }
 }
 
-/* A phone that's held upright, or any window that's as narrow */
-@media (width < 52rem) and (orientation: portrait), (width < 44rem) and (height >= 32rem) {
-  main > header, main > footer { padding-inline: 0.75rem; }
+/* Smaller screens
+
+   Every screen gets just one layout. Sizes are in rem.
+
+     Layout     Screen
+     Sideways   under 32 high, and wider than it's high
+     Upright    any other that's under 44 wide, or under 52 wide and no wider than it's high
+     Wide       all the rest, which need only the rules above
+
+   After the layouts come the ways of saving room that more than one of them uses. */
+
+/* Upright: the shelf has a row of its own, and so has each group of buttons. */
+@media (width < 44rem) and (height >= 32rem), (width < 52rem) and (orientation: portrait) {
   h1 { flex: 1 1 0; font-size: min(1.25rem, 5.5vw); }
   .shelves { order: 1; width: 100%; gap: 0.15rem; }
   .shelf { flex: 1; gap: 0; justify-content: space-between; --cup: min(2.7vw, 0.7rem); }
-  .workshop-door { flex-direction: column; gap: 0.1rem; padding: 0.1rem; font-size: 0.6rem; }
   .shelf [role="tab"] { padding-inline: 0.1rem; }
+  .workshop-door { flex-direction: column; gap: 0.1rem; padding: 0.1rem; font-size: 0.6rem; }
+  .toasts { --toasts-inset: 5.5rem 0.5rem auto auto; }
   .caption { inset: 1rem 1rem auto; font-size: 1rem; }
   .controls .row { flex: 1 1 100%; justify-content: space-between; }
-  .mark { --cup: 0.7rem; }
-  .toasts { --toasts-inset: 5.5rem 0.5rem auto auto; }
+  .tools button { padding-inline: 0.3rem; gap: 0.25rem; font-size: 0.8rem; }
   .workshop-bar { justify-content: space-between; }
   #signing { order: 1; flex-basis: 100%; text-align: center; font-size: 0.95rem; }
   #link { flex-basis: 50%; }
-  .tools button, .play .ghost { padding-inline: 0.3rem; gap: 0.25rem; font-size: 0.8rem; }
 }
 
-/* Where it may not all fit, the red button comes before the tools. */
-@media (width < 44rem) and (32rem <= height < 44rem), (width < 68rem) and (32rem <= height < 37rem) {
-  main { grid-template-rows: auto minmax(16rem, 1fr) auto; }
-  .controls.under { order: 1; }
-  .caption { inset: 0.4rem 0.5rem auto; font-size: 0.85rem; }
-}
-
-/* On a phone that's held sideways, the model and the gauge fill the screen, above the tools. */
+/* Sideways: the header, the model and the red button's row fill the screen exactly. */
 @media (height < 32rem) and (orientation: landscape) {
-  main { grid-template-rows: 2.75rem calc(100dvh - 6.25rem) auto; }
+  main {
+    --header-height: 2.75rem;
+    --model-height: calc(100dvh - (var(--header-height) + var(--go-height) + var(--footer-gap)));
+    grid-template-rows: var(--header-height) var(--model-height) auto;
+  }
+
   main > header { flex-wrap: nowrap; padding-block: 0; }
   h1 { font-size: 1rem; white-space: nowrap; }
   .shelf { --cup: 0.6rem; }
   .shelf [role="tab"] { min-height: 0; padding-inline: 0.25rem; }
-  .controls.under { order: 1; }
   .caption { inset: 0.2rem 0.75rem auto 35%; text-align: right; }
 
   /* The fields are scrolled to, which would bring Sign under its own notices. */
   main:has(.drafting) .toasts { --toasts-inset: 0 auto auto 0; }
+
+  /* On a small phone, the title is left out and the rest closes up, so that neither row wraps. */
+  @media (width < 50rem) {
+    main > header { justify-content: space-between; gap: 0.25rem; }
+    h1 { display: none; }
+    .workshop-door { padding-inline: 0.5rem; }
+    .controls { column-gap: 0.5rem; }
+    .gauge { flex-basis: 6rem; }
+    #go { width: 8rem; margin-left: 0; padding-inline: 0; font-size: 1.15rem; }
+  }
 }
 
-/* On a small one, the title is left out and the rest closes up, so that neither row wraps. */
-@media (height < 32rem) and (orientation: landscape) and (width < 50rem) {
-  main > header, main > footer { padding-inline: 0.75rem; }
-  main > header { justify-content: space-between; gap: 0.25rem; }
-  h1 { display: none; }
-  .workshop-door { padding-inline: 0.5rem; }
-  .controls { column-gap: 0.5rem; }
-  .gauge { flex-basis: 6rem; }
+/* Saving width: every Upright screen, and a Sideways one that's under 50 wide. */
+@media (width < 44rem), (width < 52rem) and (orientation: portrait), (width < 50rem) and (height < 32rem) {
+  main { --margin: 0.75rem; }
   .mark { --cup: 0.7rem; }
   .play .ghost { padding-inline: 0.3rem; gap: 0.25rem; font-size: 0.8rem; }
-  #go { width: 8rem; margin-left: 0; padding-inline: 0; font-size: 1.15rem; }
+}
+
+/* Saving height: every Sideways screen, and an Upright or a Wide one on which it may not all fit.
+   The red button comes before the tools, which may need a scroll. */
+@media (height < 32rem) and (orientation: landscape),
+  (width < 44rem) and (32rem <= height < 44rem),
+  (width < 68rem) and (32rem <= height < 37rem) {
+  .controls.under { order: 1; }
+
+  /* Sideways has placed its model and its caption already. */
+  @media (height >= 32rem) {
+    main { grid-template-rows: auto minmax(16rem, 1fr) auto; }
+    .caption { inset: 0.4rem 0.5rem auto; font-size: 0.85rem; }
+  }
 }
